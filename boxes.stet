@@ -1,0 +1,135 @@
+// Fits an upright box around a parcel's points.
+
+must only panic explicitly
+
+import ./calipers { Heading, Spot, reach, tightest_heading }
+import ./lockers { Dimensions }
+
+// In micrometers above the table. The camera is within reach of both the table and the point.
+pub type Height = Int where -2 * reach <= it <= 2 * reach
+
+// Where a point is over the table, and how high, in micrometers.
+pub data Point { spot: Spot, height: Height }
+
+// The least and the greatest that `Heading.along` gives for some points.
+pub data Span { low: Int, high: Int }
+
+// A box that stands on the table, with its length along `heading`. It begins at the low end of each
+// span, and rounding up may take it a little past the high end.
+pub data UprightBox { heading: Heading, lengthwise: Span, crosswise: Span, dimensions: Dimensions }
+
+// Whether a side of this many millimeters is as long as `extent` / sqrt(`scale`) micrometers. Both
+// are squared, so that nothing is rounded.
+spec fn covers(millimeters: Int, extent: Int, scale: Int) -> Bool {
+  extent * extent <= millimeters * millimeters * 1_000_000 * scale
+}
+
+spec fn just_covers(millimeters: Int, extent: Int, scale: Int) -> Bool {
+  covers(millimeters, extent, scale)
+    and (millimeters == 0 or not covers(millimeters - 1, extent, scale))
+}
+
+spec fn offset(x: Int, y: Int, point: Point) -> Int { x * point.spot.x + y * point.spot.y }
+
+// Whether the point is within a side that begins at `low` and runs in the direction (x, y).
+spec fn is_within(point: Point, x: Int, y: Int, low: Int, millimeters: Int) -> Bool {
+  low <= offset(x, y, point) and covers(millimeters, offset(x, y, point) - low, x * x + y * y)
+}
+
+// Whether the point is between the box's four walls, and no higher than its lid.
+pub spec fn encloses(box: UprightBox, point: Point) -> Bool {
+  Heading { x, y } = box.heading
+  is_within(point, x, y, box.lengthwise.low, box.dimensions.length)
+    and is_within(point, -y, x, box.crosswise.low, box.dimensions.width)
+    and point.height <= 1000 * box.dimensions.height
+}
+
+// Whether points touch both ends of the span, and the side is that distance rounded up.
+spec fn is_snug_side(points: [Point], x: Int, y: Int, span: Span, millimeters: Int) -> Bool {
+  just_covers(millimeters, span.high - span.low, x * x + y * y)
+    and points.any(point => offset(x, y, point) == span.low)
+    and points.any(point => offset(x, y, point) == span.high)
+}
+
+// Whether no side could be a millimeter shorter, with the box turned as it is.
+pub spec fn is_snug(box: UprightBox, points: [Point]) -> Bool {
+  Heading { x, y } = box.heading
+  height = box.dimensions.height
+  is_snug_side(points, x, y, box.lengthwise, box.dimensions.length)
+    and is_snug_side(points, -y, x, box.crosswise, box.dimensions.width)
+    and (height == 0 or points.any(point => point.height > 1000 * (height - 1)))
+}
+
+// Returns the upright box on the smallest rectangle around the points. Its length is the longer of
+// that rectangle's sides.
+pub fn fit_box(points: [Point]) -> UprightBox {
+  require points.size > 0
+  claim every point in points { encloses(result, point) }
+  claim is_snug(result, points)
+
+  box = box_along(points, tightest_heading(points.map(point => point.spot)))
+  if box.dimensions.length >= box.dimensions.width { return box }
+  box_along(points, box.heading.turned())
+}
+
+// The box is measured from the points themselves, so it encloses them whatever the heading is.
+fn box_along(points: [Point], heading: Heading) -> UprightBox {
+  require points.size > 0
+  claim every point in points { encloses(result, point) }
+  claim is_snug(result, points)
+
+  lengthwise = span_of(points, heading)
+  crosswise = span_of(points, heading.turned())
+
+  dimensions = Dimensions {
+    length: millimeters_for(i128(lengthwise.high) - lengthwise.low, heading.length_squared()),
+    width: millimeters_for(i128(crosswise.high) - crosswise.low, heading.length_squared()),
+    height: height_of(points),
+  }
+
+  UprightBox { heading, lengthwise, crosswise, dimensions }
+}
+
+fn span_of(points: [Point], heading: Heading) -> Span {
+  require points.size > 0
+  claim every point in points {
+    result.low <= offset(heading.x, heading.y, point) <= result.high
+  }
+
+  claim any point in points { offset(heading.x, heading.y, point) == result.low }
+  claim any point in points { offset(heading.x, heading.y, point) == result.high }
+
+  var low = heading.along(points[0].spot), high = low
+  for point in points {
+    low = min(low, heading.along(point.spot))
+    high = max(high, heading.along(point.spot))
+  }
+
+  Span { low, high }
+}
+
+fn height_of(points: [Point]) -> u32 {
+  claim every point in points { point.height <= 1000 * result }
+  claim result == 0 or any point in points { point.height > 1000 * (result - 1) }
+
+  var top: Height = 0
+  for at, point in points {
+    invariant every earlier in points[..at] { earlier.height <= top }
+    invariant top == 0 or any earlier in points[..at] { earlier.height == top }
+
+    top = max(top, point.height)
+  }
+
+  u32(top.ceil_div(1000))
+}
+
+// Rounds `extent` / sqrt(`scale`) micrometers up to whole millimeters, exactly.
+fn millimeters_for(extent: i128, scale: Int) -> u32 {
+  require 0 <= extent <= 1 << 62, scale > 0
+  claim just_covers(result, extent, scale)
+
+  unit = i128(scale) * 1_000_000
+  square = Int.of((extent * extent + unit - 1) / unit) else panic("every point is within reach")
+  root = square.isqrt()
+  u32(if root * root < square { root + 1 } else { root })
+}
