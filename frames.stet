@@ -1,0 +1,90 @@
+// Turns a depth image's pixels into points in front of the camera. Those are in millimeters, with x
+// to the image's right, y down it, and z along the camera's axis.
+
+must only panic explicitly
+
+import vectors { Vec3, vec3 }
+import ./refusals { Refusal }
+
+pub data DepthImage {
+  width: u32,
+  height: u32,
+  // Distances along the camera's axis, row by row from the top left. 0 means no reading.
+  depths: [u16],
+  // The unit of `depths`, from 1 to 1000. It's 1000 if they're in millimeters.
+  micrometers_per_step: u32,
+}
+
+// A pinhole lens, in pixels. The middle of the top left pixel is at (0, 0).
+pub data Lens { focal_x: F64, focal_y: F64, center_x: F64, center_y: F64 }
+
+// This allows a view 151 degrees wide, and keeps every point within 377 m of the camera.
+const max_slope = 4.0
+
+// An image and its lens, which have been checked. A pixel is named by its position in `depths`.
+pub type Frame {
+  pub readonly width: Int,
+  pub readonly depths: [u16],
+  lens: Lens,
+  millimeters_per_step: F64,
+} where 1 <= width <= depths.size
+
+pub fn Frame.new(image: DepthImage, lens: Lens) -> Frame fails Refusal {
+  claim if succeeds {
+    result.width == image.width and result.depths == image.depths
+  }
+
+  if image.width == 0 or image.height == 0 { fail :bad_image }
+  if i128(image.width) * image.height != image.depths.size { fail :bad_image }
+  if not 1 <= image.micrometers_per_step <= 1000 { fail :bad_image }
+  if not is_sound(lens.focal_x, lens.center_x, image.width) { fail :bad_lens }
+  if not is_sound(lens.focal_y, lens.center_y, image.height) { fail :bad_lens }
+
+  Frame {
+    width: image.width,
+    depths: image.depths,
+    lens,
+    millimeters_per_step: F64(image.micrometers_per_step) / 1000.0,
+  }
+}
+
+fn is_sound(focal: F64, center: F64, pixels: u32) -> Bool {
+  focal > 0.0
+    and focal.is_finite()
+    and (center / focal).abs() <= max_slope
+    and ((F64(pixels) - 1.0 - center) / focal).abs() <= max_slope
+}
+
+pub fn Frame.height(self) -> Size { @depths.size / @width }
+
+// In millimeters. It's 0 if the pixel has no reading.
+pub fn Frame.depth(self, pixel: Int) -> F64 {
+  F64(@depths.get(pixel) else panic("the pixel is in the image")) * @millimeters_per_step
+}
+
+// The pixel's line of sight, as its point at a depth of 1.
+pub fn Frame.ray(self, pixel: Size) -> Vec3<F64> {
+  x = (F64(pixel % @width) - @lens.center_x) / @lens.focal_x
+  y = (F64(pixel / @width) - @lens.center_y) / @lens.focal_y
+  vec3(x, y, 1.0)
+}
+
+pub fn Frame.point(self, pixel: Size) -> Vec3<F64> { @ray(pixel).scale(@depth(pixel)) }
+
+// The two-by-two square of pixels that has this one at its top left.
+pub fn Frame.square(self, pixel: Size) -> [Size; 4] {
+  require pixel + @width + 1 < @depths.size
+
+  [pixel, pixel + 1, pixel + @width, pixel + @width + 1]
+}
+
+// Whether the square at this pixel has four readings that agree, as those of one surface do. They
+// may differ by the noise, and by two pixels' width for a slope.
+pub fn Frame.is_level_square(self, pixel: Size, noise: F64) -> Bool {
+  require pixel + @width + 1 < @depths.size
+
+  [a, b, c, d] = @square(pixel)
+  nearest = min(min(@depth(a), @depth(b)), min(@depth(c), @depth(d)))
+  farthest = max(max(@depth(a), @depth(b)), max(@depth(c), @depth(d)))
+  nearest > 0.0 and farthest - nearest <= noise + 2.0 * nearest / min(@lens.focal_x, @lens.focal_y)
+}

@@ -1,0 +1,107 @@
+// A pretend camera for the tests. It traces rays, and shares no code with the library.
+
+import math { tau }
+import random
+import vectors { Vec3, vec3 }
+import ./frames { DepthImage, Lens }
+
+pub const columns = 128
+pub const rows = 96
+
+// A pixel is about 8 mm wide on a table that's 1 m away.
+pub const lens = Lens { focal_x: 120.0, focal_y: 124.0, center_x: 63.0, center_y: 48.5 }
+
+// A convex solid is the points that are behind all of its faces. Solids are placed in millimeters
+// from the spot below the camera, with z up from the table.
+pub data Face { normal: Vec3<F64>, offset: F64 }
+pub data Solid { faces: List<Face> }
+
+pub data Block {
+  length: F64,
+  width: F64,
+  height: F64,
+  x: F64 = 0.0,
+  y: F64 = 0.0,
+  degrees: F64 = 0.0,
+}
+
+pub fn Block.solid(self) -> Solid {
+  var faces = [Face { normal: vec3(0.0, 0.0, 1.0), offset: @height }].list()
+  for side in 0..4 {
+    angle = (@degrees + 90.0 * F64(side)).to_radians()
+    normal = vec3(angle.cos(), angle.sin(), 0.0)
+    half = if side % 2 == 0 { @length / 2.0 } else { @width / 2.0 }
+    faces.push(Face { normal, offset: half + normal.x * @x + normal.y * @y })
+  }
+
+  Solid { faces }
+}
+
+// A round tub that stands below the camera.
+pub fn tub(foot_radius: F64, top_radius: F64, height: F64) -> Solid {
+  var faces = [Face { normal: vec3(0.0, 0.0, 1.0), offset: height }].list()
+  for side in 0..48 {
+    angle = tau * F64(side) / 48.0
+    normal = vec3(angle.cos(), angle.sin(), (foot_radius - top_radius) / height)
+    faces.push(Face { normal, offset: foot_radius })
+  }
+
+  Solid { faces }
+}
+
+fn Solid.depth_along(self, eye: Vec3<F64>, ray: Vec3<F64>) -> F64 {
+  var enters = 0.0, leaves = F64.infinity()
+  for face in @faces {
+    depth = (face.offset - face.normal.dot(eye)) / face.normal.dot(ray)
+    if face.normal.dot(ray) < 0.0 {
+      enters = max(enters, depth)
+    } else {
+      leaves = min(leaves, depth)
+    }
+  }
+
+  if enters <= leaves { enters } else { F64.infinity() }
+}
+
+// Depths in whole millimeters.
+pub data Photo { depths: List<u16> }
+
+// Looks down at the solids from 1 m above the table, with the camera tipped by `tilt` degrees.
+pub fn photograph(solids: [Solid], tilt: F64 = 0.0) -> Photo {
+  (sine, cosine) = (tilt.to_radians().sin(), tilt.to_radians().cos())
+  eye = vec3(0.0, 0.0, 1000.0)
+  var depths = List<u16>()
+  for row in 0..rows {
+    for column in 0..columns {
+      right = (F64(column) - lens.center_x) / lens.focal_x
+      down = (F64(row) - lens.center_y) / lens.focal_y
+      ray = vec3(right, sine - down * cosine, -cosine - down * sine)
+      var depth = eye.z / -ray.z
+      for solid in solids { depth = min(depth, solid.depth_along(eye, ray)) }
+      depths.push(u16(depth.round().to_int(1, 65_535) else 0))
+    }
+  }
+
+  Photo { depths }
+}
+
+pub fn Photo.image(self) -> DepthImage {
+  DepthImage { width: columns, height: rows, depths: @depths, micrometers_per_step: 1000 }
+}
+
+// Sets a rectangle of pixels to one depth.
+pub fn Photo.paint(edit self, left: Int, top: Int, width: Int, height: Int, depth: u16) {
+  for row in top..top + height { @depths[row * columns + left..][..width].fill(depth) }
+}
+
+// Adds up to 2 mm of noise, loses 1 reading in 50, and makes 1 in 200 wild.
+pub fn Photo.roughen(edit self, seed: u32) {
+  var rng = random.new(seed)
+  for edit depth in @depths {
+    depth = match rng.below(200) {
+      0 => u16(200 + rng.below(2000))
+      1..=4 => 0
+      else => u16(Int(depth) + rng.below(5) - 2)
+    }
+  }
+}
