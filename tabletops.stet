@@ -1,0 +1,172 @@
+// Fits the table's plane.
+//
+// A large parcel can show more of itself than of the table, but one that can be measured doesn't
+// reach the image's rim. So the table is looked for on the rim, and only then fitted to all of it.
+
+must only panic explicitly
+
+import random
+import vectors { Vec3, vec3 }
+import ./boxes { Point }
+import ./calipers { Spot, reach }
+import ./frames { Frame }
+import ./refusals { Refusal }
+import ./tuning { Settings }
+
+// The table's own axes, as unit vectors seen from the camera. Its origin is `distance` millimeters
+// straight below the camera.
+pub data Tabletop { x_axis: Vec3<F64>, y_axis: Vec3<F64>, up: Vec3<F64>, distance: F64 }
+
+pub fn Tabletop.height_of(self, point: Vec3<F64>) -> F64 { @distance + @up.dot(point) }
+
+// Converts a point that the camera saw to the table's coordinates, to the nearest micrometer.
+pub fn Tabletop.locate(self, point: Vec3<F64>) -> Point {
+  spot = Spot {
+    x: micrometers(@x_axis.dot(point), reach),
+    y: micrometers(@y_axis.dot(point), reach),
+  }
+
+  Point { spot, height: micrometers(@height_of(point), 2 * reach) }
+}
+
+fn micrometers(millimeters: F64, limit: Size) -> Int {
+  claim -limit <= result <= limit
+
+  (millimeters * 1000.0).round().to_int(-limit, limit) else panic("every point is within reach")
+}
+
+// If only a third of the rim is table, all of the trials miss it about once in 80,000 images.
+const trials = 300
+
+// The last fit takes about this many pixels from each side of the image, at most.
+const samples_per_side = 128
+
+// The cosine of 45 degrees. A steeper plane is a wall, or a parcel's side.
+const min_uprightness = 0.7071
+
+pub fn find_tabletop(frame: Frame, settings: Settings) -> Tabletop fails Refusal {
+  // On a table that gives no readings, a parcel's own top would be taken for it.
+  if 2 * frame.depths.count(depth => depth == 0) > frame.depths.size { fail :no_table }
+
+  rim = rim_points(frame, settings)
+  guess = likeliest_plane(rim, settings.noise) else fail :no_table
+  on_rim = points_near(guess, rim, settings.noise / 2.0)
+  if 3 * on_rim.size < rim.size { fail :no_table }
+
+  rough = fit_plane(on_rim) else fail :no_table
+  top = fit_plane(points_near(rough, sample_points(frame), settings.noise)) else fail :no_table
+
+  // Nothing lies under a table. If part of the rim does, this surface is the top of something that
+  // stands on the real one and fills most of the view.
+  if 100 * rim.count(point => top.height_of(point) < -settings.noise) > rim.size { fail :cut_off }
+  top
+}
+
+// Returns the outermost piece of surface at each end of each row and column. That passes over stray
+// points, the floor, and any margin in which the camera reads nothing.
+fn rim_points(frame: Frame, settings: Settings) -> List<Vec3<F64>> {
+  width = frame.width
+  last_row = frame.depths.size - 2 * width  // Where the lowest row of squares begins.
+  if width < 2 or last_row < 0 { return [] }
+
+  var rim = List<Vec3<F64>>()
+  for row in 0..=last_row by width {
+    rim.append(ends_of(frame, settings, row, row + width - 2, 1))
+  }
+
+  for x in 0..width - 1 { rim.append(ends_of(frame, settings, x, last_row + x, width)) }
+  rim
+}
+
+// Returns the first and the last piece of surface in a line of squares that are `stride` apart.
+fn ends_of(
+  frame: Frame,
+  settings: Settings,
+  first: Size,
+  last: Size,
+  stride: Size,
+) -> List<Vec3<F64>> {
+  require stride > 0, last + frame.width + 1 < frame.depths.size
+
+  var ends = List<Vec3<F64>>()
+  for step in 0..=last - first by stride {
+    ends.push(surface_at(frame, settings, first + step) else continue)
+    break
+  }
+
+  for step in 0..=last - first by stride {
+    ends.push(surface_at(frame, settings, last - step) else continue)
+    break
+  }
+
+  ends
+}
+
+// The middle of the square at this pixel, which has half of one reading's noise.
+fn surface_at(frame: Frame, settings: Settings, pixel: Size) -> Vec3<F64>? {
+  require pixel + frame.width + 1 < frame.depths.size
+
+  if frame.depth(pixel) >= settings.floor_depth { return none }
+  if not frame.is_level_square(pixel, settings.noise) { return none }
+  [a, b, c, d] = frame.square(pixel)
+  (frame.point(a) + frame.point(b) + frame.point(c) + frame.point(d)).scale(0.25)
+}
+
+// Tries planes through three points at a time (RANSAC), and keeps the one that the points lie
+// closest to. The seed is fixed, so an image always gets the same answer.
+fn likeliest_plane(points: [Vec3<F64>], noise: F64) -> Tabletop? {
+  if points.is_empty() { return none }
+
+  var rng = random.new(1), best: Tabletop? = none, least = F64.infinity()
+  for _ in 0..trials {
+    plane = fit_plane(List.filled_by(3, _ => points[rng.below(points.size)])) else continue
+
+    // A miss costs the same however wide it is, so a parcel can't pull the plane toward itself.
+    var cost = 0.0
+    for point in points { cost += min(plane.height_of(point).abs(), noise / 2.0) }
+    if cost < least { (best, least) = (plane, cost) }
+  }
+
+  best
+}
+
+fn sample_points(frame: Frame) -> List<Vec3<F64>> {
+  var points = List<Vec3<F64>>()
+  for row in 0..frame.height() by frame.height().ceil_div(samples_per_side) {
+    for column in 0..frame.width by frame.width.ceil_div(samples_per_side) {
+      pixel = row * frame.width + column
+      if frame.depth(pixel) > 0.0 { points.push(frame.point(pixel)) }
+    }
+  }
+
+  points
+}
+
+fn points_near(plane: Tabletop, points: [Vec3<F64>], margin: F64) -> List<Vec3<F64>> {
+  points.filter(point => plane.height_of(point).abs() <= margin)
+}
+
+// Fits a plane by least squares, or returns none if the points don't fix one that could be a table.
+// On a plane, 1 / depth is a linear function of the pixel's ray, and only the depth is noisy.
+fn fit_plane(points: [Vec3<F64>]) -> Tabletop? {
+  var by_x = Vec3<F64>.zero(), by_y = by_x, by_z = by_x, target = by_x
+  for point in points {
+    ray = point.scale(1.0 / point.z)
+    by_x += ray.scale(ray.x)
+    by_y += ray.scale(ray.y)
+    by_z += ray
+    target += ray.scale(1.0 / point.z)
+  }
+
+  // Cramer's rule solves the normal equations. Pixels that are in line leave only rounding error.
+  determinant = by_x.dot(by_y.cross(by_z))
+  if not determinant > 1e-9 * by_x.x * by_y.y * by_z.z { return none }
+  solution =
+    vec3(target.dot(by_y.cross(by_z)), target.dot(by_z.cross(by_x)), target.dot(by_x.cross(by_y)))
+
+  distance = determinant / solution.length()
+  up = -(try solution.normalize())
+  if not (-up.z >= min_uprightness and distance * 1000.0 <= F64(reach)) { return none }
+  y_axis = try up.cross(vec3(1.0, 0.0, 0.0)).normalize()
+  Tabletop { x_axis: y_axis.cross(up), y_axis, up, distance }
+}
