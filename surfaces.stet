@@ -1,0 +1,85 @@
+// Sorts the pixels by what they show, and tells real surfaces from stray points.
+
+must only panic explicitly
+
+import ./frames { Frame }
+import ./tabletops { Tabletop }
+import ./tuning { Settings }
+
+pub type Sight =
+  // The table or the floor, so there's no parcel here.
+  | clear
+  // No reading, or a reflection that seems to be under the table. A parcel could be here.
+  | unread
+  // Above the table, but not part of any surface.
+  | stray
+  // Part of a surface above the table.
+  | solid
+
+// A raised pixel is solid if it's in a level square or an even slope of raised pixels. That leaves
+// out lone spikes, and the fringe of false points that a camera hangs between an edge and the
+// table.
+pub fn classify(frame: Frame, top: Tabletop, settings: Settings) -> List<Sight> {
+  claim result.size == frame.depths.size
+
+  width = frame.width
+  var sights = List.filled_by(frame.depths.size, pixel => first_sight(frame, top, settings, pixel))
+
+  for start in 0..=sights.size - 2 * width by width {
+    for pixel in start..start + width - 1 {
+      square = frame.square(pixel)
+      if are_raised(sights, square) and frame.is_level_square(pixel, settings.noise) {
+        for member in square { sights[member] = :solid }
+      }
+    }
+  }
+
+  for start in 0..=sights.size - 3 * width by width {
+    for pixel in start..start + width - 2 {
+      if sights[pixel] is :clear | :unread { continue }
+      block = block_at(pixel, width)
+      if are_raised(sights, block) and is_even_slope(frame, block, settings.noise) {
+        for member in block { sights[member] = :solid }
+      }
+    }
+  }
+
+  sights
+}
+
+// Whatever is raised counts as stray until a surface is found for it.
+fn first_sight(frame: Frame, top: Tabletop, settings: Settings, pixel: Size) -> Sight {
+  depth = frame.depth(pixel)
+  if depth == 0.0 { return :unread }
+  if depth >= settings.floor_depth { return :clear }
+
+  height = top.height_of(frame.point(pixel))
+  if height > settings.noise { :stray } else if height < -settings.noise { :unread } else { :clear }
+}
+
+fn are_raised(sights: [Sight], pixels: [Size]) -> Bool {
+  pixels.all(pixel => sights.get(pixel) is some(:stray | :solid))
+}
+
+// The three-by-three block of pixels that has this one at its top left, row by row.
+fn block_at(pixel: Size, width: Size) -> [Size; 9] {
+  require pixel + 2 * width + 2 < 1 << 56
+
+  (middle, bottom) = (pixel + width, pixel + 2 * width)
+  [pixel, pixel + 1, pixel + 2, middle, middle + 1, middle + 2, bottom, bottom + 1, bottom + 2]
+}
+
+// Whether each of the block's rows and columns is nearly straight, however steep it is. This keeps
+// the sides of a tub or a sack, which reach farther out than its top does.
+fn is_even_slope(frame: Frame, block: [Size; 9], noise: F64) -> Bool {
+  (3).all_below(line => {
+    is_straight(frame, block[3 * line], block[3 * line + 1], block[3 * line + 2], noise)
+      and is_straight(frame, block[line], block[line + 3], block[line + 6], noise)
+  })
+}
+
+fn is_straight(frame: Frame, from: Size, via: Size, to: Size, noise: F64) -> Bool {
+  first_step = frame.depth(via) - frame.depth(from)
+  second_step = frame.depth(to) - frame.depth(via)
+  (second_step - first_step).abs() <= noise + (first_step + second_step).abs() / 4.0
+}

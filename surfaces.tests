@@ -1,0 +1,51 @@
+import ./scenes { Block, Photo, columns, photograph, tub }
+import ./tabletops { find_tabletop }
+
+fn sights_in(photo: Photo, settings: Settings = Settings {}) -> List<Sight> {
+  frame = Frame.new(photo.image(), scenes.lens)
+  classify(frame, find_tabletop(frame, settings), settings)
+}
+
+fn at(column: Int, row: Int) -> Int { row * columns + column }
+
+test "a parcel's top is solid to its corners, and the table is clear" {
+  var photo = photograph([])
+  photo.paint(40, 30, 20, 10, 900)
+  expect sights_in(photo)
+    == photo.depths.map(depth => if depth == 900 { Sight.solid } else { :clear })
+}
+
+test "a surface is raised only if it's more than the noise above the table" {
+  var photo = photograph([])
+  photo.paint(40, 30, 5, 5, 995)
+  photo.paint(60, 30, 5, 5, 993)
+  sights = sights_in(photo)
+  expect sights[at(42, 32)] == :clear and sights[at(62, 32)] == :solid
+}
+
+test "spikes and a fringe are stray, even on the parcel" {
+  var photo = photograph([])
+  photo.paint(40, 30, 20, 10, 900)
+  photo.paint(10, 10, 1, 1, 700)
+  photo.paint(45, 35, 2, 1, 700)
+  photo.paint(60, 30, 1, 10, 950)
+  expect sights_in(photo).map(sight => sight is :stray)
+    == photo.depths.map(depth => depth is 700 | 950)
+}
+
+test "a steep side is solid" {
+  photo = photograph([tub(200.0, 100.0, 300.0)])
+  sights = sights_in(photo)
+  expect sights.count(sight => sight is :solid) > 1700
+  expect not sights.has(:stray)
+}
+
+test "gaps and reflections are unread, but the floor is clear" {
+  var photo = photograph([])
+  photo.paint(10, 10, 1, 1, 0)
+  photo.paint(20, 10, 1, 1, 1100)
+  photo.paint(30, 10, 1, 1, 1500)
+  sights = sights_in(photo, Settings { floor_depth: 1500.0 })
+  expect sights[at(10, 10)] == :unread and sights[at(20, 10)] == :unread
+  expect sights[at(30, 10)] == :clear
+}
