@@ -9,3 +9,7 @@ pub type Refusal =
   | no_table
   // Something that stands above the table may go on beyond the image's edge.
   | cut_off
+  // Nothing stands above the table.
+  | no_parcel
+  // More than one thing stands on the table.
+  | several_parcels
