@@ -71,6 +71,11 @@ pub fn Frame.ray(self, pixel: Size) -> Vec3<F64> {
 
 pub fn Frame.point(self, pixel: Size) -> Vec3<F64> { @ray(pixel).scale(@depth(pixel)) }
 
+// How many square millimeters the pixel covers, at its own depth.
+pub fn Frame.area(self, pixel: Size) -> F64 {
+  (@depth(pixel) / @lens.focal_x) * (@depth(pixel) / @lens.focal_y)
+}
+
 // The two-by-two square of pixels that has this one at its top left.
 pub fn Frame.square(self, pixel: Size) -> [Size; 4] {
   require pixel + @width + 1 < @depths.size

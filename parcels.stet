@@ -1,3 +1,113 @@
 // Measures a parcel in an overhead depth image, and picks a locker compartment for it.
 
-import ./lockers
+must only panic explicitly
+
+import ./boxes { UprightBox, encloses, fit_box }
+import ./frames { DepthImage, Frame, Lens }
+import ./lockers { Dimensions, choose_compartment, is_best_choice }
+import ./poses { Pose, pose_of }
+import ./refusals { Refusal }
+import ./regions { is_island, is_off_edge, isolate }
+import ./surfaces { Sight, classify }
+import ./tabletops { Tabletop, find_tabletop }
+import ./tuning { Settings }
+
+pub data Measurement {
+  // The upright box around the parcel. Its length is never less than its width.
+  dimensions: Dimensions,
+  // The position in the list of the smallest compartment that holds the box, if any does.
+  compartment: Int?,
+  // For each pixel, row by row, whether it was accepted as part of the parcel.
+  mask: List<Bool>,
+  pose: Pose,
+}
+
+// Measures the one parcel in the image, and picks the compartment with the least volume that holds
+// it squarely, with `clearance` millimeters on every side.
+export fn measure(
+  image: DepthImage,
+  lens: Lens,
+  compartments: [Dimensions],
+  clearance: u32,
+  settings: Settings,
+) -> Measurement fails Refusal {
+  claim if succeeds {
+    is_best_choice(result.compartment, result.dimensions, compartments, clearance)
+  }
+
+  // The caller gets the box and the mask that `find_parcel` makes its claims about.
+  claim if succeeds {
+    seen = Frame.new(image, lens)
+    found = find_parcel(seen, find_tabletop(seen, settings), settings)
+    result.dimensions == found.box.dimensions and result.mask == found.mask
+  }
+
+  if not settings.are_valid() { fail :bad_settings }
+  frame = Frame.new(image, lens)
+  top = find_tabletop(frame, settings)
+  Parcel { box, mask, .. } = find_parcel(frame, top, settings)
+
+  Measurement {
+    dimensions: box.dimensions,
+    compartment: choose_compartment(box.dimensions, compartments, clearance),
+    mask,
+    pose: pose_of(box, top),
+  }
+}
+
+// The region has the parcel's faint, stray and unread pixels too, and the mask has just its solid
+// ones.
+data Parcel { region: List<Size>, mask: List<Bool>, box: UprightBox }
+
+fn find_parcel(frame: Frame, top: Tabletop, settings: Settings) -> Parcel fails Refusal {
+  claim if succeeds {
+    result.mask.size == frame.depths.size and every pixel in 0..result.mask.size {
+      if result.mask[pixel] { encloses(result.box, top.locate(frame.point(pixel))) }
+    }
+  }
+
+  // No solid pixel of the parcel is left out, and the table or the floor is seen all around it.
+  claim if succeeds {
+    seen = classify(frame, top, settings)
+    is_island(result.region, seen, frame.width) and every pixel in 0..seen.size {
+      result.mask[pixel] == (result.region.has(pixel) and seen[pixel] is :solid)
+    }
+  }
+
+  sights = classify(frame, top, settings)
+  region = isolate(sights, frame.width, pixels => is_object(pixels, sights, frame, top, settings))
+  accepted = region.filter(pixel => sights[pixel] is :solid)
+  if accepted.is_empty() { panic("an object has solid pixels") }
+
+  box = fit_box(accepted.map(pixel => top.locate(frame.point(pixel))))
+  Parcel { region, mask: mask_of(accepted, sights.size), box }
+}
+
+// Only what's well above the noise counts toward the area. A sheet that's just at that level shows
+// in patches, and one of those could be measured as a parcel of its own.
+fn is_object(
+  region: [Size],
+  sights: [Sight],
+  frame: Frame,
+  top: Tabletop,
+  settings: Settings,
+) -> Bool {
+  var area = 0.0
+  for pixel in region {
+    if sights.get(pixel) is not some(:solid) { continue }
+    if top.height_of(frame.point(pixel)) <= 1.5 * settings.noise { continue }
+    area += frame.area(pixel)
+    if area >= settings.min_area { return true }
+  }
+
+  false
+}
+
+fn mask_of(pixels: [Size], size: Size) -> List<Bool> {
+  proved require every pixel in pixels { pixel < size }
+  claim result.size == size and every pixel in 0..size { result[pixel] == pixels.has(pixel) }
+
+  var mask = List.filled(size, false)
+  for pixel in pixels { mask[pixel] = true }
+  mask
+}

@@ -5,6 +5,9 @@ pub type Refusal =
   | bad_image
   // A focal length isn't positive and finite, or a pixel lies over 4 focal lengths from the center.
   | bad_lens
+  // A setting is negative or not a number, or `noise` or `floor_depth` is 0, or `noise` is
+  // infinite.
+  | bad_settings
   // No flat surface that faces the camera, to within 45 degrees, was found around the image's rim.
   | no_table
   // Something that stands above the table may go on beyond the image's edge.
@@ -13,3 +16,16 @@ pub type Refusal =
   | no_parcel
   // More than one thing stands on the table.
   | several_parcels
+
+// Says what went wrong in a few words, for the station's operator or its log.
+export fn explain(refusal: Refusal) -> Str {
+  match refusal {
+    :bad_image => "the image's size or unit is wrong"
+    :bad_lens => "the lens figures are impossible"
+    :bad_settings => "a setting is out of range"
+    :no_table => "the table can't be found"
+    :cut_off => "something is cut off by the image's edge"
+    :no_parcel => "there's nothing on the table"
+    :several_parcels => "there's more than one thing on the table"
+  }
+}

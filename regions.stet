@@ -9,11 +9,11 @@ import ./surfaces { Sight }
 
 // Whether two pixels share a side or a corner. The end of a row also touches the start of the rows
 // near it, which only joins regions that are both on the edge already.
-spec fn touches(a: Int, b: Int, width: Int) -> Bool {
+pub spec fn touches(a: Int, b: Int, width: Int) -> Bool {
   (a - b).abs() == 1 or width - 1 <= (a - b).abs() <= width + 1
 }
 
-spec fn is_off_edge(pixel: Int, width: Int, size: Int) -> Bool {
+pub spec fn is_off_edge(pixel: Int, width: Int, size: Int) -> Bool {
   width > 0 and width <= pixel < size - width and 0 < pixel % width < width - 1
 }
 

@@ -11,6 +11,9 @@ pub type Sight =
   | clear
   // No reading, or a reflection that seems to be under the table. A parcel could be here.
   | unread
+  // Too low to tell from noise, but high enough to be suspect. These hold a parcel together if it's
+  // barely thick enough to see, so that a piece of it isn't measured as though it were the whole.
+  | faint
   // Above the table, but not part of any surface.
   | stray
   // Part of a surface above the table.
@@ -36,7 +39,7 @@ pub fn classify(frame: Frame, top: Tabletop, settings: Settings) -> List<Sight> 
 
   for start in 0..=sights.size - 3 * width by width {
     for pixel in start..start + width - 2 {
-      if sights[pixel] is :clear | :unread { continue }
+      if sights[pixel] is not (:stray | :solid) { continue }
       block = block_at(pixel, width)
       if are_raised(sights, block) and is_even_slope(frame, block, settings.noise) {
         for member in block { sights[member] = :solid }
@@ -54,7 +57,9 @@ fn first_sight(frame: Frame, top: Tabletop, settings: Settings, pixel: Size) -> 
   if depth >= settings.floor_depth { return :clear }
 
   height = top.height_of(frame.point(pixel))
-  if height > settings.noise { :stray } else if height < -settings.noise { :unread } else { :clear }
+  if height > settings.noise { return :stray }
+  if height > settings.noise * 2.0 / 3.0 { return :faint }
+  if height < -settings.noise { :unread } else { :clear }
 }
 
 fn are_raised(sights: [Sight], pixels: [Size]) -> Bool {

@@ -17,10 +17,13 @@ test "a parcel's top is solid to its corners, and the table is clear" {
 
 test "a surface is raised only if it's more than the noise above the table" {
   var photo = photograph([])
+  photo.paint(20, 30, 5, 5, 997)
   photo.paint(40, 30, 5, 5, 995)
   photo.paint(60, 30, 5, 5, 993)
   sights = sights_in(photo)
-  expect sights[at(42, 32)] == :clear and sights[at(62, 32)] == :solid
+  expect sights[at(22, 32)] == :clear
+    and sights[at(42, 32)] == :faint
+    and sights[at(62, 32)] == :solid
 }
 
 test "spikes and a fringe are stray, even on the parcel" {

@@ -1,7 +1,8 @@
 // Fits the table's plane.
 //
 // A large parcel can show more of itself than of the table, but one that can be measured doesn't
-// reach the image's rim. So the table is looked for on the rim, and only then fitted to all of it.
+// reach the image's rim. So the plane is fitted to the rim alone. A fit to the whole image would
+// also be pulled up by a wide, thin parcel.
 
 must only panic explicitly
 
@@ -38,9 +39,6 @@ fn micrometers(millimeters: F64, limit: Size) -> Int {
 // If only a third of the rim is table, all of the trials miss it about once in 80,000 images.
 const trials = 300
 
-// The last fit takes about this many pixels from each side of the image, at most.
-const samples_per_side = 128
-
 // The cosine of 45 degrees. A steeper plane is a wall, or a parcel's side.
 const min_uprightness = 0.7071
 
@@ -49,16 +47,16 @@ pub fn find_tabletop(frame: Frame, settings: Settings) -> Tabletop fails Refusal
   if 2 * frame.depths.count(depth => depth == 0) > frame.depths.size { fail :no_table }
 
   rim = rim_points(frame, settings)
-  guess = likeliest_plane(rim, settings.noise) else fail :no_table
-  on_rim = points_near(guess, rim, settings.noise / 2.0)
+  margin = settings.noise / 2.0  // Each of the rim's points is the mean of four readings.
+  guess = likeliest_plane(rim, margin) else fail :no_table
+  on_rim = rim.filter(point => guess.height_of(point).abs() <= margin)
   if 3 * on_rim.size < rim.size { fail :no_table }
 
-  rough = fit_plane(on_rim) else fail :no_table
-  top = fit_plane(points_near(rough, sample_points(frame), settings.noise)) else fail :no_table
+  top = fit_plane(on_rim) else fail :no_table
 
-  // Nothing lies under a table. If part of the rim does, this surface is the top of something that
-  // stands on the real one and fills most of the view.
-  if 100 * rim.count(point => top.height_of(point) < -settings.noise) > rim.size { fail :cut_off }
+  // Nothing lies under a table. If 2% of the rim does, this plane rests on something that stands on
+  // the real table and runs over the edge.
+  if 50 * rim.count(point => top.height_of(point) < -margin) > rim.size { fail :cut_off }
   top
 }
 
@@ -102,7 +100,7 @@ fn ends_of(
   ends
 }
 
-// The middle of the square at this pixel, which has half of one reading's noise.
+// The middle of the square at this pixel.
 fn surface_at(frame: Frame, settings: Settings, pixel: Size) -> Vec3<F64>? {
   require pixel + frame.width + 1 < frame.depths.size
 
@@ -114,7 +112,7 @@ fn surface_at(frame: Frame, settings: Settings, pixel: Size) -> Vec3<F64>? {
 
 // Tries planes through three points at a time (RANSAC), and keeps the one that the points lie
 // closest to. The seed is fixed, so an image always gets the same answer.
-fn likeliest_plane(points: [Vec3<F64>], noise: F64) -> Tabletop? {
+fn likeliest_plane(points: [Vec3<F64>], margin: F64) -> Tabletop? {
   if points.is_empty() { return none }
 
   var rng = random.new(1), best: Tabletop? = none, least = F64.infinity()
@@ -123,27 +121,11 @@ fn likeliest_plane(points: [Vec3<F64>], noise: F64) -> Tabletop? {
 
     // A miss costs the same however wide it is, so a parcel can't pull the plane toward itself.
     var cost = 0.0
-    for point in points { cost += min(plane.height_of(point).abs(), noise / 2.0) }
+    for point in points { cost += min(plane.height_of(point).abs(), margin) }
     if cost < least { (best, least) = (plane, cost) }
   }
 
   best
-}
-
-fn sample_points(frame: Frame) -> List<Vec3<F64>> {
-  var points = List<Vec3<F64>>()
-  for row in 0..frame.height() by frame.height().ceil_div(samples_per_side) {
-    for column in 0..frame.width by frame.width.ceil_div(samples_per_side) {
-      pixel = row * frame.width + column
-      if frame.depth(pixel) > 0.0 { points.push(frame.point(pixel)) }
-    }
-  }
-
-  points
-}
-
-fn points_near(plane: Tabletop, points: [Vec3<F64>], margin: F64) -> List<Vec3<F64>> {
-  points.filter(point => plane.height_of(point).abs() <= margin)
 }
 
 // Fits a plane by least squares, or returns none if the points don't fix one that could be a table.

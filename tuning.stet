@@ -3,11 +3,17 @@
 // Lengths are in millimeters. Start from `default_settings`, and change what you need.
 pub data Settings {
   // How far noise may put a reading from the true surface. Three standard deviations is about
-  // right. A parcel has to be thicker than this to be seen.
+  // right. Points must be higher than this to be accepted, and a parcel 1.5 times as thick.
   noise: F64 = 6.0,
+  // Anything that shows less than this area, in square millimeters, is a speck and is ignored.
+  min_area: F64 = 400.0,
   // Readings at this depth or more are the floor beside the table. Set it if the floor is in view.
   floor_depth: F64 = F64.infinity(),
 }
 
 // Settings that suit a camera with up to 2 mm of noise, whose view is filled by the table.
 export fn default_settings() -> Settings { Settings {} }
+
+pub fn Settings.are_valid(self) -> Bool {
+  @noise > 0.0 and @noise.is_finite() and @min_area >= 0.0 and @floor_depth > 0.0
+}

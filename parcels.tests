@@ -1,0 +1,178 @@
+import random
+import vectors { vec3 }
+import ./scenes { Block, Photo, columns, lens, photograph, rows, tub }
+
+const bank = [
+  Dimensions { length: 640, width: 380, height: 410 },
+  Dimensions { length: 640, width: 380, height: 80 },
+  Dimensions { length: 640, width: 380, height: 190 },
+]
+
+const shoebox = Block { length: 340.0, width: 210.0, height: 120.0, x: 40.0, degrees: 25.0 }
+
+// Measures a photo, and checks the answer as a caller could, from the pose and the mask.
+fn measured(photo: Photo, settings: Settings = Settings {}) -> Measurement {
+  answer = measure(photo.image(), lens, bank, 5, settings)
+  Measurement { dimensions, pose, .. } = answer
+  for pixel, depth in photo.depths {
+    if not answer.mask[pixel] { continue }
+    right = (F64(pixel % columns) - lens.center_x) / lens.focal_x
+    down = (F64(pixel / columns) - lens.center_y) / lens.focal_y
+    offset = vec3(right, down, 1.0).scale(F64(depth)) - pose.corner
+
+    // Points are taken to the nearest micrometer.
+    expect -0.001 <= offset.dot(pose.length_axis) <= F64(dimensions.length) + 0.001
+    expect -0.001 <= offset.dot(pose.width_axis) <= F64(dimensions.width) + 0.001
+    expect 0.0 < offset.dot(pose.height_axis) <= F64(dimensions.height) + 0.001
+  }
+
+  answer
+}
+
+// A side may come out short by a pixel at each end, or a little long from noise and rounding up.
+fn expect_size(answer: Measurement, length: F64, width: F64, height: F64, extra: F64 = 0.0) {
+  expect length - 18.0 <= F64(answer.dimensions.length) <= length + 6.0 + extra
+  expect width - 18.0 <= F64(answer.dimensions.width) <= width + 6.0 + extra
+  expect height <= F64(answer.dimensions.height) <= height + 4.0 + extra
+}
+
+test "a parcel's dimensions, mask and compartment, worked out by hand" {
+  var photo = photograph([])
+  photo.paint(40, 30, 41, 21, 900)
+  answer = measured(photo)
+
+  // At 900 mm, 40 columns are exactly 300 mm, and 20 rows are 145.2 mm.
+  expect answer.dimensions == Dimensions { length: 300, width: 146, height: 100 }
+  expect answer.mask == photo.depths.map(depth => depth == 900)
+  expect answer.compartment == 2
+}
+
+test "a rough photo of any block, at any angle, gives its size" (seed: u32) {
+  var rng = random.new(seed)
+  block = Block {
+    length: 250.0 + 100.0 * rng.float(),
+    width: 120.0 + 100.0 * rng.float(),
+    height: 15.0 + 200.0 * rng.float(),
+    x: 160.0 * rng.float() - 80.0,
+    degrees: 180.0 * rng.float(),
+  }
+
+  clean = photograph([block.solid()], 6.0 * rng.float() - 3.0)
+  var photo = copy clean
+  photo.roughen(seed)
+  answer = measured(photo)
+
+  // A wild reading that lands within the noise and two pixels of the parcel looks like part of it.
+  is_fooled = (columns * rows).any_below(
+    pixel => answer.mask[pixel] and (Int(photo.depths[pixel]) - clean.depths[pixel]).abs() > 2
+  )
+  expect_size(answer, block.length, block.width, block.height, if is_fooled { 23.0 } else { 0.0 })
+}
+
+test "the box stands on the table, however the camera is tilted" {
+  photo = photograph([Block { ..shoebox, y: 450.0 }.solid()], 25.0)
+  expect_size(measured(photo), 340.0, 210.0, 120.0)
+}
+
+test "a stack is measured by its widest and its highest parts" {
+  upper = Block { length: 60.0, width: 60.0, height: 250.0, x: 90.0 }
+  answer = measured(photograph([shoebox.solid(), upper.solid()]))
+  expect_size(answer, 340.0, 210.0, 250.0)
+  expect answer.compartment == 0
+}
+
+test "a tub is measured by its foot, and not by its top" {
+  photo = photograph([tub(200.0, 100.0, 300.0)])
+  answer = measured(photo)
+  expect answer.mask == photo.depths.map(depth => depth < 994)
+
+  // The side is seen at such a slant that each pixel covers 21 mm of the radius.
+  expect 358 <= answer.dimensions.width <= answer.dimensions.length <= 401
+  expect answer.dimensions.height == 300
+}
+
+test "stray points, crumbs and a strip of shiny tape change nothing" {
+  var photo = photograph([])
+  photo.paint(40, 30, 41, 21, 900)
+  photo.paint(81, 30, 1, 21, 950)  // A fringe.
+  photo.paint(50, 40, 1, 1, 400)   // A spike.
+  photo.paint(10, 10, 2, 2, 980)   // A crumb.
+  photo.paint(58, 30, 6, 21, 0)    // The tape.
+  answer = measured(photo)
+  expect answer.dimensions == Dimensions { length: 300, width: 146, height: 100 }
+  expect answer.mask == photo.depths.map(depth => depth == 900)
+}
+
+test "a parcel that no compartment holds is still measured" {
+  answer = measured(photograph([Block { length: 800.0, width: 500.0, height: 100.0 }.solid()]))
+  expect_size(answer, 800.0, 500.0, 100.0)
+  expect answer.compartment is none
+}
+
+test "a parcel that's over the edge is never measured, whatever its size" (seed: u32) {
+  var rng = random.new(seed), photo = photograph([])
+  (width, height) = (rng.between(4, columns), rng.between(4, rows))
+  var left = rng.below(columns - width + 1), top = rng.below(rows - height + 1)
+  match rng.below(4) {
+    0 => left = 0
+    1 => left = columns - width
+    2 => top = 0
+    else => top = rows - height
+  }
+
+  photo.paint(left, top, width, height, u16(1000 - (rng.choice([7, 9, 12, 20, 300]) else 0)))
+  photo.roughen(seed)
+  expect measured(photo) fails :cut_off | :no_table | :no_parcel
+}
+
+// Each of these was once measured in part, because it tipped the plane or showed only in patches.
+test "nor is a sheet over the edge that's barely thicker than the noise" {
+  (seed, left, top, width, height, depth) = each(
+    (26_226, 11, 49, 115, 47, 993),
+    (8725, 1, 32, 126, 64, 993),
+    (15_386, 6, 1, 122, 93, 993),
+    (169_126, 1, 0, 124, 94, 993),
+    (157_156, 62, 69, 66, 4, 994),
+  )
+
+  var photo = photograph([])
+  photo.paint(left, top, width, height, u16(depth))
+  photo.roughen(u32(seed))
+  expect measured(photo) fails :cut_off | :no_parcel
+}
+
+test "an envelope is measured whole if it's well above the noise" {
+  var photo = photograph([])
+  photo.paint(40, 30, 41, 21, 992)
+  expect measured(photo) fails :no_parcel
+  photo.paint(40, 30, 41, 21, 990)
+  expect measured(photo).dimensions == Dimensions { length: 330, width: 160, height: 10 }
+}
+
+test "a parcel is measured until it reaches the outermost pixel" {
+  var photo = photograph([])
+  photo.paint(1, 1, 41, 21, 900)
+  expect measured(photo).dimensions == Dimensions { length: 300, width: 146, height: 100 }
+  photo.paint(0, 10, 1, 1, 900)
+  expect measured(photo) fails :cut_off
+}
+
+test "an empty table, and two parcels" {
+  var photo = photograph([])
+  photo.roughen(1)
+  expect measured(photo) fails :no_parcel
+
+  other = Block { length: 80.0, width: 50.0, height: 30.0, x: -350.0 }
+  expect measured(photograph([shoebox.solid(), other.solid()])) fails :several_parcels
+}
+
+test "impossible settings are refused" {
+  photo = photograph([shoebox.solid()])
+  for bad in [-1.0, F64.nan()] {
+    expect measured(photo, Settings { noise: bad }) fails :bad_settings
+    expect measured(photo, Settings { min_area: bad }) fails :bad_settings
+    expect measured(photo, Settings { floor_depth: bad }) fails :bad_settings
+  }
+
+  expect measured(photo, Settings { noise: each(0.0, F64.infinity()) }) fails :bad_settings
+}
