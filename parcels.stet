@@ -8,6 +8,7 @@ import ./lockers { Dimensions, choose_compartment, is_best_choice }
 import ./poses { Pose, pose_of }
 import ./refusals { Refusal }
 import ./regions { is_island, is_off_edge, isolate }
+import ./shadows { has_blind_spot }
 import ./surfaces { Sight, classify }
 import ./tabletops { Tabletop, find_tabletop }
 import ./tuning { Settings }
@@ -45,19 +46,19 @@ export fn measure(
   if not settings.are_valid() { fail :bad_settings }
   frame = Frame.new(image, lens)
   top = find_tabletop(frame, settings)
-  Parcel { box, mask, .. } = find_parcel(frame, top, settings)
+  Parcel { box, mask, pose, .. } = find_parcel(frame, top, settings)
 
   Measurement {
     dimensions: box.dimensions,
     compartment: choose_compartment(box.dimensions, compartments, clearance),
     mask,
-    pose: pose_of(box, top),
+    pose,
   }
 }
 
 // The region has the parcel's faint, stray and unread pixels too, and the mask has just its solid
 // ones.
-data Parcel { region: List<Size>, mask: List<Bool>, box: UprightBox }
+data Parcel { region: List<Size>, mask: List<Bool>, box: UprightBox, pose: Pose }
 
 fn find_parcel(frame: Frame, top: Tabletop, settings: Settings) -> Parcel fails Refusal {
   claim if succeeds {
@@ -80,7 +81,12 @@ fn find_parcel(frame: Frame, top: Tabletop, settings: Settings) -> Parcel fails 
   if accepted.is_empty() { panic("an object has solid pixels") }
 
   box = fit_box(accepted.map(pixel => top.locate(frame.point(pixel))))
-  Parcel { region, mask: mask_of(accepted, sights.size), box }
+  pose = pose_of(box, top)
+  if has_blind_spot(region, sights, frame, pose, box.dimensions, settings.max_shadow) {
+    fail :unreadable
+  }
+
+  Parcel { region, mask: mask_of(accepted, sights.size), box, pose }
 }
 
 // Only what's well above the noise counts toward the area. A sheet that's just at that level shows

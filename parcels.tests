@@ -103,6 +103,35 @@ test "stray points, crumbs and a strip of shiny tape change nothing" {
   expect answer.mask == photo.depths.map(depth => depth == 900)
 }
 
+test "a shadow beside a parcel is allowed, but a black end isn't measured short" {
+  var photo = photograph([])
+  photo.paint(40, 30, 41, 21, 900)
+  photo.paint(81, 30, 4, 21, 0)    // This reaches 30 mm past the parcel's top.
+  photo.paint(100, 70, 15, 15, 0)  // Glare elsewhere on the table doesn't matter.
+  expect measured(photo, Settings { max_shadow: 30.1 }).dimensions.length == 300
+  expect measured(photo, Settings { max_shadow: 29.9 }) fails :unreadable
+}
+
+test "a label on a black parcel isn't measured as the parcel" {
+  var photo = photograph([])
+  photo.paint(40, 30, 41, 21, 0)
+  expect measured(photo) fails :no_parcel
+
+  // Whichever side of the label the black part is on.
+  (left, top, width, height) =
+    each((40, 30, 20, 21), (61, 30, 20, 21), (40, 30, 41, 9), (40, 42, 41, 9))
+  photo.paint(left, top, width, height, 900)
+  expect measured(photo) fails :unreadable
+}
+
+test "glare in the middle of a parcel doesn't matter" {
+  var photo = photograph([])
+  photo.paint(40, 30, 41, 21, 900)
+  photo.paint(43, 33, 35, 15, 0)
+  answer = measured(photo, Settings { max_shadow: 0.0 })
+  expect answer.dimensions == Dimensions { length: 300, width: 146, height: 100 }
+}
+
 test "a parcel that no compartment holds is still measured" {
   answer = measured(photograph([Block { length: 800.0, width: 500.0, height: 100.0 }.solid()]))
   expect_size(answer, 800.0, 500.0, 100.0)
@@ -171,6 +200,7 @@ test "impossible settings are refused" {
   for bad in [-1.0, F64.nan()] {
     expect measured(photo, Settings { noise: bad }) fails :bad_settings
     expect measured(photo, Settings { min_area: bad }) fails :bad_settings
+    expect measured(photo, Settings { max_shadow: bad }) fails :bad_settings
     expect measured(photo, Settings { floor_depth: bad }) fails :bad_settings
   }
 

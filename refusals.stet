@@ -16,6 +16,9 @@ pub type Refusal =
   | no_parcel
   // More than one thing stands on the table.
   | several_parcels
+  // Part of the parcel may give no readings, since a blank patch beside it is too wide for a
+  // shadow.
+  | unreadable
 
 // Says what went wrong in a few words, for the station's operator or its log.
 export fn explain(refusal: Refusal) -> Str {
@@ -27,5 +30,6 @@ export fn explain(refusal: Refusal) -> Str {
     :cut_off => "something is cut off by the image's edge"
     :no_parcel => "there's nothing on the table"
     :several_parcels => "there's more than one thing on the table"
+    :unreadable => "part of the parcel can't be seen"
   }
 }

@@ -7,6 +7,9 @@ pub data Settings {
   noise: F64 = 6.0,
   // Anything that shows less than this area, in square millimeters, is a speck and is ignored.
   min_area: F64 = 400.0,
+  // How far the camera's own shadow may reach beyond a parcel. A wider patch with no readings could
+  // be more of the parcel, so it's refused.
+  max_shadow: F64 = 30.0,
   // Readings at this depth or more are the floor beside the table. Set it if the floor is in view.
   floor_depth: F64 = F64.infinity(),
 }
@@ -15,5 +18,9 @@ pub data Settings {
 export fn default_settings() -> Settings { Settings {} }
 
 pub fn Settings.are_valid(self) -> Bool {
-  @noise > 0.0 and @noise.is_finite() and @min_area >= 0.0 and @floor_depth > 0.0
+  @noise > 0.0
+    and @noise.is_finite()
+    and @min_area >= 0.0
+    and @max_shadow >= 0.0
+    and @floor_depth > 0.0
 }
