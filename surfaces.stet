@@ -74,9 +74,14 @@ fn block_at(pixel: Size, width: Size) -> [Size; 9] {
   [pixel, pixel + 1, pixel + 2, middle, middle + 1, middle + 2, bottom, bottom + 1, bottom + 2]
 }
 
-// Whether each of the block's rows and columns is nearly straight, however steep it is. This keeps
+// Whether the block is steep, and each of its rows and columns is nearly straight. This keeps
 // the sides of a tub or a sack, which reach farther out than its top does.
 fn is_even_slope(frame: Frame, block: [Size; 9], noise: F64) -> Bool {
+  // Level squares cover the gentle slopes, and are stricter about spikes.
+  across = frame.depth(block[3]) - frame.depth(block[5])
+  down = frame.depth(block[1]) - frame.depth(block[7])
+  if across.abs() + down.abs() <= 2.0 * noise { return false }
+
   (3).all_below(line => {
     is_straight(frame, block[3 * line], block[3 * line + 1], block[3 * line + 2], noise)
       and is_straight(frame, block[line], block[line + 3], block[line + 6], noise)

@@ -1,3 +1,4 @@
+import ./frames { Lens }
 import ./scenes { Block, Photo, columns, photograph, tub }
 import ./tabletops { find_tabletop }
 
@@ -34,6 +35,16 @@ test "spikes and a fringe are stray, even on the parcel" {
   photo.paint(60, 30, 1, 10, 950)
   expect sights_in(photo).map(sight => sight is :stray)
     == photo.depths.map(depth => depth is 700 | 950)
+}
+
+test "a low spike on a flat top doesn't pass for a slope" {
+  var photo = photograph([])
+  photo.paint(40, 30, 20, 10, 900)
+  photo.paint(45, 35, 1, 1, 892)
+
+  // With this lens a pixel is under a millimeter wide, so no level square has room for the spike.
+  frame = Frame.new(photo.image(), Lens { ..scenes.lens, focal_x: 1200.0, focal_y: 1200.0 })
+  expect classify(frame, find_tabletop(frame, Settings {}), Settings {})[at(45, 35)] == :stray
 }
 
 test "a steep side is solid" {
