@@ -1,0 +1,63 @@
+#include "camera.h"
+
+#include <math.h>
+#include <stdlib.h>
+
+static const double ALTITUDE = 1200, TILT = 5 * M_PI / 180;
+enum { STEPS_PER_MILLIMETER = 4 };
+
+// Narrows the depths between which a ray is inside the carton, by one pair of its faces.
+static void clip(double start, double rate, double low, double high, double *enters, double *leaves) {
+  double at_low = (low - start) / rate, at_high = (high - start) / rate;
+  *enters = fmax(*enters, fmin(at_low, at_high));
+  *leaves = fmin(*leaves, fmax(at_low, at_high));
+}
+
+static double depth_at(parcels_Lens lens, Carton carton, double column, double row) {
+  double x = (column - lens.center_x) / lens.focal_x, down = (row - lens.center_y) / lens.focal_y;
+  double y = sin(TILT) - down * cos(TILT), z = -cos(TILT) - down * sin(TILT);
+  double c = cos(carton.degrees * M_PI / 180), s = sin(carton.degrees * M_PI / 180);
+
+  double enters = 0, leaves = INFINITY;
+  clip(-carton.x * c - carton.y * s, x * c + y * s, -carton.length / 2, carton.length / 2, &enters, &leaves);
+  clip(carton.x * s - carton.y * c, y * c - x * s, -carton.width / 2, carton.width / 2, &enters, &leaves);
+  clip(ALTITUDE, z, 0, carton.height, &enters, &leaves);
+  return enters <= leaves ? enters : ALTITUDE / -z;
+}
+
+// From 0 up to 1, and the same on every machine.
+static double next_random(uint64_t *state) {
+  *state = *state * 6364136223846793005u + 1442695040888963407u;
+  return (double)(*state >> 11) / 0x1p53;
+}
+
+Shot take_shot(uint32_t width, uint32_t height, Carton carton, bool is_rough) {
+  parcels_Lens lens = {
+      .focal_x = 0.9 * width, .focal_y = 0.9 * width, .center_x = width / 2.0, .center_y = height / 2.0};
+  size_t size = (size_t)width * height;
+  uint16_t *depths = malloc(size * sizeof *depths);
+  if (!depths) abort();
+
+  uint64_t state = 1;
+  for (size_t pixel = 0; pixel < size; pixel++) {
+    double column = pixel % width, row = pixel / width;
+    double depth = depth_at(lens, carton, column, row);
+    if (is_rough) {
+      // A pixel on an edge sees some of each surface, and reads somewhere between them.
+      double beside = depth_at(lens, carton, column + 1, row);
+      if (fabs(beside - depth) > 30) depth += (beside - depth) * next_random(&state);
+
+      double luck = next_random(&state);
+      if (luck < 0.02) depth = 0;
+      else if (luck < 0.022) depth = 300 + 2000 * next_random(&state);
+      else depth += 4 * next_random(&state) - 2;
+    }
+    depths[pixel] = (uint16_t)lround(depth * STEPS_PER_MILLIMETER);
+  }
+
+  parcels_DepthImage image = {
+      .width = width, .height = height, .depths = {depths, size}, .micrometers_per_step = 1000 / STEPS_PER_MILLIMETER};
+  return (Shot){image, lens};
+}
+
+void free_shot(Shot *shot) { free((void *)shot->image.depths.data); }

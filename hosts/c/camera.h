@@ -1,0 +1,23 @@
+// A pretend depth camera, 1.2 m above a table and tipped by 5 degrees. A real station would call
+// its camera's own library here.
+#ifndef CAMERA_H
+#define CAMERA_H
+
+#include <stdbool.h>
+#include "parcels.h"
+
+// A carton on the table, in millimeters from the spot below the camera.
+typedef struct {
+  double length, width, height, x, y, degrees;
+} Carton;
+
+typedef struct {
+  parcels_DepthImage image;
+  parcels_Lens lens;
+} Shot;
+
+// A rough shot has up to 2 mm of noise, lost and wild readings, and a fringe at the carton's edges.
+Shot take_shot(uint32_t width, uint32_t height, Carton carton, bool is_rough);
+void free_shot(Shot *shot);
+
+#endif
