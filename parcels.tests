@@ -206,3 +206,63 @@ test "impossible settings are refused" {
 
   expect measured(photo, Settings { noise: each(0.0, F64.infinity()) }) fails :bad_settings
 }
+
+test "a parcel may hang over the table's side, if the floor's depth is given" {
+  var photo = photograph([])
+  photo.paint(0, 0, 45, rows, 1800)
+  photo.paint(40, 30, 41, 21, 900)
+  expect measured(photo) fails :cut_off
+  answer = measured(photo, Settings { floor_depth: 1400.0 })
+  expect answer.dimensions == Dimensions { length: 300, width: 146, height: 100 }
+}
+
+test "the widest lens and the farthest readings stay within reach" {
+  var photo = Photo { depths: List.filled(columns * rows, 65_535) }
+  photo.paint(2, 2, columns - 4, rows - 4, 61_439)
+  wide = Lens { focal_x: 16.0, focal_y: 12.0, center_x: 64.0, center_y: 48.0 }
+
+  // 123 columns and 91 rows, at 61,439 mm.
+  expect measure(photo.image(), wide, bank, 5, Settings {}).dimensions
+    == Dimensions { length: 472_313, width: 465_913, height: 4096 }
+}
+
+// Either a refusal or a measurement will do, so long as it isn't a panic.
+fn expect_an_answer(image: DepthImage, any_lens: Lens, settings: Settings) {
+  answer = measure(image, any_lens, bank, 5, settings) catch _ { return }
+  expect answer.mask.size == image.depths.size and answer.mask.has(true)
+}
+
+test "no lens or setting causes a panic" (any_lens: Lens, settings: Settings, unit: u16) {
+  var photo = photograph([shoebox.solid()])
+  photo.roughen(unit)
+  image = DepthImage { ..photo.image(), micrometers_per_step: 1 + unit % 1000 }
+  expect_an_answer(image, any_lens, Settings {})
+  expect_an_answer(image, Lens { ..lens, focal_x: any_lens.focal_x }, Settings {})
+  expect_an_answer(image, lens, settings)
+  expect_an_answer(image, lens, Settings { noise: settings.noise, min_area: 0.0 })
+}
+
+test "nor does a tiny image, whatever is in it" (seed: u32, table_depth: u16, other_depth: u16) {
+  var rng = random.new(seed)
+  tiny = Lens { focal_x: 3.0, focal_y: 3.0, center_x: 4.0, center_y: 4.0 }
+  for width in 1..10 {
+    for height in 1..10 {
+      // One patch, and one reading anywhere.
+      var depths = List.filled(width * height, table_depth)
+      (left, top) = (rng.below(width), rng.below(height))
+      for row in top..min(top + 2, height) {
+        for column in left..min(left + 2, width) { depths[row * width + column] = other_depth }
+      }
+
+      depths[rng.below(depths.size)] = u16(rng.below(65_536))
+      image = DepthImage {
+        width: u32(width),
+        height: u32(height),
+        depths,
+        micrometers_per_step: 1000,
+      }
+
+      expect_an_answer(image, tiny, Settings { min_area: 0.0 })
+    }
+  }
+}
