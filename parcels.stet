@@ -2,7 +2,7 @@
 
 must only panic explicitly
 
-import ./boxes { UprightBox, encloses, fit_box }
+import ./boxes { UprightBox, encloses, fit_box, is_snug }
 import ./frames { DepthImage, Frame, Lens }
 import ./lockers { Dimensions, choose_compartment, is_best_choice }
 import ./poses { Pose, pose_of }
@@ -36,6 +36,13 @@ export fn measure(
     is_best_choice(result.compartment, result.dimensions, compartments, clearance)
   }
 
+  // The harm: a measurement of something that reaches the image's edge.
+  claim if succeeds {
+    result.mask.size == image.depths.size and every pixel in 0..result.mask.size {
+      if result.mask[pixel] { is_off_edge(pixel, image.width, image.depths.size) }
+    }
+  }
+
   // The caller gets the box and the mask that `find_parcel` makes its claims about.
   claim if succeeds {
     seen = Frame.new(image, lens)
@@ -65,6 +72,12 @@ fn find_parcel(frame: Frame, top: Tabletop, settings: Settings) -> Parcel fails 
     result.mask.size == frame.depths.size and every pixel in 0..result.mask.size {
       if result.mask[pixel] { encloses(result.box, top.locate(frame.point(pixel))) }
     }
+  }
+
+  // Rounding up goes no further than the masked points need.
+  claim if succeeds {
+    masked = result.region.filter(pixel => result.mask[pixel])
+    is_snug(result.box, masked.map(pixel => top.locate(frame.point(pixel))))
   }
 
   // No solid pixel of the parcel is left out, and the table or the floor is seen all around it.
