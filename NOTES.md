@@ -9,6 +9,10 @@
   distortion first, and its distances are along the camera's axis, as most depth cameras give them.
 - **What if more than one thing is on the table?** Nothing is measured, since a guess could book a
   compartment for the wrong one.
+- **May the floor be in view?** Only if the station gives `floor_depth`. One image can't tell a table
+  above a floor from a large parcel on a table. Without that setting, a table that runs out of the
+  image is refused as cut off, and one with floor all around it is measured as part of the parcel.
+  Likewise a parcel that covers 98% of the image's rim is taken for the table.
 
 ## Rules that must always hold
 1. No point that's accepted as the parcel's lies outside its box.
@@ -19,3 +23,22 @@
 5. A parcel that's cut off by the image's edge gets no measurement.
 6. The table and stray points are never measured as part of the parcel.
 7. A bad image or a bad figure gets a refusal, and doesn't bring the station down.
+
+## Other rules
+- The smallest rectangle is the one with the least area. Of two equals, it's the shorter.
+- The table has to face the camera to within 45 degrees, and make up a third of the image's rim. At
+  least half of the image has to have readings. Otherwise there's `no_table`.
+- If over 2% of the rim lies more than half of `noise` below the table's plane, the image is refused
+  as `cut_off`. A warped image, or a `noise` that's set too low, can cause that too.
+- A point is accepted if it's more than `noise` above the table, and belongs to a two-by-two square
+  of such pixels whose depths agree to within `noise` and two pixels' width, or to a steep, even
+  three-by-three slope. So a part that's only one pixel wide, such as a wire, isn't measured.
+- Things that touch in the image are one parcel, and so are things joined by unread pixels.
+- A patch with no readings that reaches the image's edge counts as the edge.
+- Anything larger than a speck at the edge, such as a hand, gives `cut_off`, even if a whole parcel
+  is in view too.
+- A reading from under the table counts as no reading, unless it's the floor.
+- A parcel is `unreadable` if a patch with no readings, joined to it, lies more than `max_shadow`
+  outside its box. A patch within the box's outline is taken for glare, so a black part that sticks
+  up from the top isn't measured. A parcel that gives no readings at all is `no_parcel`.
+- The same image and figures always give the same answer.
