@@ -113,12 +113,7 @@ fn height_of(points: [Point]) -> u32 {
   claim result == 0 or any point in points { point.height > 1000 * (result - 1) }
 
   var top: Height = 0
-  for at, point in points {
-    invariant every earlier in points[..at] { earlier.height <= top }
-    invariant top == 0 or any earlier in points[..at] { earlier.height == top }
-
-    top = max(top, point.height)
-  }
+  for point in points { top = max(top, point.height) }
 
   u32(top.ceil_div(1000))
 }

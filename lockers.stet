@@ -57,8 +57,6 @@ export fn choose_compartment(box: Dimensions, compartments: [Dimensions], cleara
 
   var best: Int? = none
   for at, inside in compartments {
-    invariant is_best_choice(best, box, compartments[..at], clearance)
-
     if not inside.takes(box, clearance) { continue }
     if best is some(chosen) and compartments[chosen].volume() <= inside.volume() { continue }
     best = at

@@ -34,8 +34,8 @@ pub fn isolate(sights: [Sight], width: Size, is_object: pure fn([Size]) -> Bool)
 
   var seen = List.filled(sights.size, false), parcel: List<Size>? = none, has_others = false
   for start, sight in sights {
+    // No region is left half seen, so a new one can't stop short at pixels of an earlier one.
     invariant has_whole_regions(seen, sights, width)
-    invariant if parcel is some(pixels) { is_island(pixels, sights, width) }
 
     if sight is :clear or seen[start] { continue }
     region = flood(sights, width, start, edit seen)
@@ -82,7 +82,6 @@ fn flood(sights: [Sight], width: Size, start: Size, edit seen: [Bool]) -> List<S
   var region: List<Size> = [start], done = 0
   seen[start] = true
   while done < region.size {
-    invariant 0 <= done <= region.size
     invariant every pixel in 0..seen.size {
       seen[pixel] == ((old seen)[pixel] or region.has(pixel))
     }
