@@ -103,6 +103,16 @@ test "stray points, crumbs and a strip of shiny tape change nothing" {
   expect answer.mask == photo.depths.map(depth => depth == 900)
 }
 
+test "min_area says what is a speck, to the square millimeter" {
+  // At 900 mm a pixel covers 54.4 square millimeters, so these show 217.7 and 46,869.0.
+  var photo = photograph([])
+  photo.paint(10, 10, 2, 2, 900)
+  photo.paint(40, 30, 41, 21, 900)
+  expect measured(photo, Settings { min_area: 217.0 }) fails :several_parcels
+  expect measured(photo, Settings { min_area: each(218.0, 46_868.0) }).dimensions.length == 300
+  expect measured(photo, Settings { min_area: 46_870.0 }) fails :no_parcel
+}
+
 test "a shadow beside a parcel is allowed, but a black end isn't measured short" {
   var photo = photograph([])
   photo.paint(40, 30, 41, 21, 900)
@@ -176,6 +186,16 @@ test "an envelope is measured whole if it's well above the noise" {
   expect measured(photo) fails :no_parcel
   photo.paint(40, 30, 41, 21, 990)
   expect measured(photo).dimensions == Dimensions { length: 330, width: 160, height: 10 }
+}
+
+test "how thick it has to be goes by the noise setting" {
+  var photo = photograph([])
+  photo.paint(40, 30, 41, 21, 996)
+  expect measured(photo, Settings { noise: 2.6 }).mask == photo.depths.map(depth => depth == 996)
+  expect measured(photo, Settings { noise: 2.7 }) fails :no_parcel
+  photo.paint(40, 30, 41, 21, 970)
+  expect measured(photo, Settings { noise: 19.9 }).mask == photo.depths.map(depth => depth == 970)
+  expect measured(photo, Settings { noise: 20.1 }) fails :no_parcel
 }
 
 test "a parcel is measured until it reaches the outermost pixel" {

@@ -1,0 +1,15 @@
+// An operator acts on these words, so each has to go with its own reason.
+test explain {
+  :bad_image       => "the image's size or unit is wrong"
+  :bad_lens        => "the lens figures are impossible"
+  :bad_settings    => "a setting is out of range"
+  :no_table        => "the table can't be found"
+  :cut_off         => "something is cut off by the image's edge"
+  :no_parcel       => "there's nothing on the table"
+  :several_parcels => "there's more than one thing on the table"
+  :unreadable      => "part of the parcel can't be seen"
+}
+
+test "no two refusals are explained alike" {
+  expect Set.of(Refusal.all.map(refusal => explain(refusal))).size == Refusal.all.size
+}
