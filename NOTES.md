@@ -33,6 +33,7 @@
 - A point is accepted if it's more than `noise` above the table, and belongs to a two-by-two square
   of such pixels whose depths agree to within `noise` and two pixels' width, or to a steep, even
   three-by-three slope. So a part that's only one pixel wide, such as a wire, isn't measured.
+- A point that's beside a pixel of the table has to be over 1.5 times `noise` high to be accepted.
 - Things that touch in the image are one parcel, and so are things joined by unread pixels.
 - A patch with no readings that reaches the image's edge counts as the edge.
 - Anything larger than a speck at the edge, such as a hand, gives `cut_off`, even if a whole parcel

@@ -114,7 +114,7 @@ fn is_object(
   var area = 0.0
   for pixel in region {
     if sights.get(pixel) is not some(:solid) { continue }
-    if top.height_of(frame.point(pixel)) <= 1.5 * settings.noise { continue }
+    if top.height_of(frame.point(pixel)) <= settings.sure_height() { continue }
     area += frame.area(pixel)
     if area >= settings.min_area { return true }
   }

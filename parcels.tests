@@ -84,7 +84,9 @@ test "a stack is measured by its widest and its highest parts" {
 test "a tub is measured by its foot, and not by its top" {
   photo = photograph([tub(200.0, 100.0, 300.0)])
   answer = measured(photo)
-  expect answer.mask == photo.depths.map(depth => depth < 994)
+
+  // The side is so steep that each reading of 9 mm or less is beside the table, and so is in doubt.
+  expect answer.mask == photo.depths.map(depth => depth < 991)
 
   // The side is seen at such a slant that each pixel covers 21 mm of the radius.
   expect 358 <= answer.dimensions.width <= answer.dimensions.length <= 401

@@ -47,7 +47,28 @@ pub fn classify(frame: Frame, top: Tabletop, settings: Settings) -> List<Sight> 
     }
   }
 
+  // Noise lifts one of the table's readings in 700 over the limit, and beside a parcel that one can
+  // complete a square or a slope. So the parcel's outline has to be well above the noise.
+  for pixel in width + 1..sights.size - width - 1 {
+    if sights[pixel] is not :solid or not borders_clear(sights, pixel, width) { continue }
+    if top.height_of(frame.point(pixel)) <= settings.sure_height() { sights[pixel] = :faint }
+  }
+
   sights
+}
+
+fn borders_clear(sights: [Sight], pixel: Size, width: Size) -> Bool {
+  require width < pixel < sights.size - width - 1
+
+  has_clear_near(sights, pixel - width)
+    or has_clear_near(sights, pixel)
+    or has_clear_near(sights, pixel + width)
+}
+
+fn has_clear_near(sights: [Sight], pixel: Size) -> Bool {
+  require 0 < pixel < sights.size - 1
+
+  sights[pixel - 1] is :clear or sights[pixel] is :clear or sights[pixel + 1] is :clear
 }
 
 // Whatever is raised counts as stray until a surface is found for it.

@@ -27,6 +27,25 @@ test "a surface is raised only if it's more than the noise above the table" {
     and sights[at(62, 32)] == :solid
 }
 
+test "a table reading that noise lifts beside a parcel isn't solid, unless it's well above it" {
+  // The reading completes a level square, in a notch at one of an envelope's corners.
+  (column, row) = each((40, 30), (59, 30), (40, 39), (59, 39))
+  var photo = photograph([])
+  photo.paint(40, 30, 20, 10, 985)
+  photo.paint(column, row, 1, 1, 992)
+  expect sights_in(photo)[at(column, row)] == :faint
+  photo.paint(column, row, 1, 1, 990)
+  expect sights_in(photo)[at(column, row)] == :solid
+}
+
+test "just the outline of a low surface is in doubt" {
+  var photo = photograph([])
+  photo.paint(40, 30, 5, 5, 992)
+  sights = sights_in(photo)
+  expect sights[at(44, 32)] == :faint and sights[at(42, 34)] == :faint
+  expect sights[at(43, 32)] == :solid and sights[at(42, 33)] == :solid
+}
+
 test "spikes and a fringe are stray, even on the parcel" {
   var photo = photograph([])
   photo.paint(40, 30, 20, 10, 900)

@@ -13,9 +13,9 @@ static void clip(double start, double rate, double low, double high, double *ent
   *leaves = fmin(*leaves, fmax(at_low, at_high));
 }
 
-static double depth_at(parcels_Lens lens, Carton carton, double column, double row) {
+static double depth_at(parcels_Lens lens, double tilt, Carton carton, double column, double row) {
   double x = (column - lens.center_x) / lens.focal_x, down = (row - lens.center_y) / lens.focal_y;
-  double y = sin(TILT) - down * cos(TILT), z = -cos(TILT) - down * sin(TILT);
+  double y = sin(tilt) - down * cos(tilt), z = -cos(tilt) - down * sin(tilt);
   double c = cos(carton.degrees * M_PI / 180), s = sin(carton.degrees * M_PI / 180);
 
   double enters = 0, leaves = INFINITY;
@@ -41,10 +41,10 @@ Shot take_shot(uint32_t width, uint32_t height, Carton carton, bool is_rough) {
   uint64_t state = 1;
   for (size_t pixel = 0; pixel < size; pixel++) {
     double column = pixel % width, row = pixel / width;
-    double depth = depth_at(lens, carton, column, row);
+    double depth = depth_at(lens, TILT, carton, column, row);
     if (is_rough) {
       // A pixel on an edge sees some of each surface, and reads somewhere between them.
-      double beside = depth_at(lens, carton, column + 1, row);
+      double beside = depth_at(lens, TILT, carton, column + 1, row);
       if (fabs(beside - depth) > 30) depth += (beside - depth) * next_random(&state);
 
       double luck = next_random(&state);
@@ -58,6 +58,35 @@ Shot take_shot(uint32_t width, uint32_t height, Carton carton, bool is_rough) {
   parcels_DepthImage image = {
       .width = width, .height = height, .depths = {depths, size}, .micrometers_per_step = 1000 / STEPS_PER_MILLIMETER};
   return (Shot){image, lens};
+}
+
+Shot take_overhead_shot(const Carton *cartons, size_t count) {
+  enum { WIDTH = 640, HEIGHT = 480, SIZE = WIDTH * HEIGHT };
+  parcels_Lens lens = {.focal_x = 576, .focal_y = 576, .center_x = WIDTH / 2, .center_y = HEIGHT / 2};
+  uint16_t *depths = malloc(SIZE * sizeof *depths);
+  if (!depths) abort();
+
+  for (size_t pixel = 0; pixel < SIZE; pixel++) {
+    double depth = ALTITUDE;
+    for (size_t i = 0; i < count; i++) depth = fmin(depth, depth_at(lens, 0, cartons[i], pixel % WIDTH, pixel / WIDTH));
+    depths[pixel] = (uint16_t)lround(depth);
+  }
+
+  return (Shot){{.width = WIDTH, .height = HEIGHT, .depths = {depths, SIZE}, .micrometers_per_step = 1000}, lens};
+}
+
+Shot with_gaussian_noise(Shot shot, double sigma, uint64_t seed) {
+  uint16_t *depths = malloc(shot.image.depths.size * sizeof *depths);
+  if (!depths) abort();
+
+  double steps = sigma * 1000 / shot.image.micrometers_per_step;
+  for (size_t pixel = 0; pixel < shot.image.depths.size; pixel++) {
+    double radius = sqrt(-2 * log(1 - next_random(&seed))), angle = 2 * M_PI * next_random(&seed);
+    depths[pixel] = (uint16_t)lround(shot.image.depths.data[pixel] + steps * radius * cos(angle));
+  }
+
+  shot.image.depths.data = depths;
+  return shot;
 }
 
 void free_shot(Shot *shot) { free((void *)shot->image.depths.data); }

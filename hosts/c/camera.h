@@ -18,6 +18,13 @@ typedef struct {
 
 // A rough shot has up to 2 mm of noise, lost and wild readings, and a fringe at the carton's edges.
 Shot take_shot(uint32_t width, uint32_t height, Carton carton, bool is_rough);
+
+// Looks straight down at several cartons, with no noise. It's 640 x 480, in whole millimeters.
+Shot take_overhead_shot(const Carton *cartons, size_t count);
+
+// Returns a new shot, with noise whose standard deviation is `sigma` millimeters.
+Shot with_gaussian_noise(Shot shot, double sigma, uint64_t seed);
+
 void free_shot(Shot *shot);
 
 #endif

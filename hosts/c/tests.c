@@ -69,6 +69,24 @@ static void test_every_angle(void) {
   }
 }
 
+// Gaussian noise has no limit, so hundreds of the table's readings in each image are over `noise`.
+static void test_table_stays_out_of_mask(Carton carton, int images) {
+  Shot clean = take_overhead_shot(&carton, 1);
+  for (int seed = 0; seed < images; seed++) {
+    Shot shot = with_gaussian_noise(clean, 2, seed);
+    parcels_MeasurementOrRefusal answer = measure(shot);
+    EXPECT(answer.kind == parcels_MeasurementOrRefusal_ok);
+    EXPECT(fabs(answer.ok.dimensions.length - carton.length) <= 4);
+    EXPECT(fabs(answer.ok.dimensions.width - carton.width) <= 4);
+    for (size_t pixel = 0; pixel < answer.ok.mask.size; pixel++) {
+      if (answer.ok.mask.data[pixel]) EXPECT(clean.image.depths.data[pixel] < 1200);
+    }
+    parcels_drop_Measurement(&answer.ok);
+    free_shot(&shot);
+  }
+  free_shot(&clean);
+}
+
 static void test_refusals(void) {
   Shot cut_off = take_shot(640, 480, (Carton){.length = 340, .width = 210, .height = 120, .x = 550}, true);
   EXPECT(is_refused(measure(cut_off), parcels_Refusal_cut_off));
@@ -117,6 +135,8 @@ static void test_large(uint32_t width, uint32_t height) {
 
 int main(void) {
   test_every_angle();
+  test_table_stays_out_of_mask((Carton){.length = 340, .width = 210, .height = 120, .x = 150, .y = 200, .degrees = 25}, 200);
+  test_table_stays_out_of_mask((Carton){.length = 340, .width = 210, .height = 10, .degrees = 25}, 50);
   test_refusals();
   test_threads();
   test_large(640, 480);
