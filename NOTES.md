@@ -42,4 +42,7 @@
 - A parcel is `unreadable` if a patch with no readings, joined to it, lies more than `max_shadow`
   outside its box. A patch within the box's outline is taken for glare, so a black part that sticks
   up from the top isn't measured. A parcel that gives no readings at all is `no_parcel`.
+- A parcel is also `unreadable` if a thin patch, joined to it, lies more than `noise` outside its box.
+  That's three by three readings whose mean is over two thirds of `noise` high, and none of which is
+  over 1.5 times `noise`. So a side that tapers to the table at 1 in 2, or more gently, may be refused.
 - The same image and figures always give the same answer.

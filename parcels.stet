@@ -3,6 +3,7 @@
 must only panic explicitly
 
 import ./boxes { UprightBox, encloses, fit_box, is_snug }
+import ./flaps { has_flap }
 import ./frames { DepthImage, Frame, Lens }
 import ./lockers { Dimensions, choose_compartment, is_best_choice }
 import ./poses { Pose, pose_of }
@@ -98,6 +99,8 @@ fn find_parcel(frame: Frame, top: Tabletop, settings: Settings) -> Parcel fails 
   if has_blind_spot(region, sights, frame, pose, box.dimensions, settings.max_shadow) {
     fail :unreadable
   }
+
+  if has_flap(region, sights, frame, top, pose, box.dimensions, settings) { fail :unreadable }
 
   Parcel { region, mask: mask_of(accepted, sights.size), box, pose }
 }

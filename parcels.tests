@@ -200,6 +200,46 @@ test "how thick it has to be goes by the noise setting" {
   expect measured(photo, Settings { noise: 20.1 }) fails :no_parcel
 }
 
+test "a parcel with a flap that's too thin to measure is refused, whichever side it's on" {
+  (left, top, width, height) = each((35, 35, 5, 3), (81, 35, 5, 3), (50, 25, 3, 5), (50, 51, 3, 5))
+  var photo = photograph([])
+  photo.paint(40, 30, 41, 21, 900)
+  photo.paint(left, top, width, height, each(995, 993, 992))
+  expect measured(photo) fails :unreadable
+}
+
+test "a flap is taken for the table up to two thirds of the noise, and measured above 1.5 times" {
+  var photo = photograph([])
+  photo.paint(40, 30, 41, 21, 900)
+  photo.paint(81, 35, 5, 3, 995)
+  expect measured(photo, Settings { noise: 7.6 }).dimensions.length == 300
+  expect measured(photo, Settings { noise: 7.4 }) fails :unreadable
+
+  // The top begins 172.5 mm left of the lens's center, and the flap ends 182.4 mm right of it.
+  expect measured(photo, Settings { noise: 3.3 }).dimensions.length == 355
+}
+
+test "a thin patch doesn't matter within the box, or apart from the parcel" {
+  var photo = photograph([])
+  photo.paint(40, 30, 41, 21, 900)
+  photo.paint(55, 30, 10, 10, 995)
+  photo.paint(90, 30, 10, 10, 995)
+  expect measured(photo).dimensions == Dimensions { length: 300, width: 146, height: 100 }
+}
+
+test "nor does a thin rim that reaches no more than the noise past the box" {
+  // A pixel is about 1 mm wide with this lens, and a patch's middle is a pixel in from the rim's
+  // end.
+  close = Lens { ..lens, focal_x: 1000.0, focal_y: 1000.0 }
+  (near, far) = each(((34, 35, 6, 3), (32, 35, 8, 3)), ((50, 51, 3, 6), (50, 51, 3, 8)))
+  var photo = photograph([])
+  photo.paint(40, 30, 41, 21, 985)
+  photo.paint(near.0, near.1, near.2, near.3, 995)
+  expect measure(photo.image(), close, bank, 5, Settings {}).dimensions.length == 40
+  photo.paint(far.0, far.1, far.2, far.3, 995)
+  expect measure(photo.image(), close, bank, 5, Settings {}) fails :unreadable
+}
+
 test "a parcel is measured until it reaches the outermost pixel" {
   var photo = photograph([])
   photo.paint(1, 1, 41, 21, 900)

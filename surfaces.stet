@@ -79,7 +79,7 @@ fn first_sight(frame: Frame, top: Tabletop, settings: Settings, pixel: Size) -> 
 
   height = top.height_of(frame.point(pixel))
   if height > settings.noise { return :stray }
-  if height > settings.noise * 2.0 / 3.0 { return :faint }
+  if height > settings.faint_height() { return :faint }
   if height < -settings.noise { :unread } else { :clear }
 }
 
@@ -88,7 +88,7 @@ fn are_raised(sights: [Sight], pixels: [Size]) -> Bool {
 }
 
 // The three-by-three block of pixels that has this one at its top left, row by row.
-fn block_at(pixel: Size, width: Size) -> [Size; 9] {
+pub fn block_at(pixel: Size, width: Size) -> [Size; 9] {
   require pixel + 2 * width + 2 < 1 << 56
 
   (middle, bottom) = (pixel + width, pixel + 2 * width)

@@ -17,6 +17,9 @@ pub data Settings {
 // Settings that suit a camera with up to 2 mm of noise, whose view is filled by the table.
 export fn default_settings() -> Settings { Settings {} }
 
+// A reading that's higher than this is seldom the table's.
+pub fn Settings.faint_height(self) -> F64 { @noise * 2.0 / 3.0 }
+
 // A reading that's higher than this is well above the noise, and all but never the table's.
 pub fn Settings.sure_height(self) -> F64 { 1.5 * @noise }
 

@@ -87,6 +87,27 @@ static void test_table_stays_out_of_mask(Carton carton, int images) {
   free_shot(&clean);
 }
 
+// However thin the board under a block is, from 5 mm up, it's refused or measured whole.
+static void test_boards(void) {
+  for (double thickness = 5; thickness <= 10; thickness++) {
+    Carton parts[] = {{.length = 700, .width = 300, .height = thickness}, {.length = 200, .width = 150, .height = 40}};
+    Shot clean = take_overhead_shot(parts, 2);
+    for (int seed = 0; seed < 15; seed++) {
+      Shot shot = with_gaussian_noise(clean, seed % 3, seed);
+      parcels_MeasurementOrRefusal answer = measure(shot);
+      free_shot(&shot);
+      if (thickness < 10 && is_refused(answer, parcels_Refusal_unreadable)) continue;
+
+      // Each end may be short by `noise` and two pixels.
+      EXPECT(answer.kind == parcels_MeasurementOrRefusal_ok);
+      EXPECT(answer.ok.dimensions.length >= 680 && answer.ok.dimensions.width >= 280);
+      EXPECT(!answer.ok.compartment.is_some);
+      parcels_drop_Measurement(&answer.ok);
+    }
+    free_shot(&clean);
+  }
+}
+
 static void test_refusals(void) {
   Shot cut_off = take_shot(640, 480, (Carton){.length = 340, .width = 210, .height = 120, .x = 550}, true);
   EXPECT(is_refused(measure(cut_off), parcels_Refusal_cut_off));
@@ -137,6 +158,7 @@ int main(void) {
   test_every_angle();
   test_table_stays_out_of_mask((Carton){.length = 340, .width = 210, .height = 120, .x = 150, .y = 200, .degrees = 25}, 200);
   test_table_stays_out_of_mask((Carton){.length = 340, .width = 210, .height = 10, .degrees = 25}, 50);
+  test_boards();
   test_refusals();
   test_threads();
   test_large(640, 480);
