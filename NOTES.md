@@ -34,6 +34,8 @@
   of such pixels whose depths agree to within `noise` and two pixels' width, or to a steep, even
   three-by-three slope. So a part that's only one pixel wide, such as a wire, isn't measured.
 - A point that's beside a pixel of the table has to be over 1.5 times `noise` high to be accepted.
+- A point counts toward `min_area` if it's over 1.5 times `noise` high, and so are a neighbor in its
+  row and one in its column. So a sheet that's thinner than that is mostly `no_parcel`.
 - Things that touch in the image are one parcel, and so are things joined by unread pixels.
 - A patch with no readings that reaches the image's edge counts as the edge.
 - Anything larger than a speck at the edge, such as a hand, gives `cut_off`, even if a whole parcel

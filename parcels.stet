@@ -116,13 +116,24 @@ fn is_object(
 ) -> Bool {
   var area = 0.0
   for pixel in region {
-    if sights.get(pixel) is not some(:solid) { continue }
-    if top.height_of(frame.point(pixel)) <= settings.sure_height() { continue }
+    if not is_thick(pixel, sights, frame, top, settings) { continue }
+
+    // Noise lifts lone readings all over a wide, thin sheet, and they'd add up.
+    has_company = [1, frame.width].all(step => {
+      is_thick(pixel - step, sights, frame, top, settings)
+        or is_thick(pixel + step, sights, frame, top, settings)
+    })
+
+    if not has_company { continue }
     area += frame.area(pixel)
     if area >= settings.min_area { return true }
   }
 
   false
+}
+
+fn is_thick(pixel: Int, sights: [Sight], frame: Frame, top: Tabletop, settings: Settings) -> Bool {
+  sights.get(pixel) is some(:solid) and top.height_of(frame.point(pixel)) > settings.sure_height()
 }
 
 fn mask_of(pixels: [Size], size: Size) -> List<Bool> {

@@ -190,6 +190,18 @@ test "an envelope is measured whole if it's well above the noise" {
   expect measured(photo).dimensions == Dimensions { length: 330, width: 160, height: 10 }
 }
 
+test "high readings on a thin sheet make it a parcel only if they stand together" {
+  var photo = photograph([])
+  photo.paint(40, 30, 41, 21, 992)
+  (width, height) = each((1, 1), (3, 1), (1, 3))
+  for left in 42..78 by 4 { photo.paint(left, 40, width, height, 990) }
+  expect measured(photo) fails :no_parcel
+
+  // Now it's a parcel, and the rest of the sheet is its flap.
+  for left in 42..78 by 4 { photo.paint(left, 40, 2, 2, 990) }
+  expect measured(photo) fails :unreadable
+}
+
 test "how thick it has to be goes by the noise setting" {
   var photo = photograph([])
   photo.paint(40, 30, 41, 21, 996)

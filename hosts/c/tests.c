@@ -108,6 +108,23 @@ static void test_boards(void) {
   }
 }
 
+static void test_sheets(void) {
+  Carton thin = {.length = 500, .width = 350, .height = 5, .degrees = 20}, thick = thin;
+  thick.height = 10;
+  Shot thin_shot = take_overhead_shot(&thin, 1), thick_shot = take_overhead_shot(&thick, 1);
+  for (int seed = 0; seed < 20; seed++) {
+    Shot shot = with_gaussian_noise(thin_shot, 2, seed);
+    EXPECT(is_refused(measure(shot), parcels_Refusal_no_parcel));
+    free_shot(&shot);
+
+    shot = with_gaussian_noise(thick_shot, 2, seed);
+    expect_carton(shot, thick, 4, 11, 1);
+    free_shot(&shot);
+  }
+  free_shot(&thin_shot);
+  free_shot(&thick_shot);
+}
+
 static void test_refusals(void) {
   Shot cut_off = take_shot(640, 480, (Carton){.length = 340, .width = 210, .height = 120, .x = 550}, true);
   EXPECT(is_refused(measure(cut_off), parcels_Refusal_cut_off));
@@ -159,6 +176,7 @@ int main(void) {
   test_table_stays_out_of_mask((Carton){.length = 340, .width = 210, .height = 120, .x = 150, .y = 200, .degrees = 25}, 200);
   test_table_stays_out_of_mask((Carton){.length = 340, .width = 210, .height = 10, .degrees = 25}, 50);
   test_boards();
+  test_sheets();
   test_refusals();
   test_threads();
   test_large(640, 480);
