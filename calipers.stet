@@ -3,6 +3,8 @@
 
 must only panic explicitly
 
+part proofs/hulls
+
 // About 537 m, which is beyond anything that a camera can report.
 pub const reach = 1 << 29
 
@@ -82,31 +84,111 @@ fn climb(hull: [Spot], start: Int, heading: Heading) -> Int {
   at
 }
 
+// It's positive if `to` is left of the line from `from` through `via`, and 0 if it's on that line.
+spec fn turn(from: Spot, via: Spot, to: Spot) -> Int {
+  opaque
+  (via.x - from.x) * (to.y - from.y) - (via.y - from.y) * (to.x - from.x)
+}
+
+spec fn next_index(hull: [Spot], at: Int) -> Int {
+  if at + 1 == hull.size { 0 } else { at + 1 }
+}
+
+// Whether no spot is to the right of the line through two different ones.
+spec fn is_edge(from: Spot, to: Spot, spots: [Spot]) -> Bool {
+  from != to and every spot in spots { turn(from, to, spot) >= 0 }
+}
+
+// Whether an edge leaves this corner, and the hull turns left at its end unless it's just a line.
+spec fn is_side(hull: [Spot], at: Int, spots: [Spot]) -> Bool {
+  require 0 <= at < hull.size
+
+  via = next_index(hull, at)
+  is_edge(hull[at], hull[via], spots)
+    and (hull.size == 2 or turn(hull[at], hull[via], hull[next_index(hull, via)]) > 0)
+}
+
+spec fn is_hull(hull: [Spot], spots: [Spot]) -> Bool {
+  if hull.size < 2 {
+    return every spot in spots { hull.size == 1 and spot == hull[0] }
+  }
+
+  every at in 0..hull.size { spots.has(hull[at]) and is_side(hull, at, spots) }
+}
+
 // Returns the hull's corners in counterclockwise order, with none repeated and no three in line.
 // This is Andrew's monotone chain.
 fn convex_hull(take spots: List<Spot>) -> List<Spot> {
+  claim is_hull(result, old spots)
+
   spots.sort_by_int(spot => spot.x * (2 * reach + 1) + spot.y)
   spots.dedup()
-  if spots.size < 3 { return spots }
+  prove is_ordered(spots, true)
+  prove every spot in spots { (old spots).has(spot) }
+  prove every spot in old spots { spots.has(spot) }
+  if spots.size < 3 {
+    proof few_spots_are_a_hull(spots)
+    proof same_spots_same_hull(spots, spots, old spots)
+    return spots
+  }
 
-  var lower = List<Spot>(), upper = List<Spot>()
-  for spot in spots { extend_chain(edit lower, spot) }
-  for spot in reverse spots { extend_chain(edit upper, spot) }
+  spec rising = spots
+  var lower = chain_through(spots)
+  spots.reverse()
+  prove is_ordered(spots, false)
+  var upper = chain_through(spots)
+  proof chains_make_a_hull(lower, upper, rising)
 
   // Each chain ends where the other begins.
   _ = lower.pop()
   _ = upper.pop()
+  proof same_spots_same_hull(lower + upper, rising, old spots)
   lower + upper
 }
 
-fn extend_chain(edit chain: List<Spot>, spot: Spot) {
-  while chain.size >= 2 and not turns_left(chain[chain.size - 2], chain[chain.size - 1], spot) {
-    _ = chain.pop()
+// Returns the part of the hull that leads from the first spot to the last.
+fn chain_through(spots: [Spot]) -> List<Spot> {
+  proved require spots.size >= 2
+  spec is_rising = rank(spots[0], true) < rank(spots[1], true)
+  proved require is_ordered(spots, is_rising)
+  claim is_chain(result, spots, is_rising)
+  claim result.size >= 2
+    and result[0] == spots[0]
+    and result[result.size - 1] == spots[spots.size - 1]
+
+  var chain = List<Spot>()
+  for at, spot in spots {
+    invariant is_chain(chain, spots[..at], is_rising)
+    invariant if at == 0 {
+      chain.size == 0
+    } else {
+      chain.size >= 1 and chain[0] == spots[0] and chain[chain.size - 1] == spots[at - 1]
+    }
+
+    while chain.size >= 2 and not turns_left(chain[chain.size - 2], chain[chain.size - 1], spot) {
+      invariant is_chain(chain, spots[..at], is_rising)
+      invariant if at == 0 {
+        chain.size == 0
+      } else {
+        chain.size >= 1
+          and chain[0] == spots[0]
+          and can_lead(chain[chain.size - 1], spot, spots[..at], is_rising)
+      }
+
+      proof dropping_keeps_lead(chain, spot, spots[..at], is_rising)
+      _ = chain.pop()
+    }
+
+    proof pushing_keeps_chain(chain, spot, spots[..at], is_rising)
+    prove spots[..at + 1] == spots[..at] + [spot]
+    chain.push(spot)
   }
 
-  chain.push(spot)
+  chain
 }
 
 fn turns_left(from: Spot, via: Spot, to: Spot) -> Bool {
+  claim result == (turn(from, via, to) > 0)
+
   (via.x - from.x) * (to.y - from.y) > (via.y - from.y) * (to.x - from.x)
 }
