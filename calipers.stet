@@ -3,7 +3,7 @@
 
 must only panic explicitly
 
-part proofs/hulls
+part proofs/hulls, proofs/rotation
 
 // About 537 m, which is beyond anything that a camera can report.
 pub const reach = 1 << 29
@@ -19,7 +19,11 @@ pub data Spot { x: Coordinate, y: Coordinate }
 pub data Heading { x: Offset, y: Offset } where x != 0 or y != 0
 
 // How far the spot lies in this direction, multiplied by the heading's own length.
-pub fn Heading.along(self, spot: Spot) -> Int { @x * spot.x + @y * spot.y }
+pub fn Heading.along(self, spot: Spot) -> Int {
+  claim result == @direction().along(spot)
+
+  @x * spot.x + @y * spot.y
+}
 
 // The heading that's a quarter turn from this one, from x toward y.
 pub fn Heading.turned(self) -> Heading { Heading { x: -@y, y: @x } }
@@ -30,9 +34,52 @@ pub fn Heading.length_squared(self) -> Int {
   @x * @x + @y * @y
 }
 
+// Like a heading, but with no limit on its size, so it can be as near to any angle as you like.
+pub spec data Direction { x: Int, y: Int }
+
+pub spec fn Heading.direction(self) -> Direction { Direction { x: @x, y: @y } }
+pub spec fn Direction.turned(self) -> Direction { Direction { x: -@y, y: @x } }
+
+pub spec fn Direction.along(self, spot: Spot) -> Int {
+  opaque
+  @x * spot.x + @y * spot.y
+}
+
+// The most that `along` gives for any of the spots.
+pub spec fn farthest(spots: [Spot], direction: Direction) -> Int {
+  opaque
+
+  claim every spot in spots { direction.along(spot) <= result }
+  claim spots.size == 0 or any spot in spots { direction.along(spot) == result }
+
+  last = spots.last() else return 0
+  if spots.size == 1 { return direction.along(last) }
+  max(direction.along(last), farthest(spots[..spots.size - 1], direction))
+}
+
+pub spec fn extent(spots: [Spot], direction: Direction) -> Int {
+  farthest(spots, direction) + farthest(spots, direction.turned().turned())
+}
+
+// The area of the rectangle that just surrounds the spots and has a side in this direction, in
+// whole square micrometers.
+pub spec fn area_along(spots: [Spot], direction: Direction) -> Int {
+  opaque
+  scale = direction.x * direction.x + direction.y * direction.y
+  if scale == 0 { return 0 }
+  extent(spots, direction) * extent(spots, direction.turned()) / scale
+}
+
 // Returns the direction of one side of the rectangle with the least area around the spots. Of two
 // with the same area, to a square micrometer, it prefers the one whose longer side is shorter.
 pub fn tightest_heading(take spots: List<Spot>) -> Heading {
+  spec all = old spots
+  claim if convex_hull(all).size >= 2 {
+    every at in 0..convex_hull(all).size {
+      area_along(all, result.direction()) <= area_along(all, edge_at(convex_hull(all), at))
+    }
+  }
+
   hull = convex_hull(spots)
   if hull.size < 2 { return Heading { x: 1, y: 0 } }
 
@@ -41,16 +88,36 @@ pub fn tightest_heading(take spots: List<Spot>) -> Heading {
   var best = edge_from(hull, 0), least = (i128.max_value(), i128.max_value())
   var front = 0, side = 0, back = 0
   for at, corner in hull {
+    invariant 0 <= front < hull.size and 0 <= side < hull.size and 0 <= back < hull.size
+    invariant if at == 0 {
+      front == 0 and least.0 == i128.max_value()
+    } else {
+      least.0 == area_along(all, best.direction()) and are_touching(hull, at - 1, front, side, back)
+    }
+
+    invariant every done in 0..at { least.0 <= area_along(all, edge_at(hull, done)) }
+
     edge = edge_from(hull, at)
     inward = edge.turned()
+    spec before = (front, side, back)
     front = climb(hull, front, edge)
     side = climb(hull, if at == 0 { front } else { side }, inward)
     back = climb(hull, if at == 0 { side } else { back }, inward.turned())
+    proof if at == 0 {
+      calipers_close(hull, all, front, side, back)
+    } else {
+      calipers_advance(hull, all, at, before.0, before.1, before.2, front, side, back)
+    }
 
     length = i128(edge.along(hull[front]) - edge.along(hull[back]))
     width = i128(inward.along(hull[side]) - inward.along(corner))
     longer = max(length, width)
     cost = (length * width / edge.length_squared(), longer * longer / edge.length_squared())
+    proof calipers_measure(hull, all, at, front, side, back)
+    prove edge.direction() == edge_at(hull, at)
+    prove length == extent_between(edge.direction(), hull[back], hull[front])
+    prove width == extent_between(inward.direction(), corner, hull[side])
+    prove cost.0 == area_along(all, edge_at(hull, at))
     if cost < least { (best, least) = (edge, cost) }
   }
 
@@ -65,6 +132,7 @@ fn next_corner(hull: [Spot], at: Int) -> Int {
 
 fn edge_from(hull: [Spot], at: Int) -> Heading {
   require 0 <= at < hull.size
+  claim result.direction() == edge_at(hull, at)
 
   (from, to) = (hull[at], hull[next_corner(hull, at)])
   if from == to { panic("a hull's corners are all different") }
@@ -74,10 +142,13 @@ fn edge_from(hull: [Spot], at: Int) -> Heading {
 // Goes forward around the hull for as long as that leads farther in the given direction.
 fn climb(hull: [Spot], start: Int, heading: Heading) -> Int {
   require 0 <= start < hull.size
-  claim 0 <= result < hull.size
+  claim has_climbed(hull, start, result, heading.direction())
 
   var at = start
   while heading.along(hull[next_corner(hull, at)]) > heading.along(hull[at]) {
+    invariant 0 <= at < hull.size
+    invariant at == start or gain(hull, previous_index(hull, at), heading.direction()) > 0
+
     at = next_corner(hull, at)
   }
 
