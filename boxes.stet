@@ -2,7 +2,7 @@
 
 must only panic explicitly
 
-import ./calipers { Heading, Spot, reach, tightest_heading }
+import ./calipers { Heading, Spot, area_along, is_tightest, reach, tightest_heading }
 import ./lockers { Dimensions }
 
 // In micrometers above the table. The camera is within reach of both the table and the point.
@@ -60,15 +60,27 @@ pub spec fn is_snug(box: UprightBox, points: [Point]) -> Bool {
     and (height == 0 or points.any(point => point.height > 1000 * (height - 1)))
 }
 
+// Whether the box's spans make a rectangle with the least area of any around the points, to the
+// square micrometer.
+pub spec fn is_smallest(box: UprightBox, points: [Point]) -> Bool {
+  Heading { x, y } = box.heading
+  spots = points.map(point => point.spot)
+  area = (box.lengthwise.high - box.lengthwise.low) * (box.crosswise.high - box.crosswise.low)
+  area / (x * x + y * y) == area_along(spots, box.heading.direction())
+    and is_tightest(box.heading.direction(), spots)
+}
+
 // Returns the upright box on the smallest rectangle around the points. Its length is the longer of
 // that rectangle's sides.
 pub fn fit_box(points: [Point]) -> UprightBox {
   require points.size > 0
   claim every point in points { encloses(result, point) }
-  claim is_snug(result, points)
+  claim is_snug(result, points), is_smallest(result, points)
+  claim result.dimensions.length >= result.dimensions.width
 
   box = box_along(points, tightest_heading(points.map(point => point.spot)))
   if box.dimensions.length >= box.dimensions.width { return box }
+  proof calipers.turning_keeps_area(points.map(point => point.spot), box.heading.direction())
   box_along(points, box.heading.turned())
 }
 
@@ -77,6 +89,12 @@ fn box_along(points: [Point], heading: Heading) -> UprightBox {
   require points.size > 0
   claim every point in points { encloses(result, point) }
   claim is_snug(result, points)
+  spec spots = points.map(point => point.spot)
+  claim result.heading == heading
+  claim result.lengthwise.high - result.lengthwise.low
+    == calipers.extent(spots, heading.direction())
+  claim result.crosswise.high - result.crosswise.low
+    == calipers.extent(spots, heading.direction().turned())
 
   lengthwise = span_of(points, heading)
   crosswise = span_of(points, heading.turned())
@@ -98,6 +116,8 @@ fn span_of(points: [Point], heading: Heading) -> Span {
 
   claim any point in points { offset(heading.x, heading.y, point) == result.low }
   claim any point in points { offset(heading.x, heading.y, point) == result.high }
+  claim result.high - result.low
+    == calipers.extent(points.map(point => point.spot), heading.direction())
 
   var low = heading.along(points[0].spot), high = low
   for point in points {
@@ -105,6 +125,11 @@ fn span_of(points: [Point], heading: Heading) -> Span {
     high = max(high, heading.along(point.spot))
   }
 
+  spec spots = points.map(point => point.spot)
+  prove every spot in spots { low <= heading.direction().along(spot) <= high }
+  prove any spot in spots { heading.direction().along(spot) == low }
+  prove any spot in spots { heading.direction().along(spot) == high }
+  proof calipers.extent_is_span(spots, heading.direction(), low, high)
   Span { low, high }
 }
 

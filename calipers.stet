@@ -3,7 +3,7 @@
 
 must only panic explicitly
 
-part proofs/hulls, proofs/rotation
+part proofs/hulls, proofs/rotation, proofs/rectangles
 
 // About 537 m, which is beyond anything that a camera can report.
 pub const reach = 1 << 29
@@ -70,18 +70,24 @@ pub spec fn area_along(spots: [Spot], direction: Direction) -> Int {
   extent(spots, direction) * extent(spots, direction.turned()) / scale
 }
 
+// Whether no rectangle around the spots has less area, however it's turned.
+pub spec fn is_tightest(direction: Direction, spots: [Spot]) -> Bool {
+  every other: Direction {
+    if other.x != 0 or other.y != 0 { area_along(spots, direction) <= area_along(spots, other) }
+  }
+}
+
 // Returns the direction of one side of the rectangle with the least area around the spots. Of two
 // with the same area, to a square micrometer, it prefers the one whose longer side is shorter.
 pub fn tightest_heading(take spots: List<Spot>) -> Heading {
   spec all = old spots
-  claim if convex_hull(all).size >= 2 {
-    every at in 0..convex_hull(all).size {
-      area_along(all, result.direction()) <= area_along(all, edge_at(convex_hull(all), at))
-    }
-  }
+  claim is_tightest(result.direction(), all)
 
   hull = convex_hull(spots)
-  if hull.size < 2 { return Heading { x: 1, y: 0 } }
+  if hull.size < 2 {
+    proof one_spot_is_tightest(hull, all, Direction { x: 1, y: 0 })
+    return Heading { x: 1, y: 0 }
+  }
 
   // The smallest rectangle has a side on an edge of the hull. As that side goes around the hull,
   // the corners that touch the other three only move forward.
@@ -121,6 +127,7 @@ pub fn tightest_heading(take spots: List<Spot>) -> Heading {
     if cost < least { (best, least) = (edge, cost) }
   }
 
+  proof best_edge_is_tightest(hull, all, best.direction())
   best
 }
 

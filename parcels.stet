@@ -2,7 +2,7 @@
 
 must only panic explicitly
 
-import ./boxes { UprightBox, encloses, fit_box, is_snug }
+import ./boxes { UprightBox, encloses, fit_box, is_smallest, is_snug }
 import ./flaps { has_flap }
 import ./frames { DepthImage, Frame, Lens }
 import ./lockers { Dimensions, choose_compartment, is_best_choice }
@@ -75,10 +75,12 @@ fn find_parcel(frame: Frame, top: Tabletop, settings: Settings) -> Parcel fails 
     }
   }
 
-  // Rounding up goes no further than the masked points need.
+  // The box stands on the smallest rectangle around the masked points, and rounding up goes no
+  // further than they need.
   claim if succeeds {
     masked = result.region.filter(pixel => result.mask[pixel])
-    is_snug(result.box, masked.map(pixel => top.locate(frame.point(pixel))))
+    points = masked.map(pixel => top.locate(frame.point(pixel)))
+    is_snug(result.box, points) and is_smallest(result.box, points)
   }
 
   // No solid pixel of the parcel is left out, and the table or the floor is seen all around it.
