@@ -36,12 +36,12 @@ spec fn is_within(point: Point, x: Int, y: Int, low: Int, millimeters: Int) -> B
   low <= offset(x, y, point) and covers(millimeters, offset(x, y, point) - low, x * x + y * y)
 }
 
-// Whether the point is between the box's four walls, and no higher than its lid.
+// Whether the point is between the box's four walls, and between its floor and its lid.
 pub spec fn encloses(box: UprightBox, point: Point) -> Bool {
   Heading { x, y } = box.heading
   is_within(point, x, y, box.lengthwise.low, box.dimensions.length)
     and is_within(point, -y, x, box.crosswise.low, box.dimensions.width)
-    and point.height <= 1000 * box.dimensions.height
+    and 0 <= point.height <= 1000 * box.dimensions.height
 }
 
 // Whether points touch both ends of the span, and the side is that distance rounded up.
@@ -74,7 +74,10 @@ pub spec fn is_smallest(box: UprightBox, points: [Point]) -> Bool {
 // that rectangle's sides.
 pub fn fit_box(points: [Point]) -> UprightBox {
   require points.size > 0
-  claim every point in points { encloses(result, point) }
+  claim every point in points {
+    if point.height >= 0 { encloses(result, point) }
+  }
+
   claim is_snug(result, points), is_smallest(result, points)
   claim result.dimensions.length >= result.dimensions.width
 
@@ -87,7 +90,10 @@ pub fn fit_box(points: [Point]) -> UprightBox {
 // The box is measured from the points themselves, so it encloses them whatever the heading is.
 fn box_along(points: [Point], heading: Heading) -> UprightBox {
   require points.size > 0
-  claim every point in points { encloses(result, point) }
+  claim every point in points {
+    if point.height >= 0 { encloses(result, point) }
+  }
+
   claim is_snug(result, points)
   spec spots = points.map(point => point.spot)
   claim result.heading == heading

@@ -10,7 +10,7 @@ import ./poses { Pose, pose_of }
 import ./refusals { Refusal }
 import ./regions { is_island, is_off_edge, isolate }
 import ./shadows { has_blind_spot }
-import ./surfaces { Sight, classify }
+import ./surfaces { Sight, classify, is_on_surface }
 import ./tabletops { Tabletop, find_tabletop }
 import ./tuning { Settings }
 
@@ -69,6 +69,7 @@ export fn measure(
 data Parcel { region: List<Size>, mask: List<Bool>, box: UprightBox, pose: Pose }
 
 fn find_parcel(frame: Frame, top: Tabletop, settings: Settings) -> Parcel fails Refusal {
+  proved require settings.noise > 0.0
   claim if succeeds {
     result.mask.size == frame.depths.size and every pixel in 0..result.mask.size {
       if result.mask[pixel] { encloses(result.box, top.locate(frame.point(pixel))) }
@@ -81,6 +82,13 @@ fn find_parcel(frame: Frame, top: Tabletop, settings: Settings) -> Parcel fails 
     masked = result.region.filter(pixel => result.mask[pixel])
     points = masked.map(pixel => top.locate(frame.point(pixel)))
     is_snug(result.box, points) and is_smallest(result.box, points)
+  }
+
+  // The harm: the table or a lone spike is measured.
+  claim if succeeds {
+    every pixel in 0..result.mask.size {
+      if result.mask[pixel] { is_on_surface(pixel, frame, top, settings) }
+    }
   }
 
   // No solid pixel of the parcel is left out, and the table or the floor is seen all around it.

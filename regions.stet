@@ -9,7 +9,7 @@ import ./surfaces { Sight }
 
 // Whether two pixels share a side or a corner. The end of a row also touches the start of the rows
 // near it, which only joins regions that are both on the edge already.
-spec fn touches(a: Int, b: Int, width: Int) -> Bool {
+pub spec fn touches(a: Int, b: Int, width: Int) -> Bool {
   (a - b).abs() == 1 or width - 1 <= (a - b).abs() <= width + 1
 }
 

@@ -3,6 +3,7 @@
 must only panic explicitly
 
 import ./frames { Frame }
+import ./regions { touches }
 import ./tabletops { Tabletop }
 import ./tuning { Settings }
 
@@ -19,30 +20,103 @@ pub type Sight =
   // Part of a surface above the table.
   | solid
 
+// Whether the pixel has a reading that's not the floor's, and is more than `least` above the table.
+pub spec fn is_above(
+  pixel: Int,
+  least: F64,
+  frame: Frame,
+  top: Tabletop,
+  settings: Settings,
+) -> Bool {
+  0 <= pixel < frame.depths.size
+    and frame.depth(pixel) != 0.0
+    and not frame.depth(pixel) >= settings.floor_depth
+    and top.height_of(frame.point(pixel)) > least
+}
+
+// Whether the pixel is above the noise, and so are a neighbor in its row and one in its column.
+pub spec fn is_on_surface(pixel: Int, frame: Frame, top: Tabletop, settings: Settings) -> Bool {
+  is_above(pixel, settings.noise, frame, top, settings)
+    and (is_above(pixel - 1, settings.noise, frame, top, settings)
+      or is_above(pixel + 1, settings.noise, frame, top, settings))
+    and (is_above(pixel - frame.width, settings.noise, frame, top, settings)
+      or is_above(pixel + frame.width, settings.noise, frame, top, settings))
+}
+
+spec fn is_beside_clear(pixel: Int, sights: [Sight], width: Int) -> Bool {
+  width < pixel < sights.size - width - 1
+    and any other in 0..sights.size { touches(pixel, other, width) and sights[other] is :clear }
+}
+
+// What each pixel may be judged to be, given its reading.
+spec fn are_sound(sights: [Sight], frame: Frame, top: Tabletop, settings: Settings) -> Bool {
+  sights.size == frame.depths.size and every pixel in 0..sights.size {
+    (sights[pixel] is :clear) == (first_sight(frame, top, settings, pixel) is :clear)
+      and (if sights[pixel] is :stray { is_above(pixel, settings.noise, frame, top, settings) })
+      and (if sights[pixel] is :solid { is_on_surface(pixel, frame, top, settings) })
+  }
+}
+
 // A raised pixel is solid if it's in a level square or an even slope of raised pixels. That leaves
 // out lone spikes, and the fringe of false points that a camera hangs between an edge and the
 // table.
 pub fn classify(frame: Frame, top: Tabletop, settings: Settings) -> List<Sight> {
   claim result.size == frame.depths.size
 
+  // The harm: the table, or a lone spike, passes for part of a parcel.
+  claim every pixel in 0..result.size {
+    if result[pixel] is :solid { is_on_surface(pixel, frame, top, settings) }
+  }
+
+  claim every pixel in 0..result.size {
+    if result[pixel] is :solid and is_beside_clear(pixel, result, frame.width) {
+      is_above(pixel, 1.5 * settings.noise, frame, top, settings)
+    }
+  }
+
+  // The harm: part of a parcel passes for the table, and so hides that it's cut off.
+  claim every pixel in 0..result.size {
+    if result[pixel] is :clear {
+      frame.depth(pixel) != 0.0 and not is_above(pixel, settings.noise, frame, top, settings)
+    }
+  }
+
   width = frame.width
   var sights = List.filled_by(frame.depths.size, pixel => first_sight(frame, top, settings, pixel))
 
   for start in 0..=sights.size - 2 * width by width {
+    invariant are_sound(sights, frame, top, settings)
+
     for pixel in start..start + width - 1 {
+      invariant are_sound(sights, frame, top, settings)
+
       square = frame.square(pixel)
       if are_raised(sights, square) and frame.is_level_square(pixel, settings.noise) {
-        for member in square { sights[member] = :solid }
+        prove every member in square { is_on_surface(member, frame, top, settings) }
+        for member in square {
+          invariant are_sound(sights, frame, top, settings)
+
+          sights[member] = :solid
+        }
       }
     }
   }
 
   for start in 0..=sights.size - 3 * width by width {
+    invariant are_sound(sights, frame, top, settings)
+
     for pixel in start..start + width - 2 {
+      invariant are_sound(sights, frame, top, settings)
+
       if sights[pixel] is not (:stray | :solid) { continue }
       block = block_at(pixel, width)
       if are_raised(sights, block) and is_even_slope(frame, block, settings.noise) {
-        for member in block { sights[member] = :solid }
+        prove every member in block { is_on_surface(member, frame, top, settings) }
+        for member in block {
+          invariant are_sound(sights, frame, top, settings)
+
+          sights[member] = :solid
+        }
       }
     }
   }
@@ -50,6 +124,13 @@ pub fn classify(frame: Frame, top: Tabletop, settings: Settings) -> List<Sight> 
   // Noise lifts one of the table's readings in 700 over the limit, and beside a parcel that one can
   // complete a square or a slope. So the parcel's outline has to be well above the noise.
   for pixel in width + 1..sights.size - width - 1 {
+    invariant are_sound(sights, frame, top, settings)
+    invariant every done in 0..min(pixel, sights.size) {
+      if sights[done] is :solid and is_beside_clear(done, sights, width) {
+        is_above(done, 1.5 * settings.noise, frame, top, settings)
+      }
+    }
+
     if sights[pixel] is not :solid or not borders_clear(sights, pixel, width) { continue }
     if top.height_of(frame.point(pixel)) <= settings.sure_height() { sights[pixel] = :faint }
   }

@@ -32,6 +32,7 @@ pub fn Tabletop.locate(self, point: Vec3<F64>) -> Point {
 
 fn micrometers(millimeters: F64, limit: Size) -> Int {
   claim -limit <= result <= limit
+  claim if millimeters >= 0.0 { result >= 0 }
 
   (millimeters * 1000.0).round().to_int(-limit, limit) else panic("every point is within reach")
 }
