@@ -43,17 +43,44 @@ pub spec fn is_on_surface(pixel: Int, frame: Frame, top: Tabletop, settings: Set
       or is_above(pixel + frame.width, settings.noise, frame, top, settings))
 }
 
+// Whether the pixel is at the top left of a level square that's well above the noise.
+spec fn starts_flat_top(pixel: Int, frame: Frame, top: Tabletop, settings: Settings) -> Bool {
+  width = frame.width
+  0 <= pixel < frame.depths.size - width - 1
+    and frame.depths.size % width == 0
+    and pixel % width < width - 1
+    and frame.is_level_square(pixel, settings.noise)
+    and every member in frame.square(pixel) {
+      is_above(member, settings.noise, frame, top, settings)
+        and is_above(member, 1.5 * settings.noise, frame, top, settings)
+    }
+}
+
 spec fn is_beside_clear(pixel: Int, sights: [Sight], width: Int) -> Bool {
   width < pixel < sights.size - width - 1
     and any other in 0..sights.size { touches(pixel, other, width) and sights[other] is :clear }
 }
 
-// What each pixel may be judged to be, given its reading.
+// Whether each flat top that starts before the pixel `end` is solid.
+spec fn has_tops(
+  end: Int,
+  sights: [Sight],
+  frame: Frame,
+  top: Tabletop,
+  settings: Settings,
+) -> Bool {
+  sights.size == frame.depths.size and every pixel in 0..end {
+    if starts_flat_top(pixel, frame, top, settings) {
+      every member in frame.square(pixel) { sights[member] is :solid }
+    }
+  }
+}
+
+// Whether each pixel is as it was at first sight, or else is on a surface and is solid.
 spec fn are_sound(sights: [Sight], frame: Frame, top: Tabletop, settings: Settings) -> Bool {
   sights.size == frame.depths.size and every pixel in 0..sights.size {
-    (sights[pixel] is :clear) == (first_sight(frame, top, settings, pixel) is :clear)
-      and (if sights[pixel] is :stray { is_above(pixel, settings.noise, frame, top, settings) })
-      and (if sights[pixel] is :solid { is_on_surface(pixel, frame, top, settings) })
+    sights[pixel] == first_sight(frame, top, settings, pixel)
+      or (sights[pixel] is :solid and is_on_surface(pixel, frame, top, settings))
   }
 }
 
@@ -62,6 +89,9 @@ spec fn are_sound(sights: [Sight], frame: Frame, top: Tabletop, settings: Settin
 // table.
 pub fn classify(frame: Frame, top: Tabletop, settings: Settings) -> List<Sight> {
   claim result.size == frame.depths.size
+
+  // No flat top is left out.
+  claim has_tops(result.size, result, frame, top, settings)
 
   // The harm: the table, or a lone spike, passes for part of a parcel.
   claim every pixel in 0..result.size {
@@ -81,65 +111,134 @@ pub fn classify(frame: Frame, top: Tabletop, settings: Settings) -> List<Sight> 
     }
   }
 
-  width = frame.width
   var sights = List.filled_by(frame.depths.size, pixel => first_sight(frame, top, settings, pixel))
+  mark_level_squares(edit sights, frame, top, settings)
+  mark_even_slopes(edit sights, frame, top, settings)
+  doubt_low_outline(edit sights, frame, top, settings)
+  sights
+}
 
+fn mark_level_squares(edit sights: [Sight], frame: Frame, top: Tabletop, settings: Settings) {
+  require sights.size == frame.depths.size
+  proved require are_sound(sights, frame, top, settings)
+  claim are_sound(sights, frame, top, settings), has_tops(sights.size, sights, frame, top, settings)
+
+  width = frame.width
+  spec var done = 0
   for start in 0..=sights.size - 2 * width by width {
-    invariant are_sound(sights, frame, top, settings)
+    invariant done == start and start % width == 0
+    invariant are_sound(sights, frame, top, settings), has_tops(start, sights, frame, top, settings)
 
     for pixel in start..start + width - 1 {
-      invariant are_sound(sights, frame, top, settings)
+      invariant are_sound(sights, frame, top, settings),
+        has_tops(pixel, sights, frame, top, settings)
 
       square = frame.square(pixel)
+      prove if starts_flat_top(pixel, frame, top, settings) {
+        every member in square { sights[member] is :stray | :solid }
+      }
+
       if are_raised(sights, square) and frame.is_level_square(pixel, settings.noise) {
         prove every member in square { is_on_surface(member, frame, top, settings) }
-        for member in square {
-          invariant are_sound(sights, frame, top, settings)
-
-          sights[member] = :solid
-        }
+        mark_solid(edit sights, square)
       }
     }
+
+    proof row_ends(start, width, sights.size)
+    prove has_tops(start + width, sights, frame, top, settings)
+    spec done += width
   }
 
+  proof row_ends(done, width, sights.size)
+}
+
+proof fn row_ends(start: Int, width: Int, size: Int) {
+  require width > 0, start >= 0, size >= 0, start % width == 0
+  claim (start + width - 1) % width == width - 1, (start + width) % width == 0
+  claim if size % width == 0 and start > size - 2 * width { start >= size - width }
+}
+
+fn mark_even_slopes(edit sights: [Sight], frame: Frame, top: Tabletop, settings: Settings) {
+  require sights.size == frame.depths.size
+  proved require are_sound(sights, frame, top, settings)
+  claim are_sound(sights, frame, top, settings), keeps_solids(old sights, sights)
+
+  width = frame.width
   for start in 0..=sights.size - 3 * width by width {
-    invariant are_sound(sights, frame, top, settings)
+    invariant are_sound(sights, frame, top, settings), keeps_solids(old sights, sights)
 
     for pixel in start..start + width - 2 {
-      invariant are_sound(sights, frame, top, settings)
+      invariant are_sound(sights, frame, top, settings), keeps_solids(old sights, sights)
 
       if sights[pixel] is not (:stray | :solid) { continue }
       block = block_at(pixel, width)
       if are_raised(sights, block) and is_even_slope(frame, block, settings.noise) {
         prove every member in block { is_on_surface(member, frame, top, settings) }
-        for member in block {
-          invariant are_sound(sights, frame, top, settings)
-
-          sights[member] = :solid
-        }
+        mark_solid(edit sights, block)
       }
     }
   }
+}
 
-  // Noise lifts one of the table's readings in 700 over the limit, and beside a parcel that one can
-  // complete a square or a slope. So the parcel's outline has to be well above the noise.
-  for pixel in width + 1..sights.size - width - 1 {
-    invariant are_sound(sights, frame, top, settings)
-    invariant every done in 0..min(pixel, sights.size) {
-      if sights[done] is :solid and is_beside_clear(done, sights, width) {
-        is_above(done, 1.5 * settings.noise, frame, top, settings)
+spec fn keeps_solids(before: [Sight], after: [Sight]) -> Bool {
+  before.size == after.size and every pixel in 0..before.size {
+    if before[pixel] is :solid { after[pixel] is :solid }
+  }
+}
+
+inline fn mark_solid(edit sights: [Sight], pixels: [Size]) {
+  proved require every pixel in pixels { pixel < sights.size }
+  claim every pixel in 0..sights.size {
+    sights[pixel] == if pixels.has(pixel) { :solid } else { (old sights)[pixel] }
+  }
+
+  for pixel in pixels { sights[pixel] = :solid }
+}
+
+// Noise lifts one of the table's readings in 700 over the limit, and beside a parcel that one can
+// complete a square or a slope. So the parcel's outline has to be well above the noise.
+fn doubt_low_outline(edit sights: [Sight], frame: Frame, top: Tabletop, settings: Settings) {
+  require sights.size == frame.depths.size
+  claim every pixel in 0..sights.size {
+    sights[pixel]
+      == if is_doubtful(pixel, old sights, frame, top, settings) {
+        :faint
+      } else {
+        (old sights)[pixel]
       }
+  }
+
+  width = frame.width
+  for pixel in width + 1..sights.size - width - 1 {
+    invariant every other in 0..sights.size {
+      sights[other]
+        == if other < pixel and is_doubtful(other, old sights, frame, top, settings) {
+          :faint
+        } else {
+          (old sights)[other]
+        }
     }
 
     if sights[pixel] is not :solid or not borders_clear(sights, pixel, width) { continue }
-    if top.height_of(frame.point(pixel)) <= settings.sure_height() { sights[pixel] = :faint }
+    if not top.height_of(frame.point(pixel)) > settings.sure_height() { sights[pixel] = :faint }
   }
+}
 
-  sights
+spec fn is_doubtful(
+  pixel: Int,
+  sights: [Sight],
+  frame: Frame,
+  top: Tabletop,
+  settings: Settings,
+) -> Bool {
+  is_beside_clear(pixel, sights, frame.width)
+    and sights[pixel] is :solid
+    and not top.height_of(frame.point(pixel)) > 1.5 * settings.noise
 }
 
 fn borders_clear(sights: [Sight], pixel: Size, width: Size) -> Bool {
   require width < pixel < sights.size - width - 1
+  claim if sights[pixel] is not :clear { result == is_beside_clear(pixel, sights, width) }
 
   has_clear_near(sights, pixel - width)
     or has_clear_near(sights, pixel)
