@@ -22,6 +22,10 @@ pub fn has_flap(
   box: Dimensions,
   settings: Settings,
 ) -> Bool {
+  claim if result {
+    region.any(pixel => sights.get(pixel) is some(:faint | :stray))
+  }
+
   for pixel in region {
     if sights.get(pixel) is not some(:faint | :stray) { continue }
     if is_near(frame.point(pixel), pose, box, settings.noise) { continue }

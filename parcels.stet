@@ -8,7 +8,7 @@ import ./frames { DepthImage, Frame, Lens }
 import ./lockers { Dimensions, choose_compartment, is_best_choice }
 import ./poses { Pose, pose_of }
 import ./refusals { Refusal }
-import ./regions { is_island, is_off_edge, isolate }
+import ./regions { are_apart, is_island, is_off_edge, is_region, isolate, reaches_edge, regions_in }
 import ./shadows { has_blind_spot }
 import ./surfaces { Sight, classify, is_on_surface }
 import ./tabletops { Tabletop, find_tabletop }
@@ -99,11 +99,25 @@ fn find_parcel(frame: Frame, top: Tabletop, settings: Settings) -> Parcel fails 
     }
   }
 
-  sights = classify(frame, top, settings)
-  region = isolate(sights, frame.width, pixels => is_object(pixels, sights, frame, top, settings))
-  accepted = region.filter(pixel => sights[pixel] is :solid)
-  if accepted.is_empty() { panic("an object has solid pixels") }
+  // Each refusal is given just when it's true of the objects in view. One that's solid all over is
+  // never unreadable.
+  spec judged = classify(frame, top, settings)
+  spec objects = objects_in(judged, frame, top, settings)
+  claim if objects.any(region => reaches_edge(region, frame.width, judged.size)) {
+    fails :cut_off
+  } else if objects.size == 0 {
+    fails :no_parcel
+  } else if objects.size > 1 {
+    fails :several_parcels
+  } else if succeeds {
+    result.region == objects[0]
+  } else {
+    fails :unreadable and any pixel in objects[0] { judged.get(pixel) is not some(:solid) }
+  }
 
+  sights = classify(frame, top, settings)
+  region = isolate(objects_in(sights, frame, top, settings), frame.width, sights.size)
+  accepted = region.filter(pixel => sights[pixel] is :solid)
   box = fit_box(accepted.map(pixel => top.locate(frame.point(pixel))))
   pose = pose_of(box, top)
   if has_blind_spot(region, sights, frame, pose, box.dimensions, settings.max_shadow) {
@@ -115,6 +129,27 @@ fn find_parcel(frame: Frame, top: Tabletop, settings: Settings) -> Parcel fails 
   Parcel { region, mask: mask_of(accepted, sights.size), box, pose }
 }
 
+fn objects_in(
+  sights: [Sight],
+  frame: Frame,
+  top: Tabletop,
+  settings: Settings,
+) -> List<List<Size>> {
+  claim every region in result {
+    is_region(region, sights, frame.width)
+      and region.any(pixel => sights.get(pixel) is some(:solid))
+  }
+
+  claim are_apart(result)
+  claim every region in regions_in(sights, frame.width) {
+    result.has(region) == is_object(region, sights, frame, top, settings)
+  }
+
+  var regions = regions_in(sights, frame.width)
+  regions.retain(region => is_object(region, sights, frame, top, settings))
+  regions
+}
+
 // Only what's well above the noise counts toward the area. A sheet that's just at that level shows
 // in patches, and one of those could be measured as a parcel of its own.
 fn is_object(
@@ -124,6 +159,8 @@ fn is_object(
   top: Tabletop,
   settings: Settings,
 ) -> Bool {
+  claim if result { region.any(pixel => sights.get(pixel) is some(:solid)) }
+
   var area = 0.0
   for pixel in region {
     if not is_thick(pixel, sights, frame, top, settings) { continue }

@@ -17,35 +17,100 @@ pub spec fn is_off_edge(pixel: Int, width: Int, size: Int) -> Bool {
   width > 0 and width <= pixel < size - width and 0 < pixel % width < width - 1
 }
 
-// Whether clear pixels are seen all the way around the region, inside the image.
-pub spec fn is_island(region: [Size], sights: [Sight], width: Int) -> Bool {
+pub spec fn reaches_edge(region: [Size], width: Int, size: Int) -> Bool {
+  any pixel in region { not is_off_edge(pixel, width, size) }
+}
+
+// Whether none of the pixels is clear, and every other one that they touch is.
+pub spec fn is_whole(region: [Size], sights: [Sight], width: Int) -> Bool {
   every pixel in region {
-    is_off_edge(pixel, width, sights.size) and every other in 0..sights.size {
+    pixel < sights.size and sights[pixel] is not :clear and every other in 0..sights.size {
       if touches(pixel, other, width) { sights[other] is :clear or region.has(other) }
     }
   }
 }
 
-// Returns the pixels of the one region that `is_object` accepts. The others are specks.
-pub fn isolate(sights: [Sight], width: Size, is_object: pure fn([Size]) -> Bool) -> List<Size>
-    fails Refusal {
-  require width > 0
-  claim if succeeds { is_island(result, sights, width) }
+// Whether each pixel but the first touches an earlier one, and none is listed twice.
+pub spec fn is_joined(region: [Size], width: Int) -> Bool {
+  region.size > 0
+    and (every at in 1..region.size {
+      any earlier in 0..at { touches(region[earlier], region[at], width) }
+    })
+    and (every at in 1..region.size {
+      every earlier in 0..at { region[earlier] != region[at] }
+    })
+}
 
-  var seen = List.filled(sights.size, false), parcel: List<Size>? = none, has_others = false
+pub spec fn is_region(region: [Size], sights: [Sight], width: Int) -> Bool {
+  opaque
+  is_whole(region, sights, width) and is_joined(region, width)
+}
+
+// Whether clear pixels are seen all the way around the region, inside the image.
+pub spec fn is_island(region: [Size], sights: [Sight], width: Int) -> Bool {
+  is_region(region, sights, width) and not reaches_edge(region, width, sights.size)
+}
+
+pub spec fn are_apart(regions: [List<Size>]) -> Bool {
+  every at in 0..regions.size {
+    every earlier in 0..at {
+      every pixel in regions[at] { not regions[earlier].has(pixel) }
+    }
+  }
+}
+
+spec fn is_in_any(pixel: Int, regions: [List<Size>]) -> Bool {
+  any region in regions { region.has(pixel) }
+}
+
+// Returns all of the image's regions, each once.
+pub fn regions_in(sights: [Sight], width: Size) -> List<List<Size>> {
+  require width > 0
+  claim every region in result { is_region(region, sights, width) }
+  claim are_apart(result)
+  claim every pixel in 0..sights.size { sights[pixel] is :clear or is_in_any(pixel, result) }
+
+  var seen = List.filled(sights.size, false), regions = List<List<Size>>()
   for start, sight in sights {
     // No region is left half seen, so a new one can't stop short at pixels of an earlier one.
     invariant has_whole_regions(seen, sights, width)
+    invariant every region in regions { is_region(region, sights, width) }
+    invariant every region in regions {
+      every pixel in region { pixel < seen.size and seen[pixel] }
+    }
+
+    invariant every pixel in 0..seen.size {
+      if seen[pixel] { is_in_any(pixel, regions) }
+    }
+
+    invariant every pixel in 0..start { sights[pixel] is :clear or seen[pixel] }
+    invariant are_apart(regions)
 
     if sight is :clear or seen[start] { continue }
-    region = flood(sights, width, start, edit seen)
-    if not is_object(region) { continue }
-    if region.any(pixel => is_on_edge(pixel, width, sights.size)) { fail :cut_off }
-    if parcel is none { parcel = region } else { has_others = true }
+    regions.push(flood(sights, width, start, edit seen))
   }
 
-  if has_others { fail :several_parcels }
-  parcel else fail :no_parcel
+  regions
+}
+
+// Returns the one object that's in view. The objects are the regions that aren't specks.
+pub fn isolate(take objects: List<List<Size>>, width: Size, size: Size) -> List<Size>
+    fails Refusal {
+  require width > 0
+  spec found = old objects
+  claim if found.any(region => reaches_edge(region, width, size)) {
+    fails :cut_off
+  } else if found.size == 0 {
+    fails :no_parcel
+  } else if found.size > 1 {
+    fails :several_parcels
+  } else {
+    succeeds and result == found[0]
+  }
+
+  if objects.any(region => region.any(pixel => is_on_edge(pixel, width, size))) { fail :cut_off }
+  if objects.size > 1 { fail :several_parcels }
+  objects.pop() else fail :no_parcel
 }
 
 fn is_on_edge(pixel: Size, width: Size, size: Size) -> Bool {
@@ -73,11 +138,9 @@ fn flood(sights: [Sight], width: Size, start: Size, edit seen: [Bool]) -> List<S
     not seen[start],
     sights[start] is not :clear
   claim has_whole_regions(seen, sights, width)
-  claim every pixel in result {
-    pixel < sights.size and every other in 0..sights.size {
-      if touches(pixel, other, width) { sights[other] is :clear or result.has(other) }
-    }
-  }
+  claim is_region(result, sights, width), result.has(start)
+  claim every pixel in result { pixel < seen.size and not (old seen)[pixel] }
+  claim every pixel in 0..seen.size { seen[pixel] == ((old seen)[pixel] or result.has(pixel)) }
 
   var region: List<Size> = [start], done = 0
   seen[start] = true
@@ -90,6 +153,7 @@ fn flood(sights: [Sight], width: Size, start: Size, edit seen: [Bool]) -> List<S
       pixel < sights.size and sights[pixel] is not :clear and not (old seen)[pixel]
     }
 
+    invariant is_joined(region, width), region[0] == start
     invariant every at in 0..done { is_surrounded(region[at], seen, sights, width) }
 
     pixel = region[done]

@@ -9,8 +9,9 @@ fn isolate_in(picture: Str) -> List<Size> {
     else => :clear
   })
 
-  isolate(sights, lines[0].size, region => region.count(pixel => sights[pixel] is :solid) >= 2)
-    .sorted()
+  objects = regions_in(sights, lines[0].size)
+    .filter(region => region.count(pixel => sights[pixel] is :solid) >= 2)
+  isolate(objects, lines[0].size, sights.size).sorted()
 }
 
 test "a parcel is one region, across corners, gaps and strays" {

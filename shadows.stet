@@ -19,6 +19,8 @@ pub fn has_blind_spot(
   box: Dimensions,
   max_shadow: F64,
 ) -> Bool {
+  claim if result { region.any(pixel => sights.get(pixel) is some(:unread)) }
+
   for pixel in region {
     if pixel + frame.width + 1 >= frame.depths.size { panic("a parcel's region is off the edge") }
     square = frame.square(pixel)
