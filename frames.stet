@@ -29,9 +29,33 @@ pub type Frame {
   millimeters_per_step: F64,
 } where 1 <= width <= depths.size
 
+pub spec fn is_good_image(image: DepthImage) -> Bool {
+  image.depths.size > 0
+    and image.depths.size == image.width * image.height
+    and 1 <= image.micrometers_per_step <= 1000
+}
+
+// Whether the focal length is positive and finite, and the first and the last pixel are within 4 of
+// it from the center.
+spec fn is_good_axis(focal: F64, center: F64, pixels: u32) -> Bool {
+  0.0 < focal
+    and focal.is_finite()
+    and -4.0 <= center / focal <= 4.0
+    and -4.0 <= (F64(pixels) - 1.0 - center) / focal <= 4.0
+}
+
+pub spec fn is_good_lens(lens: Lens, image: DepthImage) -> Bool {
+  is_good_axis(lens.focal_x, lens.center_x, image.width)
+    and is_good_axis(lens.focal_y, lens.center_y, image.height)
+}
+
 pub fn Frame.new(image: DepthImage, lens: Lens) -> Frame fails Refusal {
-  claim if succeeds {
-    result.width == image.width and result.depths == image.depths
+  claim if not is_good_image(image) {
+    fails :bad_image
+  } else if not is_good_lens(lens, image) {
+    fails :bad_lens
+  } else {
+    succeeds and result.width == image.width and result.depths == image.depths
   }
 
   if image.width == 0 or image.height == 0 { fail :bad_image }

@@ -4,7 +4,7 @@ must only panic explicitly
 
 import ./boxes { UprightBox, encloses, fit_box, is_smallest, is_snug }
 import ./flaps { has_flap }
-import ./frames { DepthImage, Frame, Lens }
+import ./frames { DepthImage, Frame, Lens, is_good_image, is_good_lens }
 import ./lockers { Dimensions, choose_compartment, is_best_choice }
 import ./poses { Pose, pose_of }
 import ./refusals { Refusal }
@@ -12,7 +12,7 @@ import ./regions { are_apart, is_island, is_off_edge, is_region, isolate, reache
 import ./shadows { has_blind_spot }
 import ./surfaces { Sight, classify, is_on_surface }
 import ./tabletops { Tabletop, find_tabletop }
-import ./tuning { Settings }
+import ./tuning { Settings, are_good_settings }
 
 pub data Measurement {
   // The upright box around the parcel. Its length is never less than its width.
@@ -44,11 +44,32 @@ export fn measure(
     }
   }
 
-  // The caller gets the box and the mask that `find_parcel` makes its claims about.
-  claim if succeeds {
+  // A figure is blamed just when it's wrong.
+  claim if not are_good_settings(settings) {
+    fails :bad_settings
+  } else if not is_good_image(image) {
+    fails :bad_image
+  } else if not is_good_lens(lens, image) {
+    fails :bad_lens
+  } else {
+    never fails :bad_settings | :bad_image | :bad_lens
+  }
+
+  // With good figures, the caller gets the refusal, or the box, the mask and the pose, that
+  // `find_tabletop` and `find_parcel` make their claims about.
+  claim if are_good_settings(settings) and is_good_image(image) and is_good_lens(lens, image) {
     seen = Frame.new(image, lens)
-    found = find_parcel(seen, find_tabletop(seen, settings), settings)
-    result.dimensions == found.box.dimensions and result.mask == found.mask
+    if find_tabletop(seen, settings) fails why {
+      fails why
+    } else if find_parcel(seen, find_tabletop(seen, settings), settings) fails why {
+      fails why
+    } else {
+      found = find_parcel(seen, find_tabletop(seen, settings), settings)
+      succeeds
+        and result.dimensions == found.box.dimensions
+        and result.mask == found.mask
+        and identical(result.pose, found.pose)
+    }
   }
 
   if not settings.are_valid() { fail :bad_settings }

@@ -44,6 +44,9 @@ const trials = 300
 const min_uprightness = 0.7071
 
 pub fn find_tabletop(frame: Frame, settings: Settings) -> Tabletop fails Refusal {
+  claim succeeds or fails :no_table or fails :cut_off
+  claim if 2 * frame.depths.count(depth => depth == 0) > frame.depths.size { fails :no_table }
+
   // On a table that gives no readings, a parcel's own top would be taken for it.
   if 2 * frame.depths.count(depth => depth == 0) > frame.depths.size { fail :no_table }
 

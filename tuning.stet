@@ -23,7 +23,15 @@ pub fn Settings.faint_height(self) -> F64 { @noise * 2.0 / 3.0 }
 // A reading that's higher than this is well above the noise, and all but never the table's.
 pub fn Settings.sure_height(self) -> F64 { 1.5 * @noise }
 
+// NaN fails every comparison, so no setting may be one.
+pub spec fn are_good_settings(settings: Settings) -> Bool {
+  Settings { noise, min_area, max_shadow, floor_depth } = settings
+  0.0 < noise < F64.infinity() and 0.0 <= min_area and 0.0 <= max_shadow and 0.0 < floor_depth
+}
+
 pub fn Settings.are_valid(self) -> Bool {
+  claim result == are_good_settings(self)
+
   @noise > 0.0
     and @noise.is_finite()
     and @min_area >= 0.0
