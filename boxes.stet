@@ -38,6 +38,7 @@ spec fn is_within(point: Point, x: Int, y: Int, low: Int, millimeters: Int) -> B
 
 // Whether the point is between the box's four walls, and between its floor and its lid.
 pub spec fn encloses(box: UprightBox, point: Point) -> Bool {
+  opaque
   Heading { x, y } = box.heading
   is_within(point, x, y, box.lengthwise.low, box.dimensions.length)
     and is_within(point, -y, x, box.crosswise.low, box.dimensions.width)
@@ -53,6 +54,7 @@ spec fn is_snug_side(points: [Point], x: Int, y: Int, span: Span, millimeters: I
 
 // Whether no side could be a millimeter shorter, with the box turned as it is.
 pub spec fn is_snug(box: UprightBox, points: [Point]) -> Bool {
+  opaque
   Heading { x, y } = box.heading
   height = box.dimensions.height
   is_snug_side(points, x, y, box.lengthwise, box.dimensions.length)
@@ -63,6 +65,7 @@ pub spec fn is_snug(box: UprightBox, points: [Point]) -> Bool {
 // Whether the box's spans make a rectangle with the least area of any around the points, to the
 // square micrometer.
 pub spec fn is_smallest(box: UprightBox, points: [Point]) -> Bool {
+  opaque
   Heading { x, y } = box.heading
   spots = points.map(point => point.spot)
   area = (box.lengthwise.high - box.lengthwise.low) * (box.crosswise.high - box.crosswise.low)
@@ -111,7 +114,16 @@ fn box_along(points: [Point], heading: Heading) -> UprightBox {
     height: height_of(points),
   }
 
+  proof holds_between(points, heading.x, heading.y, lengthwise, dimensions.length)
+  proof holds_between(points, -heading.y, heading.x, crosswise, dimensions.width)
   UprightBox { heading, lengthwise, crosswise, dimensions }
+}
+
+// A side that covers a span covers each point in it.
+proof fn holds_between(points: [Point], x: Int, y: Int, span: Span, millimeters: Int) {
+  require every point in points { span.low <= offset(x, y, point) <= span.high }
+  require covers(millimeters, span.high - span.low, x * x + y * y)
+  claim every point in points { is_within(point, x, y, span.low, millimeters) }
 }
 
 fn span_of(points: [Point], heading: Heading) -> Span {

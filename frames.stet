@@ -28,6 +28,9 @@ pub type Frame {
   lens: Lens,
   millimeters_per_step: F64,
 } where 1 <= width <= depths.size
+  claim @depths.size % @width == 0, 0.0 <= @millimeters_per_step <= 1.0
+  claim is_good_axis(@lens.focal_x, @lens.center_x, @width)
+  claim is_good_axis(@lens.focal_y, @lens.center_y, @depths.size / @width)
 
 pub spec fn is_good_image(image: DepthImage) -> Bool {
   image.depths.size > 0
@@ -37,8 +40,10 @@ pub spec fn is_good_image(image: DepthImage) -> Bool {
 
 // Whether the focal length is positive and finite, and the first and the last pixel are within 4 of
 // it from the center.
-spec fn is_good_axis(focal: F64, center: F64, pixels: u32) -> Bool {
-  0.0 < focal
+spec fn is_good_axis(focal: F64, center: F64, pixels: Int) -> Bool {
+  opaque
+  0 < pixels < 1 << 32
+    and 0.0 < focal
     and focal.is_finite()
     and -4.0 <= center / focal <= 4.0
     and -4.0 <= (F64(pixels) - 1.0 - center) / focal <= 4.0
@@ -88,12 +93,36 @@ pub fn Frame.depth(self, pixel: Int) -> F64 {
 
 // The pixel's line of sight, as its point at a depth of 1.
 pub fn Frame.ray(self, pixel: Size) -> Vec3<F64> {
+  claim if pixel < @depths.size {
+    result.x.abs() <= 4.001 and result.y.abs() <= 4.001 and result.z == 1.0
+  }
+
+  proof if pixel < @depths.size {
+    slope_is_limited(@lens.focal_x, @lens.center_x, @width, pixel % @width)
+    slope_is_limited(@lens.focal_y, @lens.center_y, @depths.size / @width, pixel / @width)
+  }
+
   x = (F64(pixel % @width) - @lens.center_x) / @lens.focal_x
   y = (F64(pixel / @width) - @lens.center_y) / @lens.focal_y
   vec3(x, y, 1.0)
 }
 
-pub fn Frame.point(self, pixel: Size) -> Vec3<F64> { @ray(pixel).scale(@depth(pixel)) }
+proof fn slope_is_limited(focal: F64, center: F64, pixels: Int, at: Int) {
+  require is_good_axis(focal, center, pixels), 0 <= at < pixels
+  claim ((F64(at) - center) / focal).abs() <= 4.001
+}
+
+// Whether a point is no farther off than the widest lens and the farthest reading can put one.
+pub spec fn is_in_range(point: Vec3<F64>) -> Bool {
+  opaque
+  point.x.abs() <= 263_000.0 and point.y.abs() <= 263_000.0 and point.z.abs() <= 66_000.0
+}
+
+pub fn Frame.point(self, pixel: Size) -> Vec3<F64> {
+  claim is_in_range(result)
+
+  @ray(pixel).scale(@depth(pixel))
+}
 
 // How many square millimeters the pixel covers, at its own depth.
 pub fn Frame.area(self, pixel: Size) -> F64 {

@@ -2,7 +2,7 @@
 
 must only panic explicitly
 
-import ./boxes { UprightBox, encloses, fit_box, is_smallest, is_snug }
+import ./boxes { Point, UprightBox, encloses, fit_box, is_smallest, is_snug }
 import ./flaps { has_flap }
 import ./frames { DepthImage, Frame, Lens, is_good_image, is_good_lens }
 import ./lockers { Dimensions, choose_compartment, is_best_choice }
@@ -101,7 +101,7 @@ fn find_parcel(frame: Frame, top: Tabletop, settings: Settings) -> Parcel fails 
   // further than they need.
   claim if succeeds {
     masked = result.region.filter(pixel => result.mask[pixel])
-    points = masked.map(pixel => top.locate(frame.point(pixel)))
+    points = points_at(masked, frame, top)
     is_snug(result.box, points) and is_smallest(result.box, points)
   }
 
@@ -139,7 +139,7 @@ fn find_parcel(frame: Frame, top: Tabletop, settings: Settings) -> Parcel fails 
   sights = classify(frame, top, settings)
   region = isolate(objects_in(sights, frame, top, settings), frame.width, sights.size)
   accepted = region.filter(pixel => sights[pixel] is :solid)
-  box = fit_box(accepted.map(pixel => top.locate(frame.point(pixel))))
+  box = box_around(accepted, frame, top)
   pose = pose_of(box, top)
   if has_blind_spot(region, sights, frame, pose, box.dimensions, settings.max_shadow) {
     fail :unreadable
@@ -147,7 +147,28 @@ fn find_parcel(frame: Frame, top: Tabletop, settings: Settings) -> Parcel fails 
 
   if has_flap(region, sights, frame, top, pose, box.dimensions, settings) { fail :unreadable }
 
-  Parcel { region, mask: mask_of(accepted, sights.size), box, pose }
+  mask = mask_of(accepted, sights.size)
+  prove region.filter(pixel => mask[pixel]) == accepted
+  Parcel { region, mask, box, pose }
+}
+
+fn box_around(pixels: [Size], frame: Frame, top: Tabletop) -> UprightBox {
+  require pixels.size > 0
+  proved require every pixel in pixels { top.height_of(frame.point(pixel)) >= 0.0 }
+  claim every pixel in pixels { encloses(result, top.locate(frame.point(pixel))) }
+  claim is_snug(result, points_at(pixels, frame, top))
+  claim is_smallest(result, points_at(pixels, frame, top))
+
+  points = points_at(pixels, frame, top)
+  prove every point in points { point.height >= 0 }
+  fit_box(points)
+}
+
+fn points_at(pixels: [Size], frame: Frame, top: Tabletop) -> List<Point> {
+  claim result.size == pixels.size
+  claim every at, pixel in pixels { result[at] == top.locate(frame.point(pixel)) }
+
+  pixels.map(pixel => top.locate(frame.point(pixel)))
 }
 
 fn objects_in(

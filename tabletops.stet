@@ -10,18 +10,63 @@ import random
 import vectors { Vec3, vec3 }
 import ./boxes { Point }
 import ./calipers { Spot, reach }
-import ./frames { Frame }
+import ./frames { Frame, is_in_range }
 import ./refusals { Refusal }
 import ./tuning { Settings }
 
 // The table's own axes, as unit vectors seen from the camera. Its origin is `distance` millimeters
 // straight below the camera.
-pub data Tabletop { x_axis: Vec3<F64>, y_axis: Vec3<F64>, up: Vec3<F64>, distance: F64 }
+pub type Tabletop {
+  pub readonly x_axis: Vec3<F64>,
+  pub readonly y_axis: Vec3<F64>,
+  pub readonly up: Vec3<F64>,
+  pub readonly distance: F64,
+}
+  claim are_axes(@x_axis, @y_axis, @up, 1e-12)
+  claim -@up.z >= 0.7071, 0.0 <= @distance <= 537_000.0
+
+pub spec fn is_unit(axis: Vec3<F64>, error: F64) -> Bool {
+  axis.x.abs() <= 1.01
+    and axis.y.abs() <= 1.01
+    and axis.z.abs() <= 1.01
+    and (axis.dot(axis) - 1.0).abs() <= error
+}
+
+// Whether three vectors are each 1 long, and at right angles to each other.
+pub spec fn are_axes(a: Vec3<F64>, b: Vec3<F64>, c: Vec3<F64>, error: F64) -> Bool {
+  opaque
+  is_unit(a, error)
+    and is_unit(b, error)
+    and is_unit(c, error)
+    and a.dot(b).abs() <= error
+    and a.dot(c).abs() <= error
+    and b.dot(c).abs() <= error
+}
+
+// Whether `located` is the point in the table's coordinates, to the nearest micrometer.
+pub spec fn is_located(located: Point, point: Vec3<F64>, top: Tabletop) -> Bool {
+  opaque
+  is_rounded(located.spot.x, top.x_axis.dot(point))
+    and is_rounded(located.spot.y, top.y_axis.dot(point))
+    and is_rounded(located.height, top.distance + top.up.dot(point))
+}
+
+pub spec fn is_rounded(micrometers: Int, millimeters: F64) -> Bool {
+  -2 * reach <= micrometers <= 2 * reach
+    and (F64(micrometers) - millimeters * 1000.0).abs() <= 0.5001
+}
 
 pub fn Tabletop.height_of(self, point: Vec3<F64>) -> F64 { @distance + @up.dot(point) }
 
 // Converts a point that the camera saw to the table's coordinates, to the nearest micrometer.
 pub fn Tabletop.locate(self, point: Vec3<F64>) -> Point {
+  proved require is_in_range(point)
+  claim is_located(result, point, self)
+  claim if @height_of(point) >= 0.0 { result.height >= 0 }
+
+  proof stays_in_reach(@x_axis, point)
+  proof stays_in_reach(@y_axis, point)
+  proof stays_in_reach(@up, point)
   spot = Spot {
     x: micrometers(@x_axis.dot(point), reach),
     y: micrometers(@y_axis.dot(point), reach),
@@ -30,11 +75,26 @@ pub fn Tabletop.locate(self, point: Vec3<F64>) -> Point {
   Point { spot, height: micrometers(@height_of(point), 2 * reach) }
 }
 
+proof fn stays_in_reach(axis: Vec3<F64>, point: Vec3<F64>) {
+  require is_unit(axis, 1e-12), is_in_range(point)
+  claim axis.dot(point).abs() <= 500_000.0
+}
+
 fn micrometers(millimeters: F64, limit: Size) -> Int {
-  claim -limit <= result <= limit
+  proved require (limit == reach and millimeters.abs() <= 500_000.0)
+    or (limit == 2 * reach and millimeters.abs() <= 1_040_000.0)
+  claim never panics
+  claim -limit <= result <= limit, is_rounded(result, millimeters)
   claim if millimeters >= 0.0 { result >= 0 }
 
-  (millimeters * 1000.0).round().to_int(-limit, limit) else panic("every point is within reach")
+  rounded = (millimeters * 1000.0).round()
+  proof if limit == reach {
+    prove -5.1e8 <= rounded <= 5.1e8
+  } else {
+    prove -1.05e9 <= rounded <= 1.05e9
+  }
+
+  rounded.to_int(-limit, limit) else panic("every point is within reach")
 }
 
 // If only a third of the rim is table, all of the trials miss it about once in 80,000 images.
@@ -150,9 +210,28 @@ fn fit_plane(points: [Vec3<F64>]) -> Tabletop? {
   solution =
     vec3(target.dot(by_y.cross(by_z)), target.dot(by_z.cross(by_x)), target.dot(by_x.cross(by_y)))
 
-  distance = determinant / solution.length()
-  up = -(try solution.normalize())
-  if not (-up.z >= min_uprightness and distance * 1000.0 <= F64(reach)) { return none }
-  y_axis = try up.cross(vec3(1.0, 0.0, 0.0)).normalize()
-  Tabletop { x_axis: y_axis.cross(up), y_axis, up, distance }
+  tabletop_at(solution.scale(1.0 / determinant))
+}
+
+// Returns the plane whose points have a dot product of 1 with `normal`, if it could be a table.
+fn tabletop_at(normal: Vec3<F64>) -> Tabletop? {
+  // The plane mustn't be beyond reach, or go through the camera.
+  nearness = normal.length()
+  if not 1000.0 / F64(reach) <= nearness <= 1e6 { return none }
+  up = vec3(-normal.x / nearness, -normal.y / nearness, -normal.z / nearness)
+  if not -up.z >= min_uprightness { return none }
+
+  (x_axis, y_axis) = axes_across(up)
+  Tabletop { x_axis, y_axis, up, distance: 1.0 / nearness }
+}
+
+// The table's y axis is at right angles to the image's rows.
+fn axes_across(up: Vec3<F64>) -> (Vec3<F64>, Vec3<F64>) {
+  proved require is_unit(up, 1e-14), up.z <= -0.7071
+  claim are_axes(result.0, result.1, up, 1e-12)
+
+  length = (up.z * up.z + up.y * up.y).sqrt()
+  y_axis = vec3(0.0, up.z / length, -up.y / length)
+  prove is_unit(y_axis, 1e-13)
+  (y_axis.cross(up), y_axis)
 }
