@@ -6,7 +6,7 @@ import ./boxes { Point, UprightBox, encloses, fit_box, is_smallest, is_snug }
 import ./flaps { has_flap }
 import ./frames { DepthImage, Frame, Lens, is_good_image, is_good_lens }
 import ./lockers { Dimensions, choose_compartment, is_best_choice }
-import ./poses { Pose, pose_of }
+import ./poses { Pose, is_inside, pose_of, stands_on }
 import ./refusals { Refusal }
 import ./regions { are_apart, is_island, is_off_edge, is_region, isolate, reaches_edge, regions_in }
 import ./shadows { has_blind_spot }
@@ -97,6 +97,15 @@ fn find_parcel(frame: Frame, top: Tabletop, settings: Settings) -> Parcel fails 
     }
   }
 
+  // The same holds for the box that a caller places by the pose.
+  claim if succeeds {
+    stands_on(result.pose, top) and every pixel in 0..result.mask.size {
+      if result.mask[pixel] {
+        is_inside(frame.point(pixel), result.pose, result.box.dimensions)
+      }
+    }
+  }
+
   // The box stands on the smallest rectangle around the masked points, and rounding up goes no
   // further than they need.
   claim if succeeds {
@@ -139,8 +148,7 @@ fn find_parcel(frame: Frame, top: Tabletop, settings: Settings) -> Parcel fails 
   sights = classify(frame, top, settings)
   region = isolate(objects_in(sights, frame, top, settings), frame.width, sights.size)
   accepted = region.filter(pixel => sights[pixel] is :solid)
-  box = box_around(accepted, frame, top)
-  pose = pose_of(box, top)
+  (box, pose) = box_around(accepted, frame, top)
   if has_blind_spot(region, sights, frame, pose, box.dimensions, settings.max_shadow) {
     fail :unreadable
   }
@@ -152,16 +160,25 @@ fn find_parcel(frame: Frame, top: Tabletop, settings: Settings) -> Parcel fails 
   Parcel { region, mask, box, pose }
 }
 
-fn box_around(pixels: [Size], frame: Frame, top: Tabletop) -> UprightBox {
+fn box_around(pixels: [Size], frame: Frame, top: Tabletop) -> (UprightBox, Pose) {
   require pixels.size > 0
   proved require every pixel in pixels { top.height_of(frame.point(pixel)) >= 0.0 }
-  claim every pixel in pixels { encloses(result, top.locate(frame.point(pixel))) }
-  claim is_snug(result, points_at(pixels, frame, top))
-  claim is_smallest(result, points_at(pixels, frame, top))
+  claim every pixel in pixels { encloses(result.0, top.locate(frame.point(pixel))) }
+  claim every pixel in pixels { is_inside(frame.point(pixel), result.1, result.0.dimensions) }
+  claim stands_on(result.1, top)
+  claim is_snug(result.0, points_at(pixels, frame, top))
+  claim is_smallest(result.0, points_at(pixels, frame, top))
 
   points = points_at(pixels, frame, top)
   prove every point in points { point.height >= 0 }
-  fit_box(points)
+  box = fit_box(points)
+  pose = pose_of(box, top)
+  proof poses.pose_stands(box, points, top)
+  prove every pixel in pixels { is_inside(frame.point(pixel), pose, box.dimensions) } by {
+    poses.pose_holds(box, points, top, frame.point(pixel), top.locate(frame.point(pixel)))
+  }
+
+  (box, pose)
 }
 
 fn points_at(pixels: [Size], frame: Frame, top: Tabletop) -> List<Point> {

@@ -2,10 +2,14 @@
 
 must only panic explicitly
 
+part proofs/placing
+
 import vectors { Vec3 }
-import ./boxes { UprightBox }
-import ./calipers { Heading }
-import ./tabletops { Tabletop }
+import ./boxes { Point, UprightBox, encloses, is_snug }
+import ./calipers { Heading, Spot }
+import ./frames { is_in_range }
+import ./lockers { Dimensions }
+import ./tabletops { Tabletop, are_axes, is_located, is_rounded, is_unit }
 
 // Positions are in millimeters from the camera, with x to the image's right, y down it, and z along
 // the camera's axis. The three axes are unit vectors along the edges that leave `corner`.
@@ -17,17 +21,37 @@ pub data Pose {
   height_axis: Vec3<F64>,
 }
 
+// Whether the point is inside the box that a caller gets from the pose and the dimensions, give or
+// take a hundredth of a millimeter.
+pub spec fn is_inside(point: Vec3<F64>, pose: Pose, box: Dimensions) -> Bool {
+  opaque
+  offset = point - pose.corner
+  -0.01 <= offset.dot(pose.length_axis) <= F64(box.length) + 0.01
+    and -0.01 <= offset.dot(pose.width_axis) <= F64(box.width) + 0.01
+    and -0.01 <= offset.dot(pose.height_axis) <= F64(box.height) + 0.01
+}
+
+// Whether the axes are each 1 long and at right angles, the height's is the table's own, and the
+// corner is on the table.
+pub spec fn stands_on(pose: Pose, top: Tabletop) -> Bool {
+  opaque
+  are_axes(pose.length_axis, pose.width_axis, pose.height_axis, 1e-11)
+    and identical(pose.height_axis, top.up)
+    and top.height_of(pose.corner).abs() <= 0.01
+}
+
 pub fn pose_of(box: UprightBox, top: Tabletop) -> Pose {
-  scale = F64(box.heading.length_squared()).sqrt()
-  length_axis = vector_of(box.heading, top).scale(1.0 / scale)
-  width_axis = vector_of(box.heading.turned(), top).scale(1.0 / scale)
-  corner = length_axis.scale(F64(box.lengthwise.low) / scale / 1000.0)
-    + width_axis.scale(F64(box.crosswise.low) / scale / 1000.0)
+  cosine = per_length(box.heading.x, box.heading)
+  sine = per_length(box.heading.y, box.heading)
+  length_axis = top.x_axis.scale(cosine) + top.y_axis.scale(sine)
+  width_axis = top.x_axis.scale(-sine) + top.y_axis.scale(cosine)
+  corner = length_axis.scale(per_length(box.lengthwise.low, box.heading) / 1000.0)
+    + width_axis.scale(per_length(box.crosswise.low, box.heading) / 1000.0)
     - top.up.scale(top.distance)
 
   Pose { corner, length_axis, width_axis, height_axis: top.up }
 }
 
-fn vector_of(heading: Heading, top: Tabletop) -> Vec3<F64> {
-  top.x_axis.scale(F64(heading.x)) + top.y_axis.scale(F64(heading.y))
+fn per_length(value: Int, heading: Heading) -> F64 {
+  F64(value) / F64(heading.length_squared()).sqrt()
 }
