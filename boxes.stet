@@ -108,6 +108,8 @@ fn box_along(points: [Point], heading: Heading) -> UprightBox {
   lengthwise = span_of(points, heading)
   crosswise = span_of(points, heading.turned())
 
+  proof is_in_reach(points, heading.x, heading.y, lengthwise)
+  proof is_in_reach(points, -heading.y, heading.x, crosswise)
   dimensions = Dimensions {
     length: millimeters_for(i128(lengthwise.high) - lengthwise.low, heading.length_squared()),
     width: millimeters_for(i128(crosswise.high) - crosswise.low, heading.length_squared()),
@@ -117,6 +119,27 @@ fn box_along(points: [Point], heading: Heading) -> UprightBox {
   proof holds_between(points, heading.x, heading.y, lengthwise, dimensions.length)
   proof holds_between(points, -heading.y, heading.x, crosswise, dimensions.width)
   UprightBox { heading, lengthwise, crosswise, dimensions }
+}
+
+// No two points are more than 2^31 micrometers apart.
+proof fn is_in_reach(points: [Point], x: Int, y: Int, span: Span) {
+  require any point in points { offset(x, y, point) == span.low }
+  require any point in points { offset(x, y, point) == span.high }
+  claim (span.high - span.low) * (span.high - span.low) <= (1 << 62) * (x * x + y * y)
+
+  first = points.first_where(point => offset(x, y, point) == span.low) else return
+  last = points.first_where(point => offset(x, y, point) == span.high) else return
+  is_short_step(x, y, last.spot.x - first.spot.x, last.spot.y - first.spot.y, span.high - span.low)
+}
+
+proof fn is_short_step(x: Int, y: Int, dx: Int, dy: Int, extent: Int) {
+  require dx.abs() <= 2 * reach, dy.abs() <= 2 * reach, extent == x * dx + y * dy
+  claim extent * extent <= (1 << 62) * (x * x + y * y)
+
+  across = x * dy - y * dx
+  prove extent * extent + across * across == (dx * dx + dy * dy) * (x * x + y * y)
+  prove across * across >= 0
+  mul_monotonic(dx * dx + dy * dy, 1 << 62, x * x + y * y)
 }
 
 // A side that covers a span covers each point in it.
@@ -164,6 +187,8 @@ fn height_of(points: [Point]) -> u32 {
 // Rounds `extent` / sqrt(`scale`) micrometers up to whole millimeters, exactly.
 fn millimeters_for(extent: i128, scale: Int) -> u32 {
   require 0 <= extent <= 1 << 62, scale > 0
+  proved require extent * extent <= (1 << 62) * scale
+  claim never panics
   claim just_covers(result, extent, scale)
 
   unit = i128(scale) * 1_000_000

@@ -153,6 +153,7 @@ fn climb(hull: [Spot], start: Int, heading: Heading) -> Int {
 
   var at = start
   while heading.along(hull[next_corner(hull, at)]) > heading.along(hull[at]) {
+    decreases (1 << 60) - heading.along(hull[at])
     invariant 0 <= at < hull.size
     invariant at == start or gain(hull, previous_index(hull, at), heading.direction()) > 0
 

@@ -7,6 +7,7 @@ import vectors { Vec3 }
 import ./frames { Frame }
 import ./lockers { Dimensions }
 import ./poses { Pose }
+import ./regions { reaches_edge }
 import ./surfaces { Sight, block_at }
 import ./tabletops { Tabletop }
 import ./tuning { Settings }
@@ -22,6 +23,8 @@ pub fn has_flap(
   box: Dimensions,
   settings: Settings,
 ) -> Bool {
+  proved require not reaches_edge(region, frame.width, frame.depths.size)
+  claim never panics
   claim if result {
     region.any(pixel => sights.get(pixel) is some(:faint | :stray))
   }

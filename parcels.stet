@@ -33,6 +33,10 @@ export fn measure(
   clearance: u32,
   settings: Settings,
 ) -> Measurement fails Refusal {
+  // The harm: some image or figure hangs the station, or brings it down.
+  claim terminates
+  claim never panics
+
   claim if succeeds {
     is_best_choice(result.compartment, result.dimensions, compartments, clearance)
   }
@@ -91,6 +95,7 @@ data Parcel { region: List<Size>, mask: List<Bool>, box: UprightBox, pose: Pose 
 
 fn find_parcel(frame: Frame, top: Tabletop, settings: Settings) -> Parcel fails Refusal {
   proved require settings.noise > 0.0
+  claim never panics
   claim if succeeds {
     result.mask.size == frame.depths.size and every pixel in 0..result.mask.size {
       if result.mask[pixel] { encloses(result.box, top.locate(frame.point(pixel))) }
@@ -162,7 +167,9 @@ fn find_parcel(frame: Frame, top: Tabletop, settings: Settings) -> Parcel fails 
 
 fn box_around(pixels: [Size], frame: Frame, top: Tabletop) -> (UprightBox, Pose) {
   require pixels.size > 0
+  proved require every pixel in pixels { pixel < frame.depths.size }
   proved require every pixel in pixels { top.height_of(frame.point(pixel)) >= 0.0 }
+  claim never panics
   claim every pixel in pixels { encloses(result.0, top.locate(frame.point(pixel))) }
   claim every pixel in pixels { is_inside(frame.point(pixel), result.1, result.0.dimensions) }
   claim stands_on(result.1, top)
@@ -194,6 +201,8 @@ fn objects_in(
   top: Tabletop,
   settings: Settings,
 ) -> List<List<Size>> {
+  proved require sights.size == frame.depths.size
+  claim never panics
   claim every region in result {
     is_region(region, sights, frame.width)
       and region.any(pixel => sights.get(pixel) is some(:solid))

@@ -145,6 +145,7 @@ fn flood(sights: [Sight], width: Size, start: Size, edit seen: [Bool]) -> List<S
   var region: List<Size> = [start], done = 0
   seen[start] = true
   while done < region.size {
+    decreases sights.size - done
     invariant every pixel in 0..seen.size {
       seen[pixel] == ((old seen)[pixel] or region.has(pixel))
     }
@@ -156,6 +157,7 @@ fn flood(sights: [Sight], width: Size, start: Size, edit seen: [Bool]) -> List<S
     invariant is_joined(region, width), region[0] == start
     invariant every at in 0..done { is_surrounded(region[at], seen, sights, width) }
 
+    proof fits_in(region, width, sights.size)
     pixel = region[done]
     for row in [pixel - width, Int(pixel), pixel + width] {
       for other in row - 1..row + 2 {
@@ -169,4 +171,12 @@ fn flood(sights: [Sight], width: Size, start: Size, edit seen: [Bool]) -> List<S
   }
 
   region
+}
+
+// No pixel is listed twice, so a region is no larger than the image.
+proof fn fits_in(region: [Size], width: Int, size: Int) {
+  require is_joined(region, width), every pixel in region { pixel < size }
+  claim region.size <= size
+
+  pigeonhole_in_range(region, pixel => pixel, 0, size)
 }

@@ -7,6 +7,7 @@ import vectors { Vec3 }
 import ./frames { Frame }
 import ./lockers { Dimensions }
 import ./poses { Pose }
+import ./regions { reaches_edge }
 import ./surfaces { Sight }
 
 // Whether an unread patch in the parcel's region lies more than `max_shadow` millimeters outside
@@ -19,6 +20,8 @@ pub fn has_blind_spot(
   box: Dimensions,
   max_shadow: F64,
 ) -> Bool {
+  proved require not reaches_edge(region, frame.width, frame.depths.size)
+  claim never panics
   claim if result { region.any(pixel => sights.get(pixel) is some(:unread)) }
 
   for pixel in region {

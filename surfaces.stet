@@ -88,6 +88,7 @@ spec fn are_sound(sights: [Sight], frame: Frame, top: Tabletop, settings: Settin
 // out lone spikes, and the fringe of false points that a camera hangs between an edge and the
 // table.
 pub fn classify(frame: Frame, top: Tabletop, settings: Settings) -> List<Sight> {
+  claim never panics
   claim result.size == frame.depths.size
 
   // No flat top is left out.
@@ -278,6 +279,9 @@ pub fn block_at(pixel: Size, width: Size) -> [Size; 9] {
 // Whether the block is steep, and each of its rows and columns is nearly straight. This keeps
 // the sides of a tub or a sack, which reach farther out than its top does.
 fn is_even_slope(frame: Frame, block: [Size; 9], noise: F64) -> Bool {
+  proved require every pixel in block { pixel < frame.depths.size }
+  claim never panics
+
   // Level squares cover the gentle slopes, and are stricter about spikes.
   across = frame.depth(block[3]) - frame.depth(block[5])
   down = frame.depth(block[1]) - frame.depth(block[7])

@@ -104,6 +104,7 @@ const trials = 300
 const min_uprightness = 0.7071
 
 pub fn find_tabletop(frame: Frame, settings: Settings) -> Tabletop fails Refusal {
+  claim never panics
   claim succeeds or fails :no_table or fails :cut_off
   claim if 2 * frame.depths.count(depth => depth == 0) > frame.depths.size { fails :no_table }
 
