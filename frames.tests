@@ -50,3 +50,13 @@ test "a square is level unless it has a gap, a spike or a step" {
   expect not frame.is_level_square(10 * columns + 20, 6.0)
   expect not frame.is_level_square(48 * columns + 49, 6.0)
 }
+
+test "a square is level to within the noise and two pixels' width" {
+  // At 1000 mm, a pixel is 10 mm wide and 5 mm high.
+  lens = Lens { focal_x: 100.0, focal_y: 200.0, center_x: 0.0, center_y: 0.0 }
+  (depth, is_level) = each((1026, true), (1027, false), (0, false))
+  var depths = List<u16>.filled(4, 1000)
+  depths[each(0, 1, 2, 3)] = u16(depth)
+  image = DepthImage { width: 2, height: 2, depths, micrometers_per_step: 1000 }
+  expect Frame.new(image, lens).is_level_square(0, 6.0) == is_level
+}

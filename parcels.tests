@@ -124,6 +124,15 @@ test "a shadow beside a parcel is allowed, but a black end isn't measured short"
   expect measured(photo, Settings { max_shadow: 29.9 }) fails :unreadable
 }
 
+test "a black end is seen on any side" {
+  (left, top, width, height) = each((32, 35, 8, 2), (81, 35, 8, 2), (50, 22, 2, 8), (50, 51, 2, 8))
+  var photo = photograph([])
+  photo.paint(40, 30, 41, 21, 900)
+  photo.paint(left, top, width, height, 0)
+  expect measured(photo) fails :unreadable
+  expect measured(photo, Settings { max_shadow: 65.0 }).dimensions.length == 300
+}
+
 test "a label on a black parcel isn't measured as the parcel" {
   var photo = photograph([])
   photo.paint(40, 30, 41, 21, 0)
@@ -229,6 +238,17 @@ test "a flap is taken for the table up to two thirds of the noise, and measured 
 
   // The top begins 172.5 mm left of the lens's center, and the flap ends 182.4 mm right of it.
   expect measured(photo, Settings { noise: 3.3 }).dimensions.length == 355
+}
+
+test "a flap's height is the mean of nine readings" {
+  // These have a mean of 3.67 mm, and then of 4.33.
+  var photo = photograph([])
+  photo.paint(40, 30, 41, 21, 900)
+  photo.paint(81, 35, 5, 3, 997)
+  photo.paint(81, 36, 5, 1, 995)
+  expect measured(photo).dimensions.length == 300
+  photo.paint(81, 36, 5, 1, 993)
+  expect measured(photo) fails :unreadable
 }
 
 test "a thin patch doesn't matter within the box, or apart from the parcel" {

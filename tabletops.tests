@@ -27,6 +27,28 @@ test "nor is one that covers most of the rim" {
   expect tabletop_in(photo) fails :cut_off
 }
 
+test "a third of the rim is enough, among clutter" {
+  var rng = random.new(each(1, 2, 3, 4, 5)), photo = photograph([])
+  for left in 0..columns by 16 {
+    for top in 0..rows by 16 { photo.paint(left, top, 16, 16, u16(400 + rng.below(500))) }
+  }
+
+  // These are 30% of the rim, and then 37%.
+  photo.paint(0, 0, 16, rows, 1000)
+  expect tabletop_in(photo) fails :no_table
+  photo.paint(0, 0, 32, rows, 1000)
+  expect_table(tabletop_in(photo), 0.0)
+}
+
+test "2% of the rim may lie under the table" {
+  // The rim has 444 squares, and these hold 8 of them and then 9.
+  var photo = photograph([])
+  photo.paint(0, 10, 4, 9, 1100)
+  expect_table(tabletop_in(photo), 0.0)
+  photo.paint(0, 10, 4, 10, 1100)
+  expect tabletop_in(photo) fails :cut_off
+}
+
 test "the floor is passed over once its depth is given" {
   var photo = photograph([])
   photo.paint(0, 0, 20, rows, 1800)
