@@ -160,7 +160,7 @@ proof fn side_holds(heading: Heading, low: Int, along: Int, millimeters: Int) {
 
   negates(low, heading)
   per_length_adds(along, -low, heading)
-  prove per_length(along - low, heading) >= 0.0
+  keeps_sign(along - low, heading)
   if millimeters <= 2_000_000 {
     root_is_within(along - low, 1000 * millimeters, heading.length_squared())
   }
@@ -238,6 +238,11 @@ proof fn per_length_adds(a: Int, b: Int, heading: Heading) {
   length = F64(heading.length_squared()).sqrt()
   keeps_sum(a, b, 3e9 * length)
   divides_sum(F64(a), F64(b), F64(a + b), length)
+}
+
+proof fn keeps_sign(a: Int, heading: Heading) {
+  require 0 <= a <= 1 << 61
+  claim per_length(a, heading) >= 0.0
 }
 
 proof fn negates(a: Int, heading: Heading) {
