@@ -37,6 +37,7 @@ export fn measure(
   claim terminates
   claim never panics
 
+  claim if succeeds { result.dimensions.length >= result.dimensions.width }
   claim if succeeds {
     is_best_choice(result.compartment, result.dimensions, compartments, clearance)
   }
@@ -111,6 +112,8 @@ fn find_parcel(frame: Frame, top: Tabletop, settings: Settings) -> Parcel fails 
     }
   }
 
+  claim if succeeds { result.box.dimensions.length >= result.box.dimensions.width }
+
   // The box stands on the smallest rectangle around the masked points, and rounding up goes no
   // further than they need.
   claim if succeeds {
@@ -173,6 +176,7 @@ fn box_around(pixels: [Size], frame: Frame, top: Tabletop) -> (UprightBox, Pose)
   claim every pixel in pixels { encloses(result.0, top.locate(frame.point(pixel))) }
   claim every pixel in pixels { is_inside(frame.point(pixel), result.1, result.0.dimensions) }
   claim stands_on(result.1, top)
+  claim result.0.dimensions.length >= result.0.dimensions.width
   claim is_snug(result.0, points_at(pixels, frame, top))
   claim is_smallest(result.0, points_at(pixels, frame, top))
 
