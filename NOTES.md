@@ -13,6 +13,11 @@
   above a floor from a large parcel on a table. Without that setting, a table that runs out of the
   image is refused as cut off, and one with floor all around it is measured as part of the parcel.
   Likewise a parcel that covers 98% of the image's rim is taken for the table.
+- **What about a part that's about as thin as the noise?** Single readings can't tell it from the
+  table. We refuse the parcel as `unreadable` where a patch of them shows it, which is from two thirds
+  of `noise`. A thinner part is taken for the table, so the box can stop short of it with no refusal.
+- **Can rule 6 hold against any noise?** No, since Gaussian errors have no limit. We read it as being
+  about readings whose errors are within `noise`. To make the rest rare, we ask more of the outline.
 
 ## Rules that must always hold
 1. No point that's accepted as the parcel's lies outside its box.

@@ -54,7 +54,7 @@ any thread may call it.
 
 | Setting | Default | What it is |
 |-|-|-|
-| `noise` | 6 mm | Three standard deviations of the camera's error. A parcel has to be 1.5 times as thick |
+| `noise` | 6 mm | Three standard deviations of the camera's error. A parcel should be over 1.5 times as thick |
 | `min_area` | 400 mm² | Anything smaller is a speck |
 | `max_shadow` | 30 mm | How far a patch with no readings may reach beyond the box |
 | `floor_depth` | none | The depth from which readings are the floor. **Set it if the floor is in view** |
@@ -65,21 +65,55 @@ A parcel that fills half of the view took 15 ms at 640 x 480, 60 ms at 1280 x 72
 **The box is around what the camera saw.** A side can be short by a pixel at each end, or by more
 where a sloping face is seen at a slant, so allow for that in the clearance. Noise makes a box larger.
 
+**A thin part can be left out.** These figures are from traced scenes, with the default `noise`.
+- A part that's under 4 mm thick, such as a card under a box, may be taken for the table. Then the
+  rest is measured without it, and there's no refusal.
+- A part of 4 to 9 mm gives `unreadable`, or is measured with each end short by up to 6 mm and two
+  pixels. If it's under three pixels wide, it may be missed altogether. A whole parcel that's so thin
+  gives `no_parcel` or `unreadable`, or is measured likewise.
+- A side that slopes down to the table loses its foot: about 7 mm at 45 degrees, and 12 mm at 1 in 2.
+  One that's as gentle as that may give `unreadable`.
+
+**Set `noise` to at least three standard deviations.** A reading of the table that's well over
+`noise` high, beside the parcel, can join the mask. With `noise` at 6 mm and Gaussian errors of 2 mm,
+that happened in none of 700 images. With errors of 2.5 mm, it did in up to 3%.
+
 ## What's proved
-- The box's walls and lid enclose the point of every pixel in the mask, taken to the nearest
-  micrometer. With the box turned as it is, no side could be a millimeter shorter.
-- The compartment holds the box squarely with its clearance, and no other with less volume does.
+These hold for every image and every set of figures. "The table" is the plane that was fitted, and
+an "object" is a group of touching pixels that was judged to be more than a speck.
+- **The box holds the parcel.** Placed by its `pose`, it has the point of every pixel in the mask
+  inside all six faces, to 0.01 mm. Its axes are unit vectors at right angles, and it stands upright
+  on the table.
+- **It's no larger than it has to be.** No rectangle around those points, at any angle, has less area
+  than the one it stands on, with points taken to the nearest micrometer and areas to the square
+  micrometer. Each side is rounded up to a whole millimeter, and the length is at least the width.
+- **The compartment** holds the box squarely with its clearance, and no other with less volume does.
   There's no compartment only if none holds it.
-- No pixel in the mask is on the image's edge, or is joined to the edge by pixels that were judged
-  to be raised or unread. No part that's joined to the parcel and judged solid is left out.
-- No index or sum is out of range. A few assumptions, such as that every point is within 537 m, are
-  checked on every call, and would abort the program if a bug broke one. So would a lack of memory.
+- **Nothing that's cut off is measured.** No pixel in the mask is on the image's edge, or is joined to
+  it by pixels that have no reading, or that are more than `noise` above the table and aren't floor.
+- **The mask has nothing low, and no lone spike.** Each of its pixels is more than `noise` above the
+  table, and so are a neighbor in its row and one in its column. One that's beside a pixel that was
+  judged to be table is over 1.5 times `noise` high.
+- **No flat top is left out.** The mask has each level square of two by two pixels that's joined to
+  the parcel and over 1.5 times `noise` high.
+- **`bad_settings`, `bad_image` and `bad_lens`** are given, in that order, just when those are wrong.
+  With good figures, there's `no_table` if over half of the pixels have no reading.
+- **Once a table is found,** there's `cut_off` just if an object reaches the edge. If none does,
+  there's `no_parcel` just if there's no object, and `several_parcels` just if there's more than one.
+  A single object is measured, or is `unreadable`, which takes a pixel in it that wasn't accepted.
+- **`measure` always returns,** and never aborts the program, except for a lack of memory. The checks
+  that remain in the code can't fail. C has to pass slices that are as long as it says.
 
 ## What's only tested
-- That the rectangle is turned the best way, against a search of every pair of points.
-- Finding the table, turning pixels into points, and judging each pixel as table, stray or solid.
-  So the proofs don't say that a parcel is found, or that the mask is the right one.
-- The pose, and the refusals for bad figures, several parcels and unreadable parts.
+The proofs stop at these jobs. So they don't say that a real parcel is measured, and a library that
+never found a table would keep them all.
+- Turning a pixel into a point by the lens, and a point into a height above the table.
+- Fitting the table's plane, and the `no_table` and `cut_off` that the image's rim can give.
+- Telling an object from a speck by `min_area`.
+- Telling a surface from stray points: whether a square is level, and whether a slope is even.
+- Whether an unread patch or a thin one lies far enough outside the box to give `unreadable`.
+- That the shorter of two rectangles with the same area is taken.
+- The words that `explain` gives, and the default settings.
 
 The tests use traced scenes with noise, gaps and wild readings, in Stet and from C (test/hosts.sh).
 None uses an image from a real camera.
