@@ -116,6 +116,7 @@ fn box_along(points: [Point], heading: Heading) -> UprightBox {
     height: height_of(points),
   }
 
+  // Each side covers its span, and so every point.
   proof holds_between(points, heading.x, heading.y, lengthwise, dimensions.length)
   proof holds_between(points, -heading.y, heading.x, crosswise, dimensions.width)
   UprightBox { heading, lengthwise, crosswise, dimensions }
@@ -136,6 +137,7 @@ proof fn is_short_step(x: Int, y: Int, dx: Int, dy: Int, extent: Int) {
   require dx.abs() <= 2 * reach, dy.abs() <= 2 * reach, extent == x * dx + y * dy
   claim extent * extent <= (1 << 62) * (x * x + y * y)
 
+  // By Pythagoras, the part of a step that's along a heading is no longer than the step.
   across = x * dy - y * dx
   prove extent * extent + across * across == (dx * dx + dy * dy) * (x * x + y * y)
   prove across * across >= 0
@@ -167,9 +169,6 @@ fn span_of(points: [Point], heading: Heading) -> Span {
   }
 
   spec spots = points.map(point => point.spot)
-  prove every spot in spots { low <= heading.direction().along(spot) <= high }
-  prove any spot in spots { heading.direction().along(spot) == low }
-  prove any spot in spots { heading.direction().along(spot) == high }
   proof calipers.extent_is_span(spots, heading.direction(), low, high)
   Span { low, high }
 }

@@ -94,7 +94,6 @@ pub fn tightest_heading(take spots: List<Spot>) -> Heading {
   var best = edge_from(hull, 0), least = (i128.max_value(), i128.max_value())
   var front = 0, side = 0, back = 0
   for at, corner in hull {
-    invariant 0 <= front < hull.size and 0 <= side < hull.size and 0 <= back < hull.size
     invariant if at == 0 {
       front == 0 and least.0 == i128.max_value()
     } else {
@@ -154,8 +153,6 @@ fn climb(hull: [Spot], start: Int, heading: Heading) -> Int {
   var at = start
   while heading.along(hull[next_corner(hull, at)]) > heading.along(hull[at]) {
     decreases (1 << 60) - heading.along(hull[at])
-    invariant 0 <= at < hull.size
-    invariant at == start or gain(hull, previous_index(hull, at), heading.direction()) > 0
 
     at = next_corner(hull, at)
   }
@@ -207,14 +204,12 @@ fn convex_hull(take spots: List<Spot>) -> List<Spot> {
   prove every spot in old spots { spots.has(spot) }
   if spots.size < 3 {
     proof few_spots_are_a_hull(spots)
-    proof same_spots_same_hull(spots, spots, old spots)
     return spots
   }
 
   spec rising = spots
   var lower = chain_through(spots)
   spots.reverse()
-  prove is_ordered(spots, false)
   var upper = chain_through(spots)
   proof chains_make_a_hull(lower, upper, rising)
 
@@ -237,6 +232,7 @@ fn chain_through(spots: [Spot]) -> List<Spot> {
 
   var chain = List<Spot>()
   for at, spot in spots {
+    // The chain is the hull's side for the spots so far.
     invariant is_chain(chain, spots[..at], is_rising)
     invariant if at == 0 {
       chain.size == 0
@@ -245,21 +241,11 @@ fn chain_through(spots: [Spot]) -> List<Spot> {
     }
 
     while chain.size >= 2 and not turns_left(chain[chain.size - 2], chain[chain.size - 1], spot) {
-      invariant is_chain(chain, spots[..at], is_rising)
-      invariant if at == 0 {
-        chain.size == 0
-      } else {
-        chain.size >= 1
-          and chain[0] == spots[0]
-          and can_lead(chain[chain.size - 1], spot, spots[..at], is_rising)
-      }
-
       proof dropping_keeps_lead(chain, spot, spots[..at], is_rising)
       _ = chain.pop()
     }
 
     proof pushing_keeps_chain(chain, spot, spots[..at], is_rising)
-    prove spots[..at + 1] == spots[..at] + [spot]
     chain.push(spot)
   }
 

@@ -74,7 +74,6 @@ pub fn regions_in(sights: [Sight], width: Size) -> List<List<Size>> {
   for start, sight in sights {
     // No region is left half seen, so a new one can't stop short at pixels of an earlier one.
     invariant has_whole_regions(seen, sights, width)
-    invariant every region in regions { is_region(region, sights, width) }
     invariant every region in regions {
       every pixel in region { pixel < seen.size and seen[pixel] }
     }
@@ -82,9 +81,6 @@ pub fn regions_in(sights: [Sight], width: Size) -> List<List<Size>> {
     invariant every pixel in 0..seen.size {
       if seen[pixel] { is_in_any(pixel, regions) }
     }
-
-    invariant every pixel in 0..start { sights[pixel] is :clear or seen[pixel] }
-    invariant are_apart(regions)
 
     if sight is :clear or seen[start] { continue }
     regions.push(flood(sights, width, start, edit seen))

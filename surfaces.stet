@@ -169,8 +169,6 @@ fn mark_even_slopes(edit sights: [Sight], frame: Frame, top: Tabletop, settings:
     invariant are_sound(sights, frame, top, settings), keeps_solids(old sights, sights)
 
     for pixel in start..start + width - 2 {
-      invariant are_sound(sights, frame, top, settings), keeps_solids(old sights, sights)
-
       if sights[pixel] is not (:stray | :solid) { continue }
       block = block_at(pixel, width)
       if are_raised(sights, block) and is_even_slope(frame, block, settings.noise) {
@@ -211,15 +209,6 @@ fn doubt_low_outline(edit sights: [Sight], frame: Frame, top: Tabletop, settings
 
   width = frame.width
   for pixel in width + 1..sights.size - width - 1 {
-    invariant every other in 0..sights.size {
-      sights[other]
-        == if other < pixel and is_doubtful(other, old sights, frame, top, settings) {
-          :faint
-        } else {
-          (old sights)[other]
-        }
-    }
-
     if sights[pixel] is not :solid or not borders_clear(sights, pixel, width) { continue }
     if not top.height_of(frame.point(pixel)) > settings.sure_height() { sights[pixel] = :faint }
   }

@@ -64,6 +64,7 @@ pub fn Tabletop.locate(self, point: Vec3<F64>) -> Point {
   claim is_located(result, point, self)
   claim if @height_of(point) >= 0.0 { result.height >= 0 }
 
+  // No coordinate is longer than the way to the point.
   proof stays_in_reach(@x_axis, point)
   proof stays_in_reach(@y_axis, point)
   proof stays_in_reach(@up, point)

@@ -61,11 +61,6 @@ proof fn left_around_corner(from: Spot, via: Spot, to: Spot, spot: Spot, is_risi
       + turn(via, to, spot) * (middle - rank(from, is_rising))
 }
 
-proof fn turn_basics(a: Spot, b: Spot, c: Spot) {
-  claim turn(a, b, a) == 0, turn(a, b, b) == 0
-  claim turn(a, b, c) == -turn(a, c, b), turn(a, b, c) == -turn(b, a, c)
-}
-
 proof fn dropping_keeps_lead(chain: [Spot], next: Spot, spots: [Spot], is_rising: Bool) {
   require chain.size >= 2, is_chain(chain, spots, is_rising)
   require every spot in spots { rank(spot, is_rising) < rank(next, is_rising) }
@@ -73,8 +68,6 @@ proof fn dropping_keeps_lead(chain: [Spot], next: Spot, spots: [Spot], is_rising
   claim can_lead(chain[chain.size - 2], next, spots, is_rising)
 
   (from, via) = (chain[chain.size - 2], chain[chain.size - 1])
-  turn_basics(from, via, next)
-  prove is_edge(from, via, spots)
   prove every spot in spots {
     if rank(spot, is_rising) >= rank(from, is_rising) { turn(from, next, spot) >= 0 }
   } by {
@@ -113,29 +106,19 @@ proof fn pushing_keeps_chain(chain: [Spot], next: Spot, spots: [Spot], is_rising
 
   if chain.size > 0 {
     last = chain[chain.size - 1]
-    turn_basics(last, next, next)
     if chain.size >= 2 {
       from = chain[chain.size - 2]
       left_of_earlier_edges(chain, next, chain.size - 1, spots, is_rising)
-      prove is_edge(from, last, spots)
       prove every spot in spots { turn(last, next, spot) >= 0 } by {
         left_around_corner(from, last, next, spot, is_rising)
       }
     }
-
-    prove is_edge(last, next, spots + [next])
-    prove every i in 1..chain.size { is_edge(chain[i - 1], chain[i], spots + [next]) }
   }
 }
 
 proof fn few_spots_are_a_hull(spots: [Spot]) {
   require spots.size < 3, is_ordered(spots, true)
   claim is_hull(spots, spots)
-
-  if spots.size == 2 {
-    turn_basics(spots[0], spots[1], spots[1])
-    turn_basics(spots[1], spots[0], spots[0])
-  }
 }
 
 proof fn same_spots_same_hull(hull: [Spot], spots: [Spot], others: [Spot]) {
@@ -206,15 +189,4 @@ proof fn chains_make_a_hull(lower: [Spot], upper: [Spot], spots: [Spot]) {
     ends_turn_left(lower[seam - 1], upper[0], upper[1], bend, spots, true)
     ends_turn_left(upper[upper.size - 2], lower[0], lower[1], bend, spots, false)
   }
-
-  prove every at in 0..seam {
-    hull[at] == lower[at] and hull[next_index(hull, at)] == lower[at + 1]
-  }
-
-  prove every at in seam..hull.size {
-    hull[at] == upper[at - seam] and hull[next_index(hull, at)] == upper[at - seam + 1]
-  }
-
-  prove every at in 0..seam { is_side(hull, at, spots) }
-  prove every at in seam..hull.size { is_side(hull, at, spots) }
 }

@@ -210,9 +210,7 @@ proof fn splits_across(heading: Heading, x: Int, y: Int) {
   across = per_length(heading.x * y + heading.y * -x, heading)
   claim (across - (-s * F64(x) + c * F64(y))).abs() <= 0.03, across.abs() <= 1e9
 
-  gives_turn(heading)
   splits_along(heading, y, -x)
-  swaps_terms(c, s, x, F64(y), across)
 }
 
 proof fn adds_terms(c: F64, s: F64, x: F64, y: F64, a: F64, b: F64, sum: F64) {
@@ -223,21 +221,11 @@ proof fn adds_terms(c: F64, s: F64, x: F64, y: F64, a: F64, b: F64, sum: F64) {
   prove c.abs() <= 0.75 or s.abs() <= 0.75
 }
 
-proof fn swaps_terms(c: F64, s: F64, x: Int, y: F64, sum: F64) {
-  require c.abs() <= 1.001, s.abs() <= 1.001, -(1 << 29) <= x <= 1 << 29, y.abs() <= 5.4e8
-  require (sum - (c * y + s * F64(-x))).abs() <= 0.01
-  claim (sum - (-s * F64(x) + c * y)).abs() <= 0.03
-}
-
 proof fn per_length_adds(a: Int, b: Int, heading: Heading) {
   require -(1 << 61) <= a <= 1 << 61, -(1 << 61) <= b <= 1 << 61
   require per_length(a, heading).abs() <= 2.5e9, per_length(b, heading).abs() <= 2.5e9
   claim (per_length(a + b, heading) - (per_length(a, heading) + per_length(b, heading))).abs()
     <= 1e-3
-
-  length = F64(heading.length_squared()).sqrt()
-  keeps_sum(a, b, 3e9 * length)
-  divides_sum(F64(a), F64(b), F64(a + b), length)
 }
 
 proof fn keeps_sign(a: Int, heading: Heading) {
@@ -248,13 +236,6 @@ proof fn keeps_sign(a: Int, heading: Heading) {
 proof fn negates(a: Int, heading: Heading) {
   require -(1 << 60) <= a <= 1 << 60, per_length(a, heading).abs() <= 1e9
   claim (per_length(-a, heading) + per_length(a, heading)).abs() <= 1e-3
-}
-
-proof fn divides_sum(a: F64, b: F64, sum: F64, length: F64) {
-  require a.abs() <= 5e18, b.abs() <= 5e18, sum.abs() <= 1e19, 1.0 <= length <= 2e9
-  require a.abs() <= 3e9 * length, b.abs() <= 3e9 * length
-  require (sum - (a + b)).abs() <= 1e-5 * length
-  claim (sum / length - (a / length + b / length)).abs() <= 1e-3
 }
 
 proof fn divides_product(x: Int, at: Int, product: Int, length: F64) {
@@ -275,16 +256,8 @@ proof fn root_is_within(e: Int, m: Int, n: Int) {
   (k, r) = root_fraction(n)
   proof mul_monotonic(e * e, m * m * n, k * k)
   proof mul_monotonic(n * k * k, r * r, m * m)
-  prove (e * k) * (e * k) <= (m * r) * (m * r)
   prove e * k <= m * r
-  prove m * r <= 1 << 62
   keeps_order(e * k, m * r)
-  keeps_product(e, k, e * k)
-  keeps_product(m, r, m * r)
-  keeps_order((r - 1) * (r - 1), n * k * k)
-  keeps_product(r - 1, r - 1, (r - 1) * (r - 1))
-  keeps_product(k, k, k * k)
-  keeps_product(n, k * k, n * k * k)
   prove F64(e) * F64(k) <= F64(m) * F64(r) * (1.0 + 1e-14) + 1e-6
   prove F64(r - 1) * F64(r - 1) <= F64(k) * F64(k) * F64(n) * (1.0 + 1e-13)
   prove F64(r) <= F64(r - 1) + 1.001
@@ -320,24 +293,12 @@ proof fn root_in_floats(e: F64, m: F64, n: F64, k: F64, under: F64, r: F64) {
 
   s = n.sqrt()
   prove under <= k * s + 0.005
-  prove r <= k * s * (1.0 + 2e-9)
   prove e * k <= m * (k * s) * (1.0 + 2.1e-9) + 1e-5
   prove e <= m * s * (1.0 + 2.2e-9) + 1e-4
 }
 
-// Rounding whole numbers to floats keeps their order, and all but keeps their sums and products.
+// Rounding whole numbers to floats keeps their order.
 proof fn keeps_order(a: Int, b: Int) {
   require -(1 << 62) <= a <= b <= 1 << 62
   claim F64(a) <= F64(b)
-}
-
-proof fn keeps_sum(a: Int, b: Int, bound: F64) {
-  require -(1 << 61) <= a <= 1 << 61, -(1 << 61) <= b <= 1 << 61, 1.0 <= bound <= 1e19
-  require F64(a).abs() <= bound, F64(b).abs() <= bound
-  claim (F64(a + b) - (F64(a) + F64(b))).abs() <= 2e-15 * bound
-}
-
-proof fn keeps_product(a: Int, b: Int, product: Int) {
-  require 0 <= a <= 1 << 62, 0 <= b <= 1 << 62, product == a * b, product <= 1 << 62
-  claim (F64(product) - F64(a) * F64(b)).abs() <= 1e-15 * F64(product) + 1e-9
 }

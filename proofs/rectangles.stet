@@ -43,31 +43,16 @@ pub proof fn extent_is_span(spots: [Spot], direction: Direction, low: Int, high:
   require any spot in spots { direction.along(spot) == low }
   require any spot in spots { direction.along(spot) == high }
   claim extent(spots, direction) == high - low
-
-  prove every spot in spots {
-    direction.turned().turned().along(spot) == -direction.along(spot)
-  }
 }
 
 pub proof fn turning_keeps_area(spots: [Spot], direction: Direction) {
   claim area_along(spots, direction.turned()) == area_along(spots, direction)
   claim extent(spots, direction.turned().turned()) == extent(spots, direction)
-
-  unfold area_along(spots, direction)
-  unfold area_along(spots, direction.turned())
 }
 
 proof fn nothing_is_negative(spots: [Spot], direction: Direction) {
   claim extent(spots, direction) >= 0, extent(spots, direction.turned()) >= 0
   claim area_along(spots, direction) >= 0
-
-  if spots.size > 0 {
-    along_opposite(direction, spots[0])
-    along_opposite(direction.turned(), spots[0])
-  }
-
-  prove extent(spots, direction) >= 0, extent(spots, direction.turned()) >= 0
-  unfold area_along(spots, direction)
 }
 
 // A direction in a fan is a weighted sum of its ends.
@@ -84,8 +69,6 @@ proof fn farthest_across_fan(fan: Fan, direction: Direction, corner: Spot, spots
   mixing(fan, direction, corner)
   prove every spot in spots { direction.along(spot) <= direction.along(corner) } by {
     mixing(fan, direction, spot)
-    mul_monotonic(fan.from.along(spot), fan.from.along(corner), cross(direction, fan.to))
-    mul_monotonic(fan.to.along(spot), fan.to.along(corner), cross(fan.from, direction))
   }
 }
 
@@ -120,10 +103,6 @@ proof fn overlap_is_inside(a: Fan, b: Fan, direction: Direction) {
 
   ends_are_in_order(a, b, direction)
   ends_are_in_order(b, a, direction)
-  turning_basics(a.from, b.from)
-  turning_basics(b.from, a.from)
-  turning_basics(a.to, b.to)
-  turning_basics(b.to, a.to)
 }
 
 // Whether one spot is the farthest all the way across the fan.
@@ -158,12 +137,11 @@ proof fn inner_fan_is_steady(inner: Fan, outer: Fan, count: Int, spots: [Spot]) 
     prove every corner in spots {
       if outer.rests_on(corner, spots) { inner.rests_on(corner, spots) }
     } by {
+      // Both ends of the inner fan are in the outer one, so they rest on its corner.
       farthest_across_fan(outer, inner.from, corner, spots)
       farthest_across_fan(outer, inner.to, corner, spots)
     }
 
-    prove is_inside(inner.turned().turned().turned(), outer.turned().turned().turned())
-    prove cross(outer.turned().turned().turned().from, outer.turned().turned().turned().to) > 0
     inner_fan_is_steady(
       inner.turned().turned().turned(),
       outer.turned().turned().turned(),
@@ -206,11 +184,9 @@ proof fn corner_has_fan(hull: [Spot], at: Int, direction: Direction, least: Int,
   prove cross(fan.from, fan.to) == turn(from, via, to)
   edge_is_farthest(from, via, spots)
   edge_is_farthest(via, to, spots)
-  prove fan.rests_on(via, spots)
   prove area_along(spots, edge_at(hull, before)) >= least
     and area_along(spots, edge_at(hull, at)) >= least
   turning_keeps_area(spots, fan.from)
-  turning_keeps_area(spots, fan.to)
 }
 
 proof fn level_edges_make_no_turn(from: Spot, via: Spot, to: Spot, direction: Direction) {
@@ -248,7 +224,6 @@ proof fn last_peak_falls(hull: [Spot], direction: Direction, spots: [Spot]) {
   at = last_peak(hull, direction)
   claim is_peak(hull, at, direction), gain(hull, at, direction) < 0
 
-  corner_is_convex(hull, spots, at)
   level_edges_make_no_turn(
     hull[previous_index(hull, at)],
     hull[at],
@@ -283,7 +258,6 @@ proof fn direction_has_fan(
   fan = fan_around(hull, direction, count)
   claim fan.is_around(direction), fan.has_steady_sides(count, spots), fan.has_area(least, spots)
 
-  unfold fan_around(hull, direction, count)
   last_peak_falls(hull, direction, spots)
   corner_has_fan(hull, last_peak(hull, direction), direction, least, spots)
   if count > 1 {
@@ -328,13 +302,6 @@ proof fn extent_across_fan(fan: Fan, direction: Direction, spots: [Spot]) {
   reach_across_fan(fan.turned().turned(), direction.turned().turned(), spots)
 }
 
-proof fn smaller_square(a: Int, b: Int) {
-  require b >= 0, a * a <= b * b
-  claim a <= b
-
-  if a > b { product_grows(b + 1, b + 1, a, a) }
-}
-
 // The means' inequality bounds the cross terms of the area of a mix of two rectangles.
 proof fn cross_terms(
   lengths: (Int, Int),
@@ -355,11 +322,9 @@ proof fn cross_terms(
   claim lengths.0 * widths.1 + lengths.1 * widths.0 >= 2 * least * dot
 
   (a, b) = (lengths.0 * widths.1, lengths.1 * widths.0)
-  product_grows(least * scales.0, least * scales.1, lengths.0 * widths.0, lengths.1 * widths.1)
   mul_monotonic(dot * dot, scales.0 * scales.1, least * least)
   prove (a - b) * (a - b) >= 0
   prove (2 * least * dot) * (2 * least * dot) <= (a + b) * (a + b)
-  smaller_square(2 * least * dot, a + b)
 }
 
 proof fn area_is_at_least(direction: Direction, least: Int, spots: [Spot]) {
@@ -368,8 +333,6 @@ proof fn area_is_at_least(direction: Direction, least: Int, spots: [Spot]) {
     == (extent(spots, direction) * extent(spots, direction.turned()) >= least * square(direction))
 
   nothing_is_negative(spots, direction)
-  prove square(direction) > 0
-  unfold area_along(spots, direction)
 }
 
 proof fn mixed_area(
@@ -385,10 +348,6 @@ proof fn mixed_area(
   require lengths.0 * widths.1 + lengths.1 * widths.0 >= 2 * least * dot, a >= 0, b >= 0
   claim (a * lengths.0 + b * lengths.1) * (a * widths.0 + b * widths.1)
     >= least * (a * a * scales.0 + b * b * scales.1 + 2 * a * b * dot)
-
-  mul_monotonic(least * scales.0, lengths.0 * widths.0, a * a)
-  mul_monotonic(least * scales.1, lengths.1 * widths.1, b * b)
-  mul_monotonic(2 * least * dot, lengths.0 * widths.1 + lengths.1 * widths.0, a * b)
 }
 
 proof fn fan_lengths(fan: Fan, direction: Direction) {
@@ -410,12 +369,6 @@ proof fn scaled_area(
   require whole > 0, whole * sides.0 == mixed.0, whole * sides.1 == mixed.1
   require whole * whole * scale == mixed_scale, mixed.0 * mixed.1 >= least * mixed_scale
   claim sides.0 * sides.1 >= least * scale
-
-  prove (whole * sides.0) * (whole * sides.1) >= least * (whole * whole * scale)
-
-  if sides.0 * sides.1 < least * scale {
-    mul_monotonic(sides.0 * sides.1 + 1, least * scale, whole * whole)
-  }
 }
 
 proof fn area_across_fan(fan: Fan, direction: Direction, least: Int, spots: [Spot]) {
@@ -425,7 +378,6 @@ proof fn area_across_fan(fan: Fan, direction: Direction, least: Int, spots: [Spo
     least >= 0
   claim area_along(spots, direction) >= least
 
-  unfold fan.has_steady_sides(4, spots) 4
   fan_turns(fan, direction)
   extent_across_fan(fan, direction, spots)
   extent_across_fan(fan.turned(), direction.turned(), spots)
@@ -463,8 +415,6 @@ proof fn one_spot_is_tightest(hull: [Spot], spots: [Spot], direction: Direction)
   claim is_tightest(direction, spots)
 
   if spots.size > 0 { along_opposite(direction, spots[0]) }
-  prove extent(spots, direction) == 0
-  unfold area_along(spots, direction)
   flat_is_tightest(direction, spots)
 }
 

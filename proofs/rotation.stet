@@ -61,8 +61,6 @@ proof fn corner_is_convex(hull: [Spot], spots: [Spot], at: Int) {
 
   (from, via, to) = (hull[previous_index(hull, at)], hull[at], hull[next_index(hull, at)])
   claim turn(from, via, to) > 0, is_edge(from, via, spots), is_edge(via, to, spots), spots.has(via)
-
-  prove is_side(hull, previous_index(hull, at), spots) and is_side(hull, at, spots)
 }
 
 proof fn peak_turns(from: Spot, via: Spot, to: Spot, was: Direction, now: Direction) {
@@ -88,7 +86,6 @@ proof fn climb_finds_peak(
   require is_peak(hull, start, was), has_climbed(hull, start, end, now)
   claim is_peak(hull, end, now)
 
-  corner_is_convex(hull, spots, start)
   peak_turns(
     hull[previous_index(hull, start)],
     hull[start],
@@ -121,7 +118,6 @@ proof fn calipers_close(hull: [Spot], spots: [Spot], front: Int, side: Int, back
   claim are_touching(hull, 0, front, side, back)
 
   if hull.size > 2 {
-    prove is_side(hull, 0, spots)
     turning_basics(edge, edge.turned())
     edge_basics(hull[0], hull[1], hull[1])
     climb_finds_peak(hull, spots, front, side, edge, edge.turned())
@@ -152,10 +148,7 @@ proof fn calipers_advance(
   claim are_touching(hull, at, front, side, back)
 
   if hull.size > 2 {
-    corner_is_convex(hull, spots, at)
     edge_basics(hull[at - 1], hull[at], hull[next_index(hull, at)])
-    turning_basics(was, now)
-    turning_basics(was.turned(), now.turned())
     climb_finds_peak(hull, spots, old_front, front, was, now)
     climb_finds_peak(hull, spots, old_side, side, was.turned(), now.turned())
     climb_finds_peak(hull, spots, old_back, back, was.turned().turned(), now.turned().turned())
@@ -176,7 +169,6 @@ proof fn peak_is_farthest(hull: [Spot], spots: [Spot], at: Int, direction: Direc
   require is_hull(hull, spots), hull.size > 2, is_peak(hull, at, direction)
   claim farthest(spots, direction) == direction.along(hull[at])
 
-  corner_is_convex(hull, spots, at)
   (from, via, to) = (hull[previous_index(hull, at)], hull[at], hull[next_index(hull, at)])
   prove every spot in spots { direction.along(spot) <= direction.along(via) } by {
     nothing_is_past_peak(from, via, to, spot, direction)
@@ -194,11 +186,7 @@ proof fn edge_is_farthest(from: Spot, to: Spot, spots: [Spot]) {
   inward = between(from, to).turned()
   claim farthest(spots, inward.turned().turned()) == -inward.along(from)
 
-  along_opposite(inward, from)
-  prove every spot in spots { inward.turned().turned().along(spot) <= -inward.along(from) } by {
-    edge_basics(from, to, spot)
-    along_opposite(inward, spot)
-  }
+  prove every spot in spots { inward.turned().turned().along(spot) <= -inward.along(from) }
 }
 
 // A hull with two corners is a line, and has no width.
@@ -209,11 +197,8 @@ proof fn line_is_flat(hull: [Spot], spots: [Spot], at: Int) {
   claim extent(spots, inward) == 0, inward.along(hull[0]) == inward.along(hull[1])
 
   (from, to) = (hull[at], hull[1 - at])
-  prove is_side(hull, 0, spots) and is_side(hull, 1, spots)
-  edge_is_farthest(from, to, spots)
   prove every spot in spots { inward.along(spot) == inward.along(from) } by {
     edge_basics(from, to, spot)
-    turn_basics(from, to, spot)
   }
 }
 
@@ -230,19 +215,13 @@ proof fn calipers_measure(hull: [Spot], spots: [Spot], at: Int, front: Int, side
     == extent_between(edge, hull[back], hull[front])
       * extent_between(edge.turned(), hull[at], hull[side]) / (edge.x * edge.x + edge.y * edge.y)
 
-  prove is_side(hull, at, spots)
   if hull.size == 2 {
     line_is_flat(hull, spots, at)
-    prove extent_between(edge.turned(), hull[at], hull[side]) == 0
   } else {
+    // Three of the rectangle's sides touch a peak, and the fourth lies on the edge.
     peak_is_farthest(hull, spots, front, edge)
     peak_is_farthest(hull, spots, side, edge.turned())
     peak_is_farthest(hull, spots, back, edge.turned().turned())
-    along_opposite(edge, hull[back])
     edge_is_farthest(hull[at], hull[next_index(hull, at)], spots)
-    prove extent(spots, edge) == extent_between(edge, hull[back], hull[front])
-    prove extent(spots, edge.turned()) == extent_between(edge.turned(), hull[at], hull[side])
   }
-
-  unfold area_along(spots, edge)
 }
