@@ -310,6 +310,26 @@ test "a parcel may hang over the table's side, if the floor's depth is given" {
   expect answer.dimensions == Dimensions { length: 300, width: 146, height: 100 }
 }
 
+// The camera is tipped, so the table's far end is deeper than the nearest of the floor, which is
+// 400 mm below it on the left.
+fn photograph_beside_floor(block: Block) -> Photo {
+  var photo = photograph([block.solid()], 30.0)
+  for pixel in 0..photo.depths.size {
+    if pixel % columns < 20 { photo.depths[pixel] = photo.depths[pixel] * 7 / 5 }
+  }
+
+  photo
+}
+
+test "a parcel's far end isn't taken for the floor, however deep it is" {
+  settings = Settings { floor_depth: 1300.0 }
+  whole = Block { length: 650.0, width: 200.0, height: 60.0, y: 775.0, degrees: 90.0 }
+  expect_size(measured(photograph_beside_floor(whole), settings), 650.0, 200.0, 60.0)
+
+  cut_off = Block { ..whole, length: 1500.0, y: 1200.0 }
+  expect measured(photograph_beside_floor(cut_off), settings) fails :cut_off
+}
+
 test "the widest lens and the farthest readings stay within reach" {
   var photo = Photo { depths: List.filled(columns * rows, 65_535) }
   photo.paint(2, 2, columns - 4, rows - 4, 61_439)
