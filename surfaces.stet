@@ -20,27 +20,20 @@ pub type Sight =
   // Part of a surface above the table.
   | solid
 
-// Whether the pixel has a reading that's not the floor's, and is more than `least` above the table.
-pub spec fn is_above(
-  pixel: Int,
-  least: F64,
-  frame: Frame,
-  top: Tabletop,
-  settings: Settings,
-) -> Bool {
+// Whether the pixel has a reading that's more than `least` above the table.
+pub spec fn is_above(pixel: Int, least: F64, frame: Frame, top: Tabletop) -> Bool {
   0 <= pixel < frame.depths.size
     and frame.depth(pixel) != 0.0
-    and not frame.depth(pixel) >= settings.floor_depth
     and top.height_of(frame.point(pixel)) > least
 }
 
 // Whether the pixel is above the noise, and so are a neighbor in its row and one in its column.
 pub spec fn is_on_surface(pixel: Int, frame: Frame, top: Tabletop, settings: Settings) -> Bool {
-  is_above(pixel, settings.noise, frame, top, settings)
-    and (is_above(pixel - 1, settings.noise, frame, top, settings)
-      or is_above(pixel + 1, settings.noise, frame, top, settings))
-    and (is_above(pixel - frame.width, settings.noise, frame, top, settings)
-      or is_above(pixel + frame.width, settings.noise, frame, top, settings))
+  is_above(pixel, settings.noise, frame, top)
+    and (is_above(pixel - 1, settings.noise, frame, top)
+      or is_above(pixel + 1, settings.noise, frame, top))
+    and (is_above(pixel - frame.width, settings.noise, frame, top)
+      or is_above(pixel + frame.width, settings.noise, frame, top))
 }
 
 // Whether the pixel is at the top left of a level square that's well above the noise.
@@ -51,8 +44,8 @@ spec fn starts_flat_top(pixel: Int, frame: Frame, top: Tabletop, settings: Setti
     and pixel % width < width - 1
     and frame.is_level_square(pixel, settings.noise)
     and every member in frame.square(pixel) {
-      is_above(member, settings.noise, frame, top, settings)
-        and is_above(member, 1.5 * settings.noise, frame, top, settings)
+      is_above(member, settings.noise, frame, top)
+        and is_above(member, 1.5 * settings.noise, frame, top)
     }
 }
 
@@ -101,14 +94,16 @@ pub fn classify(frame: Frame, top: Tabletop, settings: Settings) -> List<Sight> 
 
   claim every pixel in 0..result.size {
     if result[pixel] is :solid and is_beside_clear(pixel, result, frame.width) {
-      is_above(pixel, 1.5 * settings.noise, frame, top, settings)
+      is_above(pixel, 1.5 * settings.noise, frame, top)
     }
   }
 
   // The harm: part of a parcel passes for the table, and so hides that it's cut off.
   claim every pixel in 0..result.size {
     if result[pixel] is :clear {
-      frame.depth(pixel) != 0.0 and not is_above(pixel, settings.noise, frame, top, settings)
+      frame.depth(pixel) != 0.0
+        and not is_above(pixel, settings.noise, frame, top)
+        and not is_above(pixel, settings.noise * 2.0 / 3.0, frame, top)
     }
   }
 
