@@ -46,6 +46,8 @@
 - Anything larger than a speck at the edge, such as a hand, gives `cut_off`, even if a whole parcel
   is in view too.
 - A reading from under the table counts as no reading, unless it's the floor.
+- What's above the table's plane is never the floor, however deep it is. So a wall that's in view
+  gives `cut_off`, even beyond `floor_depth`.
 - A parcel is `unreadable` if a patch with no readings, joined to it, lies more than `max_shadow`
   outside its box. A patch within the box's outline is taken for glare, so a black part that sticks
   up from the top isn't measured. A parcel that gives no readings at all is `no_parcel`.

@@ -57,7 +57,7 @@ any thread may call it.
 | `noise` | 6 mm | Three standard deviations of the camera's error. A parcel should be over 1.5 times as thick |
 | `min_area` | 400 mm² | Anything smaller is a speck |
 | `max_shadow` | 30 mm | How far a patch with no readings may reach beyond the box |
-| `floor_depth` | none | The depth from which readings are the floor. **Set it if the floor is in view** |
+| `floor_depth` | none | The depth from which readings under the table's plane are the floor. **Set it if the floor is in view** |
 
 A parcel that fills half of the view took 15 ms at 640 x 480, 60 ms at 1280 x 720, and 0.9 s and
 400 MB at 4096 x 3072, on one core.
@@ -90,7 +90,7 @@ an "object" is a group of touching pixels that was judged to be more than a spec
 - **The compartment** holds the box squarely with its clearance, and no other with less volume does.
   There's no compartment only if none holds it.
 - **Nothing that's cut off is measured.** No pixel in the mask is on the image's edge, or is joined to
-  it by pixels that have no reading, or that are more than `noise` above the table and aren't floor.
+  it by pixels that have no reading, or that are over two thirds of `noise` above the table.
 - **The mask has nothing low, and no lone spike.** Each of its pixels is more than `noise` above the
   table, and so are a neighbor in its row and one in its column. One that's beside a pixel that was
   judged to be table is over 1.5 times `noise` high.

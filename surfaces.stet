@@ -240,12 +240,13 @@ fn has_clear_near(sights: [Sight], pixel: Size) -> Bool {
 fn first_sight(frame: Frame, top: Tabletop, settings: Settings, pixel: Size) -> Sight {
   depth = frame.depth(pixel)
   if depth == 0.0 { return :unread }
-  if depth >= settings.floor_depth { return :clear }
 
   height = top.height_of(frame.point(pixel))
   if height > settings.noise { return :stray }
   if height > settings.faint_height() { return :faint }
-  if height < -settings.noise { :unread } else { :clear }
+
+  // Depth alone doesn't make it the floor, since a tipped camera sees the table's far end as deep.
+  if height < -settings.noise and depth < settings.floor_depth { :unread } else { :clear }
 }
 
 fn are_raised(sights: [Sight], pixels: [Size]) -> Bool {

@@ -10,7 +10,8 @@ pub data Settings {
   // How far the camera's own shadow may reach beyond a parcel. A wider patch with no readings could
   // be more of the parcel, so it's refused.
   max_shadow: F64 = 30.0,
-  // Readings at this depth or more are the floor beside the table. Set it if the floor is in view.
+  // Readings at this depth or more are the floor beside the table, unless they're above the table's
+  // plane. Set it if the floor is in view.
   floor_depth: F64 = F64.infinity(),
 }
 
