@@ -153,6 +153,16 @@ test "glare in the middle of a parcel doesn't matter" {
   expect answer.dimensions == Dimensions { length: 300, width: 146, height: 100 }
 }
 
+test "a ribbed part, which shows no surface, isn't left out of the box" {
+  // At an end, and then on top. The grooves are deep, or give no readings.
+  (left, depth) = each((81, 900), (50, 700))
+  var photo = photograph([])
+  photo.paint(40, 30, 41, 21, 900)
+  photo.paint(left, 33, 20, 15, u16(each(0, depth + 40)))
+  for top in 33..48 by 2 { photo.paint(left, top, 20, 1, u16(depth)) }
+  expect measured(photo) fails :unreadable
+}
+
 test "a parcel that no compartment holds is still measured" {
   answer = measured(photograph([Block { length: 800.0, width: 500.0, height: 100.0 }.solid()]))
   expect_size(answer, 800.0, 500.0, 100.0)
