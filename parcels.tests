@@ -163,6 +163,47 @@ test "a ribbed part, which shows no surface, isn't left out of the box" {
   expect measured(photo) fails :unreadable
 }
 
+// Tiles a rectangle with a pattern of up to three by three pixels. Its first has a reading from
+// `nearest` to 80 mm deeper, and each of the others has such a reading or none.
+fn paint_texture(
+  edit photo: Photo,
+  area: (Int, Int, Int, Int),
+  nearest: Int,
+  edit rng: random.Rng,
+) {
+  (across, down) = (1 + rng.below(3), 1 + rng.below(3))
+  var tile = List<u16>()
+  for at in 0..across * down {
+    tile.push(if at > 0 and rng.below(3) == 0 { 0 } else { u16(nearest + rng.below(81)) })
+  }
+
+  (left, top, width, height) = area
+  for row in top..top + height {
+    for column in left..left + width {
+      photo.paint(column, row, 1, 1, tile[row % down * across + column % across])
+    }
+  }
+}
+
+test "whatever an end's texture is, the box reaches it or there's a refusal" (seed: u32) {
+  var rng = random.new(seed), photo = photograph([])
+  end = rng.between(4, 30)
+  photo.paint(40, 30, 41, 21, 900)
+  paint_texture(edit photo, (81, 30, end, 21), 900, edit rng)
+  answer = measured(photo) catch :unreadable { return }
+
+  // A column is 7.5 mm or more. Four may pass for a shadow, and three more for a speck.
+  expect F64(answer.dimensions.length) >= 7.5 * F64(40 + end - 7)
+}
+
+test "and likewise for a part on top" (seed: u32) {
+  var rng = random.new(seed), photo = photograph([])
+  photo.paint(40, 30, 41, 31, 950)
+  paint_texture(edit photo, (45, 35, 30, 20), 700, edit rng)
+  answer = measured(photo) catch :unreadable { return }
+  expect answer.dimensions.height >= 220
+}
+
 test "a parcel that no compartment holds is still measured" {
   answer = measured(photograph([Block { length: 800.0, width: 500.0, height: 100.0 }.solid()]))
   expect_size(answer, 800.0, 500.0, 100.0)
