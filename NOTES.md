@@ -37,7 +37,7 @@
   as `cut_off`. A warped image, or a `noise` that's set too low, can cause that too.
 - A point is accepted if it's more than `noise` above the table, and belongs to a two-by-two square
   of such pixels whose depths agree to within `noise` and two pixels' width, or to a steep, even
-  three-by-three slope. So a part that's only one pixel wide, such as a wire, isn't measured.
+  three-by-three slope. So a part that's only one pixel wide, such as a wire, isn't accepted.
 - A point that's beside a pixel of the table has to be over 1.5 times `noise` high to be accepted.
 - A point counts toward `min_area` if it's over 1.5 times `noise` high, and so are a neighbor in its
   row and one in its column. So a sheet that's thinner than that is mostly `no_parcel`.
@@ -51,6 +51,9 @@
 - A parcel is `unreadable` if a patch with no readings, joined to it, lies more than `max_shadow`
   outside its box. A patch within the box's outline is taken for glare, so a black part that sticks
   up from the top isn't measured. A parcel that gives no readings at all is `no_parcel`.
+- A parcel is also `unreadable` if it has a rough part, such as ribs, a mesh or a long wire. That's
+  stray points, joined to it, that show `min_area` in all, and are more than `noise` above its box or
+  `max_shadow` outside it. Those that touch an accepted point, or lie behind the box, don't count.
 - A parcel is also `unreadable` if a thin patch, joined to it, lies more than `noise` outside its box.
   That's three by three readings whose mean is over two thirds of `noise` high, and none of which is
   over 1.5 times `noise`. So a side that tapers to the table at 1 in 2, or more gently, may be refused.

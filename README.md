@@ -56,7 +56,7 @@ any thread may call it.
 |-|-|-|
 | `noise` | 6 mm | Three standard deviations of the camera's error. A parcel should be over 1.5 times as thick |
 | `min_area` | 400 mm² | Anything smaller is a speck |
-| `max_shadow` | 30 mm | How far a patch with no readings may reach beyond the box |
+| `max_shadow` | 30 mm | How far a patch with no readings, or only stray ones, may reach beyond the box |
 | `floor_depth` | none | The depth from which readings under the table's plane are the floor. **Set it if the floor is in view** |
 
 A parcel that fills half of the view took 15 ms at 640 x 480, 60 ms at 1280 x 720, and 0.9 s and
@@ -111,7 +111,7 @@ never found a table would keep them all.
 - Fitting the table's plane, and the `no_table` and `cut_off` that the image's rim can give.
 - Telling an object from a speck by `min_area`.
 - Telling a surface from stray points: whether a square is level, and whether a slope is even.
-- Whether an unread patch or a thin one lies far enough outside the box to give `unreadable`.
+- Whether an unread, rough or thin patch lies far enough outside the box to give `unreadable`.
 - That the shorter of two rectangles with the same area is taken.
 - The words that `explain` gives, and the default settings.
 

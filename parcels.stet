@@ -9,7 +9,7 @@ import ./lockers { Dimensions, choose_compartment, is_best_choice }
 import ./poses { Pose, is_inside, pose_of, stands_on }
 import ./refusals { Refusal }
 import ./regions { are_apart, is_island, is_off_edge, is_region, isolate, reaches_edge, regions_in }
-import ./shadows { has_blind_spot }
+import ./shadows { has_blind_spot, has_rough_part }
 import ./surfaces { Sight, classify, is_on_surface }
 import ./tabletops { Tabletop, find_tabletop }
 import ./tuning { Settings, are_good_settings }
@@ -161,6 +161,7 @@ fn find_parcel(frame: Frame, top: Tabletop, settings: Settings) -> Parcel fails 
     fail :unreadable
   }
 
+  if has_rough_part(region, sights, frame, pose, box.dimensions, settings) { fail :unreadable }
   if has_flap(region, sights, frame, top, pose, box.dimensions, settings) { fail :unreadable }
 
   mask = mask_of(accepted, sights.size)

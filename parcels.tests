@@ -163,6 +163,33 @@ test "a ribbed part, which shows no surface, isn't left out of the box" {
   expect measured(photo) fails :unreadable
 }
 
+test "stray points are a part once they show min_area, above the box or beyond max_shadow" {
+  // A wire. Its last 8 pixels are over 30 mm out, and show 435.5 square millimeters.
+  var photo = photograph([])
+  photo.paint(40, 30, 41, 21, 900)
+  photo.paint(81, 40, 12, 1, 900)
+  expect measured(photo, Settings { max_shadow: 30.1, min_area: 435.0 }) fails :unreadable
+  expect measured(photo, Settings { max_shadow: 30.1, min_area: 436.0 }).dimensions.length == 300
+  expect measured(photo, Settings { max_shadow: 90.1, min_area: 0.0 }).dimensions.length == 300
+
+  // Readings in a patch of glare may be as much as the noise above the top.
+  photo.paint(81, 40, 12, 1, 1000)
+  photo.paint(43, 33, 35, 15, 0)
+  photo.paint(50, 40, 20, 1, 895)
+  expect measured(photo).dimensions.height == 100
+  photo.paint(50, 40, 20, 1, 893)
+  expect measured(photo) fails :unreadable
+}
+
+test "many spikes on a parcel, and a wide fringe far below its edge, aren't a rough part" {
+  var photo = photograph([])
+  photo.paint(70, 30, 41, 21, 600)
+  for left in 72..110 by 3 { photo.paint(left, 40, 1, 1, 500) }
+  for step, depth in [680, 720, 960] { photo.paint(111 + step, 30, 1, 21, u16(depth)) }
+  answer = measured(photo, Settings { min_area: 100.0 })
+  expect answer.mask == photo.depths.map(depth => depth == 600)
+}
+
 // Tiles a rectangle with a pattern of up to three by three pixels. Its first has a reading from
 // `nearest` to 80 mm deeper, and each of the others has such a reading or none.
 fn paint_texture(

@@ -17,7 +17,7 @@ pub type Refusal =
   // More than one thing stands on the table.
   | several_parcels
   // Part of the parcel may give no readings, since a blank patch beside it is too wide for a
-  // shadow. Or part of it is too thin to tell from the table.
+  // shadow. Or part of it is too thin to tell from the table, or too rough to show a surface.
   | unreadable
 
 // Says what went wrong in a few words, for the station's operator or its log.

@@ -1,5 +1,6 @@
-// Tells the shadow beside a parcel from a part of it that the camera can't read. Black film gives
-// no readings, and a box around just the rest of such a parcel would be too small.
+// Tells the shadow and the fringe beside a parcel from a part of it that the camera can't read.
+// Black film gives no readings, and ribs or a mesh give only stray ones. A box around just the rest
+// of such a parcel would be too small.
 
 must only panic explicitly
 
@@ -8,7 +9,8 @@ import ./frames { Frame }
 import ./lockers { Dimensions }
 import ./poses { Pose }
 import ./regions { reaches_edge }
-import ./surfaces { Sight }
+import ./surfaces { Sight, block_at }
+import ./tuning { Settings }
 
 // Whether an unread patch in the parcel's region lies more than `max_shadow` millimeters outside
 // its box. A patch is two pixels square, since single readings drop out everywhere.
@@ -28,7 +30,7 @@ pub fn has_blind_spot(
     if pixel + frame.width + 1 >= frame.depths.size { panic("a parcel's region is off the edge") }
     square = frame.square(pixel)
     if not square.all(member => sights.get(member) is some(:unread)) { continue }
-    if square.any(member => not passes_near(frame.ray(member), pose, box, max_shadow)) {
+    if square.any(member => entry_depth(frame.ray(member), pose, box, max_shadow) is none) {
       return true
     }
   }
@@ -36,8 +38,43 @@ pub fn has_blind_spot(
   false
 }
 
-// Whether a line of sight goes through the box, once its walls are moved out by `margin`.
-fn passes_near(ray: Vec3<F64>, pose: Pose, box: Dimensions, margin: F64) -> Bool {
+// Whether the region's stray points show more than a speck above the box, or over `max_shadow`
+// outside it. Those that touch a solid pixel are spikes on it or its fringe, and don't count.
+pub fn has_rough_part(
+  region: [Size],
+  sights: [Sight],
+  frame: Frame,
+  pose: Pose,
+  box: Dimensions,
+  settings: Settings,
+) -> Bool {
+  proved require not reaches_edge(region, frame.width, frame.depths.size)
+  claim never panics
+  claim if result { region.any(pixel => sights.get(pixel) is some(:stray)) }
+
+  var area = 0.0
+  for pixel in region {
+    if sights.get(pixel) is not some(:stray) { continue }
+    if not frame.width < pixel < frame.depths.size - frame.width - 1 {
+      panic("a parcel's region is off the edge")
+    }
+
+    around = block_at(pixel - frame.width - 1, frame.width)
+    if around.any(member => sights.get(member) is some(:solid)) { continue }
+
+    // A fringe hangs behind an edge, so the line of sight meets the box before it gets there.
+    entry = entry_depth(frame.ray(pixel), pose, box, settings.max_shadow) else F64.infinity()
+    if entry <= frame.depth(pixel) + settings.noise { continue }
+
+    area += frame.area(pixel)
+    if area >= settings.min_area { return true }
+  }
+
+  false
+}
+
+// The depth at which a line of sight enters the box, once its walls are moved out by `margin`.
+fn entry_depth(ray: Vec3<F64>, pose: Pose, box: Dimensions, margin: F64) -> F64? {
   slabs = [
     (pose.length_axis, -margin, F64(box.length) + margin),
     (pose.width_axis, -margin, F64(box.width) + margin),
@@ -50,7 +87,7 @@ fn passes_near(ray: Vec3<F64>, pose: Pose, box: Dimensions, margin: F64) -> Bool
     (start, rate) = (-pose.corner.dot(axis), ray.dot(axis))
     if rate == 0.0 {
       if low <= start <= high { continue }
-      return false
+      return none
     }
 
     (at_low, at_high) = ((low - start) / rate, (high - start) / rate)
@@ -58,5 +95,5 @@ fn passes_near(ray: Vec3<F64>, pose: Pose, box: Dimensions, margin: F64) -> Bool
     leaves = min(leaves, max(at_low, at_high))
   }
 
-  enters <= leaves
+  if enters <= leaves { enters } else { none }
 }

@@ -7,8 +7,8 @@ pub data Settings {
   noise: F64 = 6.0,
   // Anything that shows less than this area, in square millimeters, is a speck and is ignored.
   min_area: F64 = 400.0,
-  // How far the camera's own shadow may reach beyond a parcel. A wider patch with no readings could
-  // be more of the parcel, so it's refused.
+  // How far the camera's own shadow may reach beyond a parcel. A wider patch with no readings, or
+  // with only stray ones, could be more of the parcel, so it's refused.
   max_shadow: F64 = 30.0,
   // Readings at this depth or more are the floor beside the table, unless they're above the table's
   // plane. Set it if the floor is in view.
