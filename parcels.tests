@@ -269,6 +269,13 @@ test "nor is a sheet over the edge that's barely thicker than the noise" {
   expect measured(photo) fails :cut_off | :no_parcel
 }
 
+test "nor is a block on a thin board that covers most of the view" {
+  var photo = photograph([])
+  photo.paint(0, 0, columns, 72, 990)
+  photo.paint(20, 6, 20, 10, 900)
+  expect measured(photo) fails :cut_off
+}
+
 test "an envelope is measured whole if it's well above the noise" {
   var photo = photograph([])
   photo.paint(40, 30, 41, 21, 992)
