@@ -276,6 +276,24 @@ test "nor is a block on a thin board that covers most of the view" {
   expect measured(photo) fails :cut_off
 }
 
+test "nor is a block on any board that's over the edge, from 8 mm thick" (seed: u32) {
+  var rng = random.new(seed), photo = photograph([])
+
+  // The board is in a corner, and may span the image one way. Some of the table is in view.
+  var width = rng.between(30, columns - 4), height = rng.between(30, rows - 4)
+  match rng.below(3) {
+    0 => width = columns
+    1 => height = rows
+    else => {}
+  }
+
+  (left, top) = (rng.below(2) * (columns - width), rng.below(2) * (rows - height))
+  photo.paint(left, top, width, height, u16(1000 - (rng.choice([8, 8, 9, 10, 12, 40]) else 0)))
+  photo.paint(left + rng.between(4, width - 14), top + rng.between(4, height - 14), 10, 10, 900)
+  if rng.below(2) == 0 { photo.roughen(seed) }
+  expect measured(photo) fails :cut_off
+}
+
 test "an envelope is measured whole if it's well above the noise" {
   var photo = photograph([])
   photo.paint(40, 30, 41, 21, 992)
