@@ -34,7 +34,8 @@
 - The table has to face the camera to within 45 degrees, and make up a third of the image's rim. At
   least half of the image has to have readings. Otherwise there's `no_table`.
 - If over 2% of the rim lies more than half of `noise` below the table's plane, the image is refused
-  as `cut_off`. A warped image, or a `noise` that's set too low, can cause that too.
+  as `cut_off`. So it is if over 2% lies from a half to 1.5 times `noise` above it, as a mat's edge
+  may. A warped image, or a `noise` that's set too low, can cause either.
 - A point is accepted if it's more than `noise` above the table, and belongs to a two-by-two square
   of such pixels whose depths agree to within `noise` and two pixels' width, or to a steep, even
   three-by-three slope. So a part that's only one pixel wide, such as a wire, isn't accepted.

@@ -123,6 +123,11 @@ pub fn find_tabletop(frame: Frame, settings: Settings) -> Tabletop fails Refusal
   // Nothing lies under a table. If 2% of the rim does, this plane rests on something that stands on
   // the real table and runs over the edge.
   if 50 * rim.count(point => top.height_of(point) < -margin) > rim.size { fail :cut_off }
+
+  // A thin board that runs over the edge can tip the plane until little is under it. Then some of
+  // the rim is above the plane, but too low to be found as an object.
+  lifted = rim.count(point => margin < top.height_of(point) <= settings.sure_height())
+  if 50 * lifted > rim.size { fail :cut_off }
   top
 }
 

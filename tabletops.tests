@@ -49,6 +49,17 @@ test "2% of the rim may lie under the table" {
   expect tabletop_in(photo) fails :cut_off
 }
 
+test "and 2% may lie above it by over half of the noise, unless it's high enough to be an object" {
+  var photo = photograph([])
+  photo.paint(0, 10, 4, 9, 996)
+  expect_table(tabletop_in(photo), 0.0)
+  photo.paint(0, 10, 4, 10, each(996, 992))
+  expect tabletop_in(photo) fails :cut_off
+
+  photo.paint(0, 10, 4, 10, each(998, 990))
+  expect_table(tabletop_in(photo), 0.0)
+}
+
 test "the floor is passed over once its depth is given" {
   var photo = photograph([])
   photo.paint(0, 0, 20, rows, 1800)
