@@ -12,7 +12,19 @@
 - **May the floor be in view?** Only if the station gives `floor_depth`. One image can't tell a table
   above a floor from a large parcel on a table. Without that setting, a table that runs out of the
   image is refused as cut off, and one with floor all around it is measured as part of the parcel.
-  Likewise a parcel that covers 98% of the image's rim is taken for the table.
+  With it, a shiny part whose reflection reads that deep is taken for the floor, so the rest of a
+  cut-off parcel can be measured. The alternative is to treat the floor as unread, which would refuse
+  every parcel that hangs over the table's side.
+- **Could the station give the table's distance, or an image of it empty?** The spec has the library
+  find the table in each image, and there rule 5 can fail. A parcel that covers 98% of the rim, or all
+  of a table with floor around it, is taken for the table, and so may a cut-off board of up to 7 mm be.
+  A thing on top is then measured alone. With a known table, those could be refused.
+- **Is a patch with no readings glare and shadow, or a black part?** Within the box's outline, or
+  `max_shadow` of it, we measure the parcel without it. So a black part 300 mm high on a 25 mm tray is
+  given 25 mm. The alternative is to refuse, which would turn away parcels with shiny tape or labels.
+- **How small a thing on the parcel is a stray point?** Two by two readings that agree are accepted,
+  however far above the parcel they float, so the box errs large. The alternative is to drop what's
+  under `min_area`, which would also drop a small knob or a spout.
 - **What about a part that's about as thin as the noise?** Single readings can't tell it from the
   table. We refuse the parcel as `unreadable` where a patch of them shows it, which is from two thirds
   of `noise`. A thinner part is taken for the table, so the box can stop short of it with no refusal.
@@ -44,6 +56,7 @@
   row and one in its column. So a sheet that's thinner than that is mostly `no_parcel`.
 - Things that touch in the image are one parcel, and so are things joined by unread pixels.
 - A patch with no readings that reaches the image's edge counts as the edge.
+- With the floor in view, a parcel that hangs over both sides of a narrow table may give `cut_off`.
 - Anything larger than a speck at the edge, such as a hand, gives `cut_off`, even if a whole parcel
   is in view too.
 - A reading from under the table counts as no reading, unless it's the floor.

@@ -55,7 +55,7 @@ any thread may call it.
 | Setting | Default | What it is |
 |-|-|-|
 | `noise` | 6 mm | Three standard deviations of the camera's error. A parcel should be over 1.5 times as thick |
-| `min_area` | 400 mm² | Anything smaller is a speck |
+| `min_area` | 400 mm² | Anything smaller, that's apart from the parcel, is a speck |
 | `max_shadow` | 30 mm | How far a patch with no readings, or only stray ones, may reach beyond the box |
 | `floor_depth` | none | The depth from which readings under the table's plane are the floor. **Set it if the floor is in view** |
 
@@ -63,7 +63,17 @@ A parcel that fills half of the view took 15 ms at 640 x 480, 60 ms at 1280 x 72
 400 MB at 4096 x 3072, on one core.
 
 **The box is around what the camera saw.** A side can be short by a pixel at each end, or by more
-where a sloping face is seen at a slant, so allow for that in the clearance. Noise makes a box larger.
+where a sloping face is seen at a slant, so allow for that in the clearance. Noise makes a box larger,
+and so do wild readings on the parcel that agree over two by two pixels, or that form an even slope.
+
+**A part that gives no readings can be left out,** with no refusal.
+- One that sticks up within the box's outline is taken for glare, so the box is too low.
+- One that reaches no more than `max_shadow` beyond the box is taken for a shadow. Set that no higher
+  than the camera needs, since it can be more than the clearance.
+- A shiny part whose reflection reads as deep as `floor_depth` is taken for the floor.
+
+**The table has to be in view.** A parcel that covers nearly all of the image's rim, or all of a table
+that has floor around it, is taken for the table. Then a thing on top of it is measured alone.
 
 **A thin part can be left out.** These figures are from traced scenes, with the default `noise`.
 - A part that's under 4 mm thick, such as a card under a box, may be taken for the table. Then the
@@ -71,12 +81,16 @@ where a sloping face is seen at a slant, so allow for that in the clearance. Noi
 - A part of 4 to 9 mm gives `unreadable`, or is measured with each end short by up to 6 mm and two
   pixels. If it's under three pixels wide, it may be missed altogether. A whole parcel that's so thin
   gives `no_parcel` or `unreadable`, or is measured likewise.
+- A board of up to 7 mm that runs over much of the image's edge can tip the table's plane, and be taken
+  for the table. Then a thing on it is measured, though the board is cut off.
 - A side that slopes down to the table loses its foot: about 7 mm at 45 degrees, and 12 mm at 1 in 2.
   One that's as gentle as that may give `unreadable`.
 
 **Set `noise` to at least three standard deviations.** A reading of the table that's well over
 `noise` high, beside the parcel, can join the mask. With `noise` at 6 mm and Gaussian errors of 2 mm,
-that happened in none of 700 images. With errors of 2.5 mm, it did in up to 3%.
+that happened in none of 700 images. With errors of 2.5 mm, it did in up to 3%. Many cameras smooth
+their images, so that neighboring pixels err together. Give those about six standard deviations, since
+with three, nearly every image is refused as `cut_off`.
 
 ## What's proved
 These hold for every image and every set of figures. "The table" is the plane that was fitted, and
@@ -89,8 +103,8 @@ an "object" is a group of touching pixels that was judged to be more than a spec
   micrometer. Each side is rounded up to a whole millimeter, and the length is at least the width.
 - **The compartment** holds the box squarely with its clearance, and no other with less volume does.
   There's no compartment only if none holds it.
-- **Nothing that's cut off is measured.** No pixel in the mask is on the image's edge, or is joined to
-  it by pixels that have no reading, or that are over two thirds of `noise` above the table.
+- **What's measured is clear of the image's edge.** No pixel in the mask is on the edge, or is joined
+  to it by pixels that have no reading, or that are over two thirds of `noise` above the table.
 - **The mask has nothing low, and no lone spike.** Each of its pixels is more than `noise` above the
   table, and so are a neighbor in its row and one in its column. One that's beside a pixel that was
   judged to be table is over 1.5 times `noise` high.
@@ -108,7 +122,8 @@ an "object" is a group of touching pixels that was judged to be more than a spec
 The proofs stop at these jobs. So they don't say that a real parcel is measured, and a library that
 never found a table would keep them all.
 - Turning a pixel into a point by the lens, and a point into a height above the table.
-- Fitting the table's plane, and the `no_table` and `cut_off` that the image's rim can give.
+- Fitting the table's plane, and the `no_table` and `cut_off` that the image's rim can give. So it's
+  only tested that a cut-off parcel isn't taken for the table.
 - Telling an object from a speck by `min_area`.
 - Telling a surface from stray points: whether a square is level, and whether a slope is even.
 - Whether an unread, rough or thin patch lies far enough outside the box to give `unreadable`.

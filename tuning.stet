@@ -5,7 +5,8 @@ pub data Settings {
   // How far noise may put a reading from the true surface. Three standard deviations is about
   // right. Points must be higher than this to be accepted, and a parcel 1.5 times as thick.
   noise: F64 = 6.0,
-  // Anything that shows less than this area, in square millimeters, is a speck and is ignored.
+  // Anything that shows less than this area, in square millimeters, is a speck. It's ignored unless
+  // it's joined to the parcel.
   min_area: F64 = 400.0,
   // How far the camera's own shadow may reach beyond a parcel. A wider patch with no readings, or
   // with only stray ones, could be more of the parcel, so it's refused.
