@@ -1,35 +1,15 @@
 # Notes
 ## Open questions about the spec
-- **May a parcel be laid on its side?** We assume so. "Squarely" is read as any of the six ways in
-  which the box's sides are parallel to the compartment's. There's no "this way up".
-- **Is the clearance for each side, or for both together?** We leave it on each side, which is the
-  safer reading. A 300 mm parcel with 5 mm of clearance needs 310 mm.
-- **Which compartment is the smallest?** The one with the least volume, and of equals the first listed.
-- **Which lens figures?** A pinhole's: two focal lengths and a center. The station has to remove
-  distortion first, and its distances are along the camera's axis, as most depth cameras give them.
-- **What if more than one thing is on the table?** Nothing is measured, since a guess could book a
-  compartment for the wrong one.
-- **May the floor be in view?** Only if the station gives `floor_depth`. One image can't tell a table
-  above a floor from a large parcel on a table. Without that setting, a table that runs out of the
-  image is refused as cut off, and one with floor all around it is measured as part of the parcel.
-  With it, a shiny part whose reflection reads that deep is taken for the floor, so the rest of a
-  cut-off parcel can be measured. The alternative is to treat the floor as unread, which would refuse
-  every parcel that hangs over the table's side.
-- **Could the station give the table's distance, or an image of it empty?** The spec has the library
-  find the table in each image, and there rule 5 can fail. A parcel that covers 98% of the rim, or all
-  of a table with floor around it, is taken for the table, and so may a cut-off board of up to 7 mm be.
-  A thing on top is then measured alone. With a known table, those could be refused.
-- **Is a patch with no readings glare and shadow, or a black part?** Within the box's outline, or
-  `max_shadow` of it, we measure the parcel without it. So a black part 300 mm high on a 25 mm tray is
-  given 25 mm. The alternative is to refuse, which would turn away parcels with shiny tape or labels.
-- **How small a thing on the parcel is a stray point?** Two by two readings that agree are accepted,
-  however far above the parcel they float, so the box errs large. The alternative is to drop what's
-  under `min_area`, which would also drop a small knob or a spout.
-- **What about a part that's about as thin as the noise?** Single readings can't tell it from the
-  table. We refuse the parcel as `unreadable` where a patch of them shows it, which is from two thirds
-  of `noise`. A thinner part is taken for the table, so the box can stop short of it with no refusal.
-- **Can rule 6 hold against any noise?** No, since Gaussian errors have no limit. We read it as being
-  about readings whose errors are within `noise`. To make the rest rare, we ask more of the outline.
+These are all about a learned station.
+- **What's a reading that fits both the table and a fixture,** as at a fixture's foot? Up to two thirds
+  of `noise` high, we take it for the table. Otherwise a fixture that was taken away would leave a
+  line behind it, and a parcel across that line would be `obstructed`.
+- **Is a reading from under the table itself "something new under the plane"?** We say no, since
+  nothing can be there. It's a reflection, and counts as no reading, so shiny tape is still allowed.
+  It does count toward `station_changed`. The alternative is `unreadable`.
+- **What's a new reading that's level with the table, but beside it?** We count it as something new
+  under the plane, and not as the table. A bag that slopes off the platter passes through that level,
+  and its end would otherwise seem to be apart from it, and be ignored.
 
 ## Rules that must always hold
 1. No point that's accepted as the parcel's lies outside its box.
@@ -37,17 +17,39 @@
    and each side is rounded up to the next whole millimeter and no further.
 3. A driver is never sent to a compartment that doesn't hold the box with its clearance.
 4. No smaller compartment would have done, and a parcel is only turned away if none holds it.
-5. A parcel that's cut off by the image's edge gets no measurement.
+5. A parcel that's cut off by the image's edge gets no measurement. With a learned station, that's so
+   even if it hides the whole table.
 6. The table and stray points are never measured as part of the parcel.
 7. A bad image or a bad figure gets a refusal, and doesn't bring the station down.
+8. A fixture is never measured as part of a parcel, and a parcel that touches one in the image gets no
+   measurement.
+
+Rules 1 to 7 hold both with a learned station and without one.
 
 ## Other rules
+### Decided by the owner
+- A parcel may be laid on its side. "Squarely" is any of the six ways in which the box's sides are
+  parallel to the compartment's.
+- The clearance is for each side, so a 300 mm parcel with 5 mm of clearance needs 310 mm.
+- The smallest compartment is the one with the least volume, and of equals the first listed.
+- The lens is a pinhole. The station removes distortion first, and its distances are along the
+  camera's axis.
+- If more than one thing is on the table, nothing is measured.
+- Without a learned station, the floor may be in view only if `floor_depth` is set. Otherwise a table
+  that runs out of the image is `cut_off`, and one with floor all around it is measured as part of the
+  parcel. With it set, a shiny part whose reflection reads that deep is taken for the floor.
+- A station that can supply empty images learns from them. Without that, the table is found in each
+  image, and rule 5 can fail: a parcel that covers 98% of the rim, or all of a table with floor around
+  it, is taken for the table, and so may a cut-off board of up to 7 mm be.
+- A patch with no readings, within the box's outline or `max_shadow` of it, is glare or shadow, and the
+  parcel is measured without it. So a black part 300 mm high on a 25 mm tray is given 25 mm.
+- Two by two readings that agree are accepted, however far above the parcel they float.
+- A part that's about as thin as the noise gives `unreadable` from two thirds of `noise`. A thinner
+  one is taken for the table, so the box can stop short of it with no refusal.
+- Rule 6 is about readings whose errors are within `noise`, since Gaussian errors have no limit.
+
+### Measuring
 - The smallest rectangle is the one with the least area. Of two equals, it's the shorter.
-- The table has to face the camera to within 45 degrees, and make up a third of the image's rim. At
-  least half of the image has to have readings. Otherwise there's `no_table`.
-- If over 2% of the rim lies more than half of `noise` below the table's plane, the image is refused
-  as `cut_off`. So it is if over 2% lies from a half to 1.5 times `noise` above it, as a mat's edge
-  may. A warped image, or a `noise` that's set too low, can cause either.
 - A point is accepted if it's more than `noise` above the table, and belongs to a two-by-two square
   of such pixels whose depths agree to within `noise` and two pixels' width, or to a steep, even
   three-by-three slope. So a part that's only one pixel wide, such as a wire, isn't accepted.
@@ -59,9 +61,9 @@
 - With the floor in view, a parcel that hangs over both sides of a narrow table may give `cut_off`.
 - Anything larger than a speck at the edge, such as a hand, gives `cut_off`, even if a whole parcel
   is in view too.
-- A reading from under the table counts as no reading, unless it's the floor.
+- A reading from under the table counts as no reading, unless it's the floor or the background.
 - What's above the table's plane is never the floor, however deep it is. So a wall that's in view
-  gives `cut_off`, even beyond `floor_depth`.
+  gives `cut_off`, even beyond `floor_depth`, unless it was learned as a fixture.
 - A parcel is `unreadable` if a patch with no readings, joined to it, lies more than `max_shadow`
   outside its box. A patch within the box's outline is taken for glare, so a black part that sticks
   up from the top isn't measured. A parcel that gives no readings at all is `no_parcel`.
@@ -72,3 +74,41 @@
   That's three by three readings whose mean is over two thirds of `noise` high, and none of which is
   over 1.5 times `noise`. So a side that tapers to the table at 1 in 2, or more gently, may be refused.
 - The same image and figures always give the same answer.
+
+### Without a learned station
+- The table has to face the camera to within 45 degrees, and make up a third of the image's rim. At
+  least half of the image has to have readings. Otherwise there's `no_table`.
+- If over 2% of the rim lies more than half of `noise` below the table's plane, the image is refused
+  as `cut_off`. So it is if over 2% lies from a half to 1.5 times `noise` above it, as a mat's edge
+  may. A warped image, or a `noise` that's set too low, can cause either.
+
+### Learning a station
+- It takes 5 to 64 images of one size and step. The settings are checked first, then the images, the
+  pixel and the lens. A pixel outside the image gives `bad_settings`.
+- A pixel's learned depth is the median of its readings (of two, the deeper), if over half of the
+  images have one. Otherwise it has none.
+- The table is the flat surface joined to the given pixel. That's the pixels, touching by a side or a
+  corner, whose learned depths are within half of `noise` of one plane. The given pixel may be `noise`
+  off it. It has to show 10,000 mm² to the camera and face it to within 45 degrees, or there's `no_table`.
+- Whatever stood more than `noise` above the plane, and shows `min_area`, is a fixture. Pieces that are
+  joined by pixels with no learned depth count together.
+
+### Measuring against a learned station
+- Heights are from the learned plane, and the lens and the settings are those that it was learned with.
+- A reading within `noise` of a fixture's learned depth is that fixture, and no object. A fixture may
+  be taken away. One that's moved is an object like any other.
+- Under the plane, a reading within `noise` of its learned depth is background, and so is one at
+  `floor_depth` or more. Anything else there is new, and is ignored if it's apart from the parcel.
+- What's new under the plane joins things as unread pixels do. So if it joins the parcel to the image's
+  edge there's `cut_off`, and if to a fixture, `obstructed`.
+- The first of these refusals that applies is given.
+  1. `bad_image`, also if the size or the step isn't the learned one.
+  2. `station_changed`, if over 2% of the table's pixels read more than `noise` under its plane, even
+     at `floor_depth`.
+  3. `cut_off`.
+  4. `obstructed`, if an object touches a fixture, directly or through pixels with no reading.
+  5. `no_parcel` or `several_parcels`.
+  6. `off_table`, if the middle of the box's base falls on a pixel whose learned depth is more than
+     `noise` under the plane. One that has no learned depth, or is outside the image, doesn't count.
+  7. `unreadable`, also if what's new under the plane and joined to the parcel shows `min_area` in
+     all. A fringe one pixel wide along an edge doesn't count, and nor does the foot of the box's wall.
