@@ -86,6 +86,13 @@ fn is_sound(focal: F64, center: F64, pixels: u32) -> Bool {
 
 pub fn Frame.height(self) -> Size { @depths.size / @width }
 
+// It's none outside the image.
+pub fn Frame.pixel_at(self, column: Int, row: Int) -> Size? {
+  claim if result is some(pixel) { pixel < @depths.size }
+
+  if 0 <= column < @width and 0 <= row < @height() { row * @width + column } else { none }
+}
+
 // In millimeters. It's 0 if the pixel has no reading.
 pub fn Frame.depth(self, pixel: Int) -> F64 {
   F64(@depths.get(pixel) else panic("the pixel is in the image")) * @millimeters_per_step

@@ -183,7 +183,7 @@ fn surface_at(frame: Frame, settings: Settings, pixel: Size) -> Vec3<F64>? {
 
 // Tries planes through three points at a time (RANSAC), and keeps the one that the points lie
 // closest to. The seed is fixed, so an image always gets the same answer.
-fn likeliest_plane(points: [Vec3<F64>], margin: F64) -> Tabletop? {
+pub fn likeliest_plane(points: [Vec3<F64>], margin: F64) -> Tabletop? {
   if points.is_empty() { return none }
 
   var rng = random.new(1), best: Tabletop? = none, least = F64.infinity()
@@ -201,7 +201,7 @@ fn likeliest_plane(points: [Vec3<F64>], margin: F64) -> Tabletop? {
 
 // Fits a plane by least squares, or returns none if the points don't fix one that could be a table.
 // On a plane, 1 / depth is a linear function of the pixel's ray, and only the depth is noisy.
-fn fit_plane(points: [Vec3<F64>]) -> Tabletop? {
+pub fn fit_plane(points: [Vec3<F64>]) -> Tabletop? {
   var by_x = Vec3<F64>.zero(), by_y = by_x, by_z = by_x, target = by_x
   for point in points {
     ray = point.scale(1.0 / point.z)
