@@ -2,7 +2,28 @@
 
 must only panic explicitly
 
-import ./frames { DepthImage }
+import ./frames { DepthImage, Frame }
+import ./platters { Platter }
+import ./regions { regions_in }
+import ./surfaces { Sight }
+import ./tabletops { Tabletop }
+import ./tuning { Settings }
+
+// What a pixel showed in the empty station.
+pub type Ground =
+  | table
+  // Within the noise of the table's plane, but not part of its flat surface.
+  | level
+  // More than the noise under the plane, as the bench or the floor is.
+  | lower
+  // More than the noise above the plane, and part of something that's larger than a speck.
+  | fixture
+  | speck
+  // The pixel has no learned depth.
+  | unknown
+
+// The depth is in the images' steps, and is 0 if there's none.
+pub data Learned { depth: u16, ground: Ground }
 
 // Gives each pixel the median of its readings, or 0 unless over half of the images have one. Of two
 // middle readings it takes the deeper, since whatever passed through the view was nearer.
@@ -23,4 +44,41 @@ pub fn median_depths(images: [DepthImage], size: Size) -> List<u16> {
   }
 
   medians
+}
+
+// Says what each pixel showed, given a frame of the learned depths.
+pub fn backdrop_of(frame: Frame, platter: Platter, settings: Settings) -> List<Learned> {
+  proved require every pixel in platter.pixels { pixel < frame.depths.size }
+  claim never panics
+  claim result.size == frame.depths.size
+
+  var grounds =
+    List.filled_by(frame.depths.size, pixel => first_ground(pixel, frame, platter.top, settings))
+  for pixel in platter.pixels { grounds[pixel] = :table }
+
+  // A dark fixture may show only in patches, so pixels with no depth join those together.
+  sights = grounds.map(ground => match ground {
+    :speck => Sight.stray
+    :unknown => :unread
+    else => :clear
+  })
+
+  for region in regions_in(sights, frame.width) {
+    raised = region.filter(pixel => sights[pixel] is :stray)
+    if not frame.total_area(raised) >= settings.min_area { continue }
+    for pixel in raised { grounds[pixel] = :fixture }
+  }
+
+  List.filled_by(grounds.size, pixel => Learned {
+    depth: frame.depths[pixel],
+    ground: grounds[pixel],
+  })
+}
+
+// Whatever is raised counts as a speck until it's found to be larger.
+fn first_ground(pixel: Size, frame: Frame, top: Tabletop, settings: Settings) -> Ground {
+  if frame.depth(pixel) == 0.0 { return :unknown }
+
+  height = top.height_of(frame.point(pixel))
+  if height > settings.noise { :speck } else if height < -settings.noise { :lower } else { :level }
 }

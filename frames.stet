@@ -38,6 +38,22 @@ pub spec fn is_good_image(image: DepthImage) -> Bool {
     and 1 <= image.micrometers_per_step <= 1000
 }
 
+pub fn DepthImage.is_valid(self) -> Bool {
+  claim result == is_good_image(self)
+
+  @width > 0
+    and @height > 0
+    and i128(@width) * @height == @depths.size
+    and 1 <= @micrometers_per_step <= 1000
+}
+
+// What all of a station's images have in common.
+pub data Format { width: u32, height: u32, micrometers_per_step: u32 }
+
+pub fn DepthImage.format(self) -> Format {
+  Format { width: @width, height: @height, micrometers_per_step: @micrometers_per_step }
+}
+
 // Whether the focal length is positive and finite, and the first and the last pixel are within 4 of
 // it from the center.
 spec fn is_good_axis(focal: F64, center: F64, pixels: Int) -> Bool {
@@ -63,9 +79,7 @@ pub fn Frame.new(image: DepthImage, lens: Lens) -> Frame fails Refusal {
     succeeds and result.width == image.width and result.depths == image.depths
   }
 
-  if image.width == 0 or image.height == 0 { fail :bad_image }
-  if i128(image.width) * image.height != image.depths.size { fail :bad_image }
-  if not 1 <= image.micrometers_per_step <= 1000 { fail :bad_image }
+  if not image.is_valid() { fail :bad_image }
   if not is_sound(lens.focal_x, lens.center_x, image.width) { fail :bad_lens }
   if not is_sound(lens.focal_y, lens.center_y, image.height) { fail :bad_lens }
 
@@ -134,6 +148,12 @@ pub fn Frame.point(self, pixel: Size) -> Vec3<F64> {
 // How many square millimeters the pixel covers, at its own depth.
 pub fn Frame.area(self, pixel: Size) -> F64 {
   (@depth(pixel) / @lens.focal_x) * (@depth(pixel) / @lens.focal_y)
+}
+
+pub fn Frame.total_area(self, pixels: [Size]) -> F64 {
+  var total = 0.0
+  for pixel in pixels { total += @area(pixel) }
+  total
 }
 
 // The two-by-two square of pixels that has this one at its top left.

@@ -45,10 +45,7 @@ pub fn find_platter(frame: Frame, start: Size, noise: F64) -> Platter fails Refu
 
   // The fits may have slid onto another surface nearby.
   if not top.height_of(frame.point(start)).abs() <= noise { fail :no_table }
-
-  var area = 0.0
-  for pixel in pixels { area += frame.area(pixel) }
-  if not area >= min_table_area { fail :no_table }
+  if not frame.total_area(pixels) >= min_table_area { fail :no_table }
   Platter { top, pixels }
 }
 

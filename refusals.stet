@@ -2,13 +2,15 @@
 
 pub type Refusal =
   // The image is empty, its sizes don't match its depths, or its unit isn't 1 to 1000 micrometers.
+  // Or a station's images differ in size or unit, or there aren't 5 to 64 to learn from.
   | bad_image
   // A focal length isn't positive and finite, or a pixel lies over 4 focal lengths from the center.
   | bad_lens
   // A setting is negative or not a number, or `noise` or `floor_depth` is 0, or `noise` is
-  // infinite.
+  // infinite. Or the pixel to learn from is outside the image.
   | bad_settings
   // No flat surface that faces the camera, to within 45 degrees, was found around the image's rim.
+  // In learning, none that shows 10,000 square millimeters is joined to the given pixel.
   | no_table
   // Something that stands above the table may go on beyond the image's edge.
   | cut_off

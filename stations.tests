@@ -1,0 +1,94 @@
+import ./backdrops { Ground }
+import ./scenes { Photo, columns, lens, photograph, rows }
+
+fn learned_from(photo: Photo, settings: Settings = Settings {}) -> Station {
+  learn_station(List.filled(5, photo.image()), lens, settings, 64, 48)
+}
+
+fn Station.ground_at(self, column: Int, row: Int) -> Ground {
+  @backdrop[row * columns + column].ground
+}
+
+test "each pixel is learned as what it showed" {
+  var photo = photograph([])
+  photo.paint(40, 30, 50, 40, 940)  // A scale's platter.
+  photo.paint(60, 0, 5, 10, 700)    // A post.
+  photo.paint(10, 10, 5, 5, 945)    // Things beside the scale.
+  photo.paint(20, 10, 5, 5, 947)
+  photo.paint(30, 10, 5, 5, 933)
+  photo.paint(50, 50, 2, 2, 900)  // A crumb.
+  photo.paint(70, 50, 2, 2, 0)
+  station = learned_from(photo)
+  expect station.backdrop.map(learned => learned.depth) == photo.depths
+  expect station.backdrop.map(learned => learned.ground) == photo.depths.map(depth => match depth {
+    940 => Ground.table
+    945 => :level
+    947 | 1000 => :lower
+    700 | 933 => :fixture
+    900 => :speck
+    else => :unknown
+  })
+}
+
+test "a fixture shows min_area, counting pieces that are joined by pixels with no depth" {
+  // At 900 mm a pixel covers 54.4 square millimeters, so each piece shows 217.7.
+  var photo = photograph([])
+  photo.paint(10, 10, 2, 2, 900)
+  photo.paint(15, 10, 2, 2, 900)
+  expect learned_from(photo, Settings { min_area: 217.0 }).ground_at(10, 10) == :fixture
+  expect learned_from(photo, Settings { min_area: 218.0 }).ground_at(10, 10) == :speck
+  photo.paint(12, 10, 3, 1, 0)
+  expect learned_from(photo, Settings { min_area: 435.0 }).ground_at(10, 10) == :fixture
+  expect learned_from(photo, Settings { min_area: 436.0 }).ground_at(10, 10) == :speck
+}
+
+test "a hand that's in under half of the images isn't learned" {
+  empty = photograph([])
+  var hand = copy empty
+  hand.paint(50, 40, 25, 12, 970)
+  images = [hand.image(), empty.image(), empty.image(), hand.image(), empty.image()]
+  station = learn_station(images, lens, Settings {}, 64, 48)
+  expect station.backdrop.all(learned => learned == Learned { depth: 1000, ground: :table })
+}
+
+test "it takes 5 to 64 images" {
+  photo = photograph([])
+  expect learn_station(List.filled(each(5, 64), photo.image()), lens, Settings {}, 0, 0) succeeds
+  expect learn_station(
+    List.filled(each(0, 4, 65), photo.image()),
+    lens,
+    Settings {},
+    0,
+    0,
+  ) fails :bad_image
+}
+
+test "each has to be sound, and of the same size and step" {
+  photo = photograph([])
+  var images = List.filled(5, photo.image())
+  images[each(0, 4)] = each(
+    DepthImage { ..photo.image(), width: rows, height: columns },
+    DepthImage { ..photo.image(), height: 2, depths: photo.depths[..2 * columns] },
+    DepthImage { ..photo.image(), depths: photo.depths[1..] },
+    DepthImage { ..photo.image(), micrometers_per_step: 999 },
+  )
+
+  expect learn_station(images, lens, Settings {}, 0, 0) fails :bad_image
+}
+
+test "the pixel has to be in the image, and the other figures sound" {
+  photo = photograph([])
+  images = List.filled(5, photo.image())
+  expect learn_station(images, lens, Settings {}, columns - 1, rows - 1) succeeds
+  expect learn_station(images, lens, Settings {}, columns, 0) fails :bad_settings
+  expect learn_station(images, lens, Settings {}, 0, rows) fails :bad_settings
+  expect learn_station([], lens, Settings { noise: 0.0 }, 0, 0) fails :bad_settings
+  expect learn_station(images, Lens { ..lens, focal_x: 0.0 }, Settings {}, 0, 0) fails :bad_lens
+}
+
+test "the table has to show, however little else does" {
+  var photo = Photo { depths: List.filled(columns * rows, 0) }
+  expect learned_from(photo) fails :no_table
+  photo.paint(55, 40, 20, 20, 940)
+  expect learned_from(photo).top.distance.is_near(940.0, 0.001)
+}
