@@ -25,6 +25,11 @@ pub type Ground =
 // The depth is in the images' steps, and is 0 if there's none.
 pub data Learned { depth: u16, ground: Ground }
 
+// Without a learned station the backdrop is empty, and the table is taken to be behind every pixel.
+pub fn learned_at(backdrop: [Learned], pixel: Int) -> Learned {
+  backdrop.get(pixel) else Learned { depth: 0, ground: :table }
+}
+
 // Gives each pixel the median of its readings, or 0 unless over half of the images have one. Of two
 // middle readings it takes the deeper, since whatever passed through the view was nearer.
 pub fn median_depths(images: [DepthImage], size: Size) -> List<u16> {

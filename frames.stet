@@ -112,6 +112,13 @@ pub fn Frame.depth(self, pixel: Int) -> F64 {
   F64(@depths.get(pixel) else panic("the pixel is in the image")) * @millimeters_per_step
 }
 
+// Whether the pixel has a reading within `noise` millimeters of a depth that's given in steps.
+// Nothing is near 0, which stands for no depth.
+pub fn Frame.reads_near(self, pixel: Size, steps: u16, noise: F64) -> Bool {
+  reading = @depths.get(pixel) else panic("the pixel is in the image")
+  reading != 0 and steps != 0 and F64((Int(reading) - steps).abs()) * @millimeters_per_step <= noise
+}
+
 // The pixel's line of sight, as its point at a depth of 1.
 pub fn Frame.ray(self, pixel: Size) -> Vec3<F64> {
   claim if pixel < @depths.size {

@@ -2,6 +2,7 @@
 
 must only panic explicitly
 
+import ./backdrops { Learned }
 import ./boxes { Point, UprightBox, encloses, fit_box, is_smallest, is_snug }
 import ./flaps { has_flap }
 import ./frames { DepthImage, Frame, Lens, is_good_image, is_good_lens }
@@ -10,6 +11,7 @@ import ./poses { Pose, is_inside, pose_of, stands_on }
 import ./refusals { Refusal }
 import ./regions { are_apart, is_island, is_off_edge, is_region, isolate, reaches_edge, regions_in }
 import ./shadows { has_blind_spot, has_rough_part }
+import ./stations { Station }
 import ./surfaces { Sight, classify, is_on_surface }
 import ./tabletops { Tabletop, find_tabletop }
 import ./tuning { Settings, are_good_settings }
@@ -80,8 +82,26 @@ export fn measure(
   if not settings.are_valid() { fail :bad_settings }
   frame = Frame.new(image, lens)
   top = find_tabletop(frame, settings)
-  Parcel { box, mask, pose, .. } = find_parcel(frame, top, settings)
+  measurement_of(find_parcel(frame, top, settings), compartments, clearance)
+}
 
+// Measures as `measure` does, but against a learned station, with the lens and the settings that it
+// was learned with. Heights are from its table's plane.
+export fn measure_against(
+  station: Station,
+  image: DepthImage,
+  compartments: [Dimensions],
+  clearance: u32,
+) -> Measurement fails Refusal {
+  if image.format() != station.format { fail :bad_image }
+  frame = Frame.new(image, station.lens)
+  if station.has_changed(frame) { fail :station_changed }
+  parcel = find_parcel(frame, station.top, station.settings, station.backdrop)
+  measurement_of(parcel, compartments, clearance)
+}
+
+fn measurement_of(take parcel: Parcel, compartments: [Dimensions], clearance: u32) -> Measurement {
+  Parcel { box, mask, pose, .. } = take parcel
   Measurement {
     dimensions: box.dimensions,
     compartment: choose_compartment(box.dimensions, compartments, clearance),
@@ -94,7 +114,8 @@ export fn measure(
 // ones.
 data Parcel { region: List<Size>, mask: List<Bool>, box: UprightBox, pose: Pose }
 
-fn find_parcel(frame: Frame, top: Tabletop, settings: Settings) -> Parcel fails Refusal {
+fn find_parcel(frame: Frame, top: Tabletop, settings: Settings, backdrop: [Learned] = []) -> Parcel
+    fails Refusal {
   proved require settings.noise > 0.0
   claim never panics
   claim if succeeds {
@@ -131,7 +152,7 @@ fn find_parcel(frame: Frame, top: Tabletop, settings: Settings) -> Parcel fails 
 
   // No solid pixel of the parcel is left out, and the table or the floor is seen all around it.
   claim if succeeds {
-    seen = classify(frame, top, settings)
+    seen = classify(frame, top, settings, backdrop)
     is_island(result.region, seen, frame.width) and every pixel in 0..seen.size {
       result.mask[pixel] == (result.region.has(pixel) and seen[pixel] is :solid)
     }
@@ -139,7 +160,7 @@ fn find_parcel(frame: Frame, top: Tabletop, settings: Settings) -> Parcel fails 
 
   // Each refusal is given just when it's true of the objects in view. One that's solid all over is
   // never unreadable.
-  spec judged = classify(frame, top, settings)
+  spec judged = classify(frame, top, settings, backdrop)
   spec objects = objects_in(judged, frame, top, settings)
   claim if objects.any(region => reaches_edge(region, frame.width, judged.size)) {
     fails :cut_off
@@ -153,7 +174,7 @@ fn find_parcel(frame: Frame, top: Tabletop, settings: Settings) -> Parcel fails 
     fails :unreadable and any pixel in objects[0] { judged.get(pixel) is not some(:solid) }
   }
 
-  sights = classify(frame, top, settings)
+  sights = classify(frame, top, settings, backdrop)
   region = isolate(objects_in(sights, frame, top, settings), frame.width, sights.size)
   accepted = region.filter(pixel => sights[pixel] is :solid)
   (box, pose) = box_around(accepted, frame, top)

@@ -1,6 +1,7 @@
 import random
 import vectors { vec3 }
 import ./scenes { Block, Photo, columns, lens, photograph, rows, tub }
+import ./stations { learn_station }
 
 const bank = [
   Dimensions { length: 640, width: 380, height: 410 },
@@ -10,9 +11,17 @@ const bank = [
 
 const shoebox = Block { length: 340.0, width: 210.0, height: 120.0, x: 40.0, degrees: 25.0 }
 
-// Measures a photo, and checks the answer as a caller could, from the pose and the mask.
 fn measured(photo: Photo, settings: Settings = Settings {}) -> Measurement {
-  answer = measure(photo.image(), lens, bank, 5, settings)
+  checked(measure(photo.image(), lens, bank, 5, settings), photo)
+}
+
+fn measured_against(empty: Photo, photo: Photo, settings: Settings = Settings {}) -> Measurement {
+  station = learn_station(List.filled(5, empty.image()), lens, settings, 64, 48)
+  checked(measure_against(station, photo.image(), bank, 5), photo)
+}
+
+// Checks an answer as a caller could, from the pose and the mask.
+fn checked(take answer: Measurement, photo: Photo) -> Measurement {
   Measurement { dimensions, pose, .. } = answer
   for pixel, depth in photo.depths {
     if not answer.mask[pixel] { continue }
@@ -482,4 +491,96 @@ test "nor does a tiny image, whatever is in it" (seed: u32, table_depth: u16, ot
       expect_an_answer(image, tiny, Settings { min_area: 0.0 })
     }
   }
+}
+
+// ---- Against a learned station ----
+
+// A scale's platter at 1000 mm, which has 2,000 pixels, above a bench at 1060.
+fn photograph_scale() -> Photo {
+  var photo = Photo { depths: List.filled(columns * rows, 1060) }
+  photo.paint(36, 25, 50, 40, 1000)
+  photo
+}
+
+// Adds a carton of 300 x 146 x 100, which is over the platter unless it's moved.
+fn with_carton(take photo: Photo, left: Int = 40) -> Photo {
+  photo.paint(left, 30, 41, 21, 900)
+  photo
+}
+
+fn expect_carton(answer: Measurement, photo: Photo) {
+  expect answer.dimensions.length == 300 and answer.dimensions.width == 146
+  expect answer.dimensions.height is 100 | 101
+  expect answer.mask == photo.depths.map(depth => depth == 900)
+}
+
+test "a carton on a scale is measured from the platter, and may overhang it" {
+  scale = photograph_scale()
+  expect measured_against(scale, scale) fails :no_parcel
+  photo = with_carton(scale, each(40, 25, 55))
+  expect_carton(measured_against(scale, photo), photo)
+}
+
+test "the background may read as much as the noise off its learned depth" {
+  var photo = photograph_scale()
+  photo.paint(0, 0, 36, rows, each(1054, 1066))
+  photo = with_carton(photo, 25)
+  expect_carton(measured_against(photograph_scale(), photo), photo)
+
+  // Beyond that it's new, and may be more of the carton.
+  photo.paint(0, 0, 25, rows, each(1053, 1067))
+  expect measured_against(photograph_scale(), photo) fails :cut_off
+  expect_carton(
+    measured_against(photograph_scale(), photo, Settings { floor_depth: 1053.0 }),
+    photo,
+  )
+}
+
+test "something new that's under the plane and apart from the parcel is ignored" {
+  var photo = with_carton(photograph_scale())
+  photo.paint(each(0, 10, 16), 20, 20, 30, each(1001, 1030, 1100))
+  expect_carton(measured_against(photograph_scale(), photo), photo)
+}
+
+test "a board that's cut off isn't taken for a learned table, however much of that it hides" {
+  var photo = photograph([])
+  photo.paint(0, 0, each(60, 100, columns), rows, each(995, 993, 990, 900))
+  photo.paint(20, 30, 20, 10, 800)
+  expect measured_against(photograph([]), photo) fails :cut_off
+}
+
+test "neither the rim nor half of the image has to show the learned table" {
+  var empty = Photo { depths: List.filled(columns * rows, 0) }
+  empty.paint(36, 25, 50, 40, 1000)
+  photo = with_carton(empty)
+  expect_carton(measured_against(empty, photo), photo)
+}
+
+test "the station has changed once over 2% of its table reads under the plane" {
+  scale = photograph_scale()
+  settings = Settings { floor_depth: each(1005.0, F64.infinity()) }
+  var photo = with_carton(scale)
+  photo.paint(36, 55, 50, 3, 0)
+  photo.paint(36, 60, 50, 3, 1005)
+  photo.paint(36, 64, 40, 1, 1007)
+  expect_carton(measured_against(scale, photo, settings), photo)
+  photo.paint(76, 64, 1, 1, 1007)
+  expect measured_against(scale, photo, settings) fails :station_changed
+
+  // That comes before any other refusal.
+  photo.paint(0, 0, 10, 10, 900)
+  expect measured_against(scale, photo, settings) fails :station_changed
+}
+
+test "an image has to be sound, and of the learned size and step" {
+  photo = photograph([shoebox.solid()])
+  station = learn_station(List.filled(5, photograph([]).image()), lens, Settings {}, 64, 48)
+  image = each(
+    DepthImage { ..photo.image(), width: rows, height: columns },
+    DepthImage { ..photo.image(), height: 2, depths: photo.depths[..2 * columns] },
+    DepthImage { ..photo.image(), depths: photo.depths[1..] },
+    DepthImage { ..photo.image(), micrometers_per_step: 999 },
+  )
+
+  expect measure_against(station, image, bank, 5) fails :bad_image
 }

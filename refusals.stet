@@ -21,6 +21,8 @@ pub type Refusal =
   // Part of the parcel may give no readings, since a blank patch beside it is too wide for a
   // shadow. Or part of it is too thin to tell from the table, or too rough to show a surface.
   | unreadable
+  // Over 2% of the learned table now reads under its plane, so it or the camera has moved.
+  | station_changed
 
 // Says what went wrong in a few words, for the station's operator or its log.
 export fn explain(refusal: Refusal) -> Str {
@@ -33,5 +35,6 @@ export fn explain(refusal: Refusal) -> Str {
     :no_parcel => "there's nothing on the table"
     :several_parcels => "there's more than one thing on the table"
     :unreadable => "part of the parcel can't be seen"
+    :station_changed => "the table or the camera has moved since the station was learned"
   }
 }

@@ -8,6 +8,7 @@ test explain {
   :no_parcel       => "there's nothing on the table"
   :several_parcels => "there's more than one thing on the table"
   :unreadable      => "part of the parcel can't be seen"
+  :station_changed => "the table or the camera has moved since the station was learned"
 }
 
 test "no two refusals are explained alike" {

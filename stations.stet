@@ -3,11 +3,11 @@
 must only panic explicitly
 
 import ./backdrops { Learned, backdrop_of, median_depths }
-import ./frames { DepthImage, Format, Frame, Lens, is_good_image, is_good_lens }
+import ./frames { DepthImage, Format, Frame, Lens }
 import ./platters { find_platter }
 import ./refusals { Refusal }
 import ./tabletops { Tabletop }
-import ./tuning { Settings, are_good_settings }
+import ./tuning { Settings }
 
 // What a station looks like when it's empty. It never changes, so threads may share it.
 pub type Station {
@@ -46,4 +46,20 @@ export fn learn_station(
     top: platter.top,
     backdrop: backdrop_of(frame, platter, settings),
   }
+}
+
+// Whether over 2% of the table's pixels now read more than the noise under its plane.
+pub fn Station.has_changed(self, frame: Frame) -> Bool {
+  proved require frame.depths.size == @backdrop.size
+
+  var table = 0, sunk = 0
+  for pixel, learned in @backdrop {
+    if learned.ground is not :table { continue }
+    table += 1
+    if frame.depth(pixel) != 0.0 and @top.height_of(frame.point(pixel)) < -@settings.noise {
+      sunk += 1
+    }
+  }
+
+  50 * sunk > table
 }

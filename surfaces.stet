@@ -2,13 +2,14 @@
 
 must only panic explicitly
 
+import ./backdrops { Learned, learned_at }
 import ./frames { Frame }
 import ./regions { touches }
 import ./tabletops { Tabletop }
 import ./tuning { Settings }
 
 pub type Sight =
-  // The table or the floor, so there's no parcel here.
+  // The table, the floor or the learned background, so there's no parcel here.
   | clear
   // No reading, or a reflection that seems to be under the table. A parcel could be here.
   | unread
@@ -69,18 +70,24 @@ spec fn has_tops(
   }
 }
 
-// Whether each pixel is as it was at first sight, or else is on a surface and is solid.
+// Whether just the pixels that are above the noise are stray or solid, and each that's solid is on
+// a surface.
 spec fn are_sound(sights: [Sight], frame: Frame, top: Tabletop, settings: Settings) -> Bool {
   sights.size == frame.depths.size and every pixel in 0..sights.size {
-    sights[pixel] == first_sight(frame, top, settings, pixel)
-      or (sights[pixel] is :solid and is_on_surface(pixel, frame, top, settings))
+    (sights[pixel] is :stray | :solid) == is_above(pixel, settings.noise, frame, top)
+      and (sights[pixel] is not :solid or is_on_surface(pixel, frame, top, settings))
   }
 }
 
 // A raised pixel is solid if it's in a level square or an even slope of raised pixels. That leaves
 // out lone spikes, and the fringe of false points that a camera hangs between an edge and the
 // table.
-pub fn classify(frame: Frame, top: Tabletop, settings: Settings) -> List<Sight> {
+pub fn classify(
+  frame: Frame,
+  top: Tabletop,
+  settings: Settings,
+  backdrop: [Learned] = [],
+) -> List<Sight> {
   claim never panics
   claim result.size == frame.depths.size
 
@@ -107,7 +114,10 @@ pub fn classify(frame: Frame, top: Tabletop, settings: Settings) -> List<Sight> 
     }
   }
 
-  var sights = List.filled_by(frame.depths.size, pixel => first_sight(frame, top, settings, pixel))
+  var sights = List.filled_by(
+    frame.depths.size,
+    pixel => first_sight(frame, top, settings, pixel, learned_at(backdrop, pixel)),
+  )
   mark_level_squares(edit sights, frame, top, settings)
   mark_even_slopes(edit sights, frame, top, settings)
   doubt_low_outline(edit sights, frame, top, settings)
@@ -118,11 +128,12 @@ fn mark_level_squares(edit sights: [Sight], frame: Frame, top: Tabletop, setting
   require sights.size == frame.depths.size
   proved require are_sound(sights, frame, top, settings)
   claim are_sound(sights, frame, top, settings), has_tops(sights.size, sights, frame, top, settings)
+  claim only_firms_up(old sights, sights)
 
   width = frame.width
   spec var done = 0
   for start in 0..=sights.size - 2 * width by width {
-    invariant done == start and start % width == 0
+    invariant done == start and start % width == 0, only_firms_up(old sights, sights)
     invariant are_sound(sights, frame, top, settings), has_tops(start, sights, frame, top, settings)
 
     for pixel in start..start + width - 1 {
@@ -157,11 +168,11 @@ proof fn row_ends(start: Int, width: Int, size: Int) {
 fn mark_even_slopes(edit sights: [Sight], frame: Frame, top: Tabletop, settings: Settings) {
   require sights.size == frame.depths.size
   proved require are_sound(sights, frame, top, settings)
-  claim are_sound(sights, frame, top, settings), keeps_solids(old sights, sights)
+  claim are_sound(sights, frame, top, settings), only_firms_up(old sights, sights)
 
   width = frame.width
   for start in 0..=sights.size - 3 * width by width {
-    invariant are_sound(sights, frame, top, settings), keeps_solids(old sights, sights)
+    invariant are_sound(sights, frame, top, settings), only_firms_up(old sights, sights)
 
     for pixel in start..start + width - 2 {
       if sights[pixel] is not (:stray | :solid) { continue }
@@ -174,9 +185,10 @@ fn mark_even_slopes(edit sights: [Sight], frame: Frame, top: Tabletop, settings:
   }
 }
 
-spec fn keeps_solids(before: [Sight], after: [Sight]) -> Bool {
+// Whether nothing has changed, except that stray pixels may have become solid.
+spec fn only_firms_up(before: [Sight], after: [Sight]) -> Bool {
   before.size == after.size and every pixel in 0..before.size {
-    if before[pixel] is :solid { after[pixel] is :solid }
+    after[pixel] == before[pixel] or (before[pixel] is :stray and after[pixel] is :solid)
   }
 }
 
@@ -237,13 +249,20 @@ fn has_clear_near(sights: [Sight], pixel: Size) -> Bool {
 }
 
 // Whatever is raised counts as stray until a surface is found for it.
-fn first_sight(frame: Frame, top: Tabletop, settings: Settings, pixel: Size) -> Sight {
+fn first_sight(
+  frame: Frame,
+  top: Tabletop,
+  settings: Settings,
+  pixel: Size,
+  learned: Learned,
+) -> Sight {
   depth = frame.depth(pixel)
   if depth == 0.0 { return :unread }
 
   height = top.height_of(frame.point(pixel))
   if height > settings.noise { return :stray }
   if height > settings.faint_height() { return :faint }
+  if frame.reads_near(pixel, learned.depth, settings.noise) { return :clear }
 
   // Depth alone doesn't make it the floor, since a tipped camera sees the table's far end as deep.
   if height < -settings.noise and depth < settings.floor_depth { :unread } else { :clear }
