@@ -9,7 +9,9 @@ import ./frames { DepthImage, Frame, Lens, is_good_image, is_good_lens }
 import ./lockers { Dimensions, choose_compartment, is_best_choice }
 import ./poses { Pose, is_inside, pose_of, stands_on }
 import ./refusals { Refusal }
-import ./regions { are_apart, is_island, is_off_edge, is_region, isolate, reaches_edge, regions_in }
+import ./regions {
+  are_apart, is_island, is_off_edge, is_region, isolate, reaches_edge, regions_in, touches_fixture,
+}
 import ./shadows { has_blind_spot, has_rough_part }
 import ./stations { Station }
 import ./surfaces { Sight, classify, is_on_surface }
@@ -164,6 +166,8 @@ fn find_parcel(frame: Frame, top: Tabletop, settings: Settings, backdrop: [Learn
   spec objects = objects_in(judged, frame, top, settings)
   claim if objects.any(region => reaches_edge(region, frame.width, judged.size)) {
     fails :cut_off
+  } else if objects.any(region => touches_fixture(region, judged, frame.width)) {
+    fails :obstructed
   } else if objects.size == 0 {
     fails :no_parcel
   } else if objects.size > 1 {
@@ -175,7 +179,7 @@ fn find_parcel(frame: Frame, top: Tabletop, settings: Settings, backdrop: [Learn
   }
 
   sights = classify(frame, top, settings, backdrop)
-  region = isolate(objects_in(sights, frame, top, settings), frame.width, sights.size)
+  region = isolate(objects_in(sights, frame, top, settings), sights, frame.width)
   accepted = region.filter(pixel => sights[pixel] is :solid)
   (box, pose) = box_around(accepted, frame, top)
   if has_blind_spot(region, sights, frame, pose, box.dimensions, settings.max_shadow) {

@@ -584,3 +584,70 @@ test "an image has to be sound, and of the learned size and step" {
 
   expect measure_against(station, image, bank, 5) fails :bad_image
 }
+
+// A post runs in from the top of the image, and a dispenser stands by itself.
+fn photograph_fixtures() -> Photo {
+  var photo = photograph([])
+  photo.paint(60, 0, 8, 20, 700)
+  photo.paint(95, 35, 10, 10, 950)
+  photo
+}
+
+test "fixtures aren't objects, and may be taken away, but not moved" {
+  empty = photograph_fixtures()
+  expect measured_against(empty, empty) fails :no_parcel
+  var photo = with_carton(empty)
+  expect_carton(measured_against(empty, photo), photo)
+  photo.paint(95, 35, 10, 10, 1000)
+  expect_carton(measured_against(empty, photo), photo)
+  photo.paint(15, 35, 10, 10, 950)
+  expect measured_against(empty, photo) fails :several_parcels
+}
+
+test "a fixture may read as much as the noise off its learned depth" {
+  var photo = with_carton(photograph_fixtures())
+  photo.paint(95, 35, 10, 10, each(944, 956))
+  expect_carton(measured_against(photograph_fixtures(), photo), photo)
+  photo.paint(95, 35, 10, 10, each(943, 957))
+  expect measured_against(photograph_fixtures(), photo) fails :several_parcels
+}
+
+test "a parcel is measured until it touches a fixture, or a gap that leads to one" {
+  empty = photograph_fixtures()
+  var photo = with_carton(empty, 53)
+  expect_carton(measured_against(empty, photo), photo)
+  expect measured_against(empty, with_carton(empty, 54)) fails :obstructed
+  photo.paint(62, 20, 1, 10, 0)
+  expect measured_against(empty, photo) fails :obstructed
+}
+
+test "a parcel may stand where a fixture was, even across its foot" {
+  var empty = photograph([])
+  empty.paint(75, 25, 20, 20, 993)
+  empty.paint(76, 26, 18, 18, 950)
+
+  // The table reads 2 mm high there, which is within the noise of the foot.
+  var photo = photograph([])
+  photo.paint(75, 25, 20, 20, 998)
+  photo = with_carton(photo)
+  expect_carton(measured_against(empty, photo), photo)
+}
+
+test "wherever a fixture is, a carton is measured just if it's apart from it" (seed: u32) {
+  var rng = random.new(seed), empty = photograph([])
+  (left, top) = (rng.below(100), rng.below(20))
+  (width, height) = (rng.between(6, 28), rng.between(6, 26))
+  empty.paint(left, top, width, height, u16(rng.choice([600, 895, 900, 950, 992]) else 0))
+
+  // Whichever is nearer hides the other.
+  carton_left = rng.between(10, 70)
+  var photo = with_carton(photograph([]), carton_left)
+  for pixel, depth in empty.depths { photo.depths[pixel] = min(photo.depths[pixel], depth) }
+
+  if top + height >= 30 and left + width >= carton_left and left <= carton_left + 41 {
+    expect measured_against(empty, photo) fails :obstructed
+  } else {
+    answer = measured_against(empty, photo)
+    expect answer.mask == with_carton(photograph([]), carton_left).depths.map(depth => depth == 900)
+  }
+}

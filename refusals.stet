@@ -23,6 +23,8 @@ pub type Refusal =
   | unreadable
   // Over 2% of the learned table now reads under its plane, so it or the camera has moved.
   | station_changed
+  // An object touches a fixture in the image, so part of it may be hidden.
+  | obstructed
 
 // Says what went wrong in a few words, for the station's operator or its log.
 export fn explain(refusal: Refusal) -> Str {
@@ -36,5 +38,6 @@ export fn explain(refusal: Refusal) -> Str {
     :several_parcels => "there's more than one thing on the table"
     :unreadable => "part of the parcel can't be seen"
     :station_changed => "the table or the camera has moved since the station was learned"
+    :obstructed => "something touches a fixture, or is partly hidden by one"
   }
 }

@@ -9,6 +9,7 @@ test explain {
   :several_parcels => "there's more than one thing on the table"
   :unreadable      => "part of the parcel can't be seen"
   :station_changed => "the table or the camera has moved since the station was learned"
+  :obstructed      => "something touches a fixture, or is partly hidden by one"
 }
 
 test "no two refusals are explained alike" {

@@ -1,6 +1,6 @@
-// Isolates the parcel. A region is a connected set of pixels that aren't clear, so a strip of tape
-// that gives no readings doesn't split a parcel, and a margin that gives none doesn't hide that
-// it's cut off.
+// Isolates the parcel. A region is a connected set of pixels that are neither clear nor a fixture,
+// so a strip of tape that gives no readings doesn't split a parcel, and a margin that gives none
+// doesn't hide that it's cut off.
 
 must only panic explicitly
 
@@ -21,11 +21,17 @@ pub spec fn reaches_edge(region: [Size], width: Int, size: Int) -> Bool {
   any pixel in region { not is_off_edge(pixel, width, size) }
 }
 
-// Whether none of the pixels is clear, and every other one that they touch is.
+pub spec fn touches_fixture(region: [Size], sights: [Sight], width: Int) -> Bool {
+  any pixel in region {
+    any other in 0..sights.size { touches(pixel, other, width) and sights[other] is :fixture }
+  }
+}
+
+// Whether none of the pixels is backdrop, and every other one that they touch is.
 pub spec fn is_whole(region: [Size], sights: [Sight], width: Int) -> Bool {
   every pixel in region {
-    pixel < sights.size and sights[pixel] is not :clear and every other in 0..sights.size {
-      if touches(pixel, other, width) { sights[other] is :clear or region.has(other) }
+    pixel < sights.size and not sights[pixel].is_backdrop() and every other in 0..sights.size {
+      if touches(pixel, other, width) { sights[other].is_backdrop() or region.has(other) }
     }
   }
 }
@@ -48,7 +54,9 @@ pub spec fn is_region(region: [Size], sights: [Sight], width: Int) -> Bool {
 
 // Whether clear pixels are seen all the way around the region, inside the image.
 pub spec fn is_island(region: [Size], sights: [Sight], width: Int) -> Bool {
-  is_region(region, sights, width) and not reaches_edge(region, width, sights.size)
+  is_region(region, sights, width)
+    and not reaches_edge(region, width, sights.size)
+    and not touches_fixture(region, sights, width)
 }
 
 pub spec fn are_apart(regions: [List<Size>]) -> Bool {
@@ -68,7 +76,7 @@ pub fn regions_in(sights: [Sight], width: Size) -> List<List<Size>> {
   require width > 0
   claim every region in result { is_region(region, sights, width) }
   claim are_apart(result)
-  claim every pixel in 0..sights.size { sights[pixel] is :clear or is_in_any(pixel, result) }
+  claim every pixel in 0..sights.size { sights[pixel].is_backdrop() or is_in_any(pixel, result) }
 
   var seen = List.filled(sights.size, false), regions = List<List<Size>>()
   for start, sight in sights {
@@ -82,7 +90,7 @@ pub fn regions_in(sights: [Sight], width: Size) -> List<List<Size>> {
       if seen[pixel] { is_in_any(pixel, regions) }
     }
 
-    if sight is :clear or seen[start] { continue }
+    if sight.is_backdrop() or seen[start] { continue }
     regions.push(flood(sights, width, start, edit seen))
   }
 
@@ -90,12 +98,14 @@ pub fn regions_in(sights: [Sight], width: Size) -> List<List<Size>> {
 }
 
 // Returns the one object that's in view. The objects are the regions that aren't specks.
-pub fn isolate(take objects: List<List<Size>>, width: Size, size: Size) -> List<Size>
+pub fn isolate(take objects: List<List<Size>>, sights: [Sight], width: Size) -> List<Size>
     fails Refusal {
   require width > 0
   spec found = old objects
-  claim if found.any(region => reaches_edge(region, width, size)) {
+  claim if found.any(region => reaches_edge(region, width, sights.size)) {
     fails :cut_off
+  } else if found.any(region => touches_fixture(region, sights, width)) {
+    fails :obstructed
   } else if found.size == 0 {
     fails :no_parcel
   } else if found.size > 1 {
@@ -104,7 +114,14 @@ pub fn isolate(take objects: List<List<Size>>, width: Size, size: Size) -> List<
     succeeds and result == found[0]
   }
 
-  if objects.any(region => region.any(pixel => is_on_edge(pixel, width, size))) { fail :cut_off }
+  if objects.any(region => region.any(pixel => is_on_edge(pixel, width, sights.size))) {
+    fail :cut_off
+  }
+
+  if objects.any(region => region.any(pixel => borders_fixture(pixel, sights, width))) {
+    fail :obstructed
+  }
+
   if objects.size > 1 { fail :several_parcels }
   objects.pop() else fail :no_parcel
 }
@@ -115,9 +132,15 @@ fn is_on_edge(pixel: Size, width: Size, size: Size) -> Bool {
   pixel < width or pixel + width >= size or pixel % width == 0 or pixel % width == width - 1
 }
 
+fn borders_fixture(pixel: Size, sights: [Sight], width: Size) -> Bool {
+  [pixel - width, Int(pixel), pixel + width].any(row => {
+    [row - 1, row, row + 1].any(other => sights.get(other) is some(:fixture))
+  })
+}
+
 spec fn is_surrounded(pixel: Int, seen: [Bool], sights: [Sight], width: Int) -> Bool {
   seen.size == sights.size and every other in 0..sights.size {
-    if touches(pixel, other, width) { sights[other] is :clear or seen[other] }
+    if touches(pixel, other, width) { sights[other].is_backdrop() or seen[other] }
   }
 }
 
@@ -132,7 +155,7 @@ fn flood(sights: [Sight], width: Size, start: Size, edit seen: [Bool]) -> List<S
   require seen.size == sights.size, start < sights.size
   proved require has_whole_regions(seen, sights, width),
     not seen[start],
-    sights[start] is not :clear
+    not sights[start].is_backdrop()
   claim has_whole_regions(seen, sights, width)
   claim is_region(result, sights, width), result.has(start)
   claim every pixel in result { pixel < seen.size and not (old seen)[pixel] }
@@ -147,7 +170,7 @@ fn flood(sights: [Sight], width: Size, start: Size, edit seen: [Bool]) -> List<S
     }
 
     invariant every pixel in region {
-      pixel < sights.size and sights[pixel] is not :clear and not (old seen)[pixel]
+      pixel < sights.size and not sights[pixel].is_backdrop() and not (old seen)[pixel]
     }
 
     invariant is_joined(region, width), region[0] == start
@@ -157,7 +180,7 @@ fn flood(sights: [Sight], width: Size, start: Size, edit seen: [Bool]) -> List<S
     pixel = region[done]
     for row in [pixel - width, Int(pixel), pixel + width] {
       for other in row - 1..row + 2 {
-        if sights.get(other) is none | some(:clear) or seen[other] { continue }
+        if not 0 <= other < sights.size or sights[other].is_backdrop() or seen[other] { continue }
         seen[other] = true
         region.push(other)
       }

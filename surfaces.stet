@@ -11,6 +11,8 @@ import ./tuning { Settings }
 pub type Sight =
   // The table, the floor or the learned background, so there's no parcel here.
   | clear
+  // A learned fixture. It's no object, but it may hide part of one.
+  | fixture
   // No reading, or a reflection that seems to be under the table. A parcel could be here.
   | unread
   // Too low to tell from noise, but high enough to be suspect. These hold a parcel together if it's
@@ -21,11 +23,29 @@ pub type Sight =
   // Part of a surface above the table.
   | solid
 
+// Whether the pixel shows the station itself, and so is in no region.
+pub fn Sight.is_backdrop(self) -> Bool { self is :clear | :fixture }
+
 // Whether the pixel has a reading that's more than `least` above the table.
 pub spec fn is_above(pixel: Int, least: F64, frame: Frame, top: Tabletop) -> Bool {
   0 <= pixel < frame.depths.size
     and frame.depth(pixel) != 0.0
     and top.height_of(frame.point(pixel)) > least
+}
+
+// Whether the pixel reads within the noise of a fixture's learned depth, and too high for the
+// table.
+pub spec fn shows_fixture(
+  pixel: Int,
+  frame: Frame,
+  top: Tabletop,
+  settings: Settings,
+  backdrop: [Learned],
+) -> Bool {
+  0 <= pixel < backdrop.size
+    and backdrop[pixel].ground is :fixture
+    and is_above(pixel, settings.noise * 2.0 / 3.0, frame, top)
+    and frame.reads_near(pixel, backdrop[pixel].depth, settings.noise)
 }
 
 // Whether the pixel is above the noise, and so are a neighbor in its row and one in its column.
@@ -55,7 +75,8 @@ spec fn is_beside_clear(pixel: Int, sights: [Sight], width: Int) -> Bool {
     and any other in 0..sights.size { touches(pixel, other, width) and sights[other] is :clear }
 }
 
-// Whether each flat top that starts before the pixel `end` is solid.
+// Whether each flat top that starts before the pixel `end` is solid, unless a fixture is part of
+// it.
 spec fn has_tops(
   end: Int,
   sights: [Sight],
@@ -65,16 +86,18 @@ spec fn has_tops(
 ) -> Bool {
   sights.size == frame.depths.size and every pixel in 0..end {
     if starts_flat_top(pixel, frame, top, settings) {
-      every member in frame.square(pixel) { sights[member] is :solid }
+      (every member in frame.square(pixel) { sights[member] is :solid })
+        or any member in frame.square(pixel) { sights[member] is :fixture }
     }
   }
 }
 
-// Whether just the pixels that are above the noise are stray or solid, and each that's solid is on
-// a surface.
+// Whether just the pixels that are above the noise, and aren't fixtures, are stray or solid, and
+// each that's solid is on a surface.
 spec fn are_sound(sights: [Sight], frame: Frame, top: Tabletop, settings: Settings) -> Bool {
   sights.size == frame.depths.size and every pixel in 0..sights.size {
-    (sights[pixel] is :stray | :solid) == is_above(pixel, settings.noise, frame, top)
+    (sights[pixel] is :stray | :solid)
+        == (is_above(pixel, settings.noise, frame, top) and sights[pixel] is not :fixture)
       and (sights[pixel] is not :solid or is_on_surface(pixel, frame, top, settings))
   }
 }
@@ -90,6 +113,10 @@ pub fn classify(
 ) -> List<Sight> {
   claim never panics
   claim result.size == frame.depths.size
+
+  claim every pixel in 0..result.size {
+    (result[pixel] is :fixture) == shows_fixture(pixel, frame, top, settings, backdrop)
+  }
 
   // No flat top is left out.
   claim has_tops(result.size, result, frame, top, settings)
@@ -142,7 +169,7 @@ fn mark_level_squares(edit sights: [Sight], frame: Frame, top: Tabletop, setting
 
       square = frame.square(pixel)
       prove if starts_flat_top(pixel, frame, top, settings) {
-        every member in square { sights[member] is :stray | :solid }
+        every member in square { sights[member] is :stray | :solid | :fixture }
       }
 
       if are_raised(sights, square) and frame.is_level_square(pixel, settings.noise) {
@@ -260,9 +287,16 @@ fn first_sight(
   if depth == 0.0 { return :unread }
 
   height = top.height_of(frame.point(pixel))
+  is_unchanged = frame.reads_near(pixel, learned.depth, settings.noise)
+
+  // The table is within the noise of a fixture's foot, and shows there once that's taken away.
+  if is_unchanged and learned.ground is :fixture and height > settings.faint_height() {
+    return :fixture
+  }
+
   if height > settings.noise { return :stray }
   if height > settings.faint_height() { return :faint }
-  if frame.reads_near(pixel, learned.depth, settings.noise) { return :clear }
+  if is_unchanged { return :clear }
 
   // Depth alone doesn't make it the floor, since a tipped camera sees the table's far end as deep.
   if height < -settings.noise and depth < settings.floor_depth { :unread } else { :clear }
