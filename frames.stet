@@ -107,6 +107,15 @@ pub fn Frame.pixel_at(self, column: Int, row: Int) -> Size? {
   if 0 <= column < @width and 0 <= row < @height() { row * @width + column } else { none }
 }
 
+// The pixel that a point falls on, or none if it's out of view.
+pub fn Frame.pixel_of(self, point: Vec3<F64>) -> Size? {
+  if not point.z > 0.0 { return none }
+
+  column = try (@lens.center_x + @lens.focal_x * point.x / point.z).round().to_int()
+  row = try (@lens.center_y + @lens.focal_y * point.y / point.z).round().to_int()
+  @pixel_at(column, row)
+}
+
 // In millimeters. It's 0 if the pixel has no reading.
 pub fn Frame.depth(self, pixel: Int) -> F64 {
   F64(@depths.get(pixel) else panic("the pixel is in the image")) * @millimeters_per_step

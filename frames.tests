@@ -18,6 +18,18 @@ test "a pixel becomes a point by the lens and the unit" {
   expect frame.point(5) == vec3(5.0, 10.0, 500.0)
 }
 
+test "a point falls on the nearest pixel, if it's in view" {
+  depths = [u16(900); 6]
+  frame = Frame.new(image_of(depths, 3, 2), small_lens)
+  expect frame.pixel_of(vec3(-14.0, -9.0, 1000.0)) == 0
+  expect frame.pixel_of(vec3(3.0, 6.0, 500.0)) == 5
+  for (x, y) in [(-16.0, 0.0), (16.0, 0.0), (0.0, -11.0), (0.0, 31.0), (F64.nan(), 0.0)] {
+    expect frame.pixel_of(vec3(x, y, 1000.0)) is none
+  }
+
+  expect frame.pixel_of(vec3(0.0, 0.0, each(0.0, -1000.0))) is none
+}
+
 test "an image whose figures don't add up is refused" {
   depths = [u16(900); 6]
   expect Frame.new(image_of(depths, 3, each(0, 1, 3)), small_lens) fails :bad_image

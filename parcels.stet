@@ -2,7 +2,7 @@
 
 must only panic explicitly
 
-import ./backdrops { Learned }
+import ./backdrops { Learned, is_off_table }
 import ./boxes { Point, UprightBox, encloses, fit_box, is_smallest, is_snug }
 import ./flaps { has_flap }
 import ./frames { DepthImage, Frame, Lens, is_good_image, is_good_lens }
@@ -172,16 +172,23 @@ fn find_parcel(frame: Frame, top: Tabletop, settings: Settings, backdrop: [Learn
     fails :no_parcel
   } else if objects.size > 1 {
     fails :several_parcels
-  } else if succeeds {
-    result.region == objects[0]
   } else {
-    fails :unreadable and any pixel in objects[0] { judged.get(pixel) is not some(:solid) }
+    solid = objects[0].filter(pixel => judged[pixel] is :solid)
+    (fitted, placed) = box_around(solid, frame, top)
+    if is_off_table(placed, fitted.dimensions, frame, backdrop) {
+      fails :off_table
+    } else if succeeds {
+      result.region == objects[0]
+    } else {
+      fails :unreadable and any pixel in objects[0] { judged.get(pixel) is not some(:solid) }
+    }
   }
 
   sights = classify(frame, top, settings, backdrop)
   region = isolate(objects_in(sights, frame, top, settings), sights, frame.width)
   accepted = region.filter(pixel => sights[pixel] is :solid)
   (box, pose) = box_around(accepted, frame, top)
+  if is_off_table(pose, box.dimensions, frame, backdrop) { fail :off_table }
   if has_blind_spot(region, sights, frame, pose, box.dimensions, settings.max_shadow) {
     fail :unreadable
   }

@@ -651,3 +651,32 @@ test "wherever a fixture is, a carton is measured just if it's apart from it" (s
     expect answer.mask == with_carton(photograph([]), carton_left).depths.map(depth => depth == 900)
   }
 }
+
+test "a parcel is off the table once the middle of its base is over something lower" {
+  // The top is nearer than the base, so the base's middle is at a tenth less from the lens's
+  // center.
+  (on, off) =
+    each(((67, 30), (69, 30)), ((13, 30), (12, 30)), ((40, 13), (40, 11)), ((40, 56), (40, 57)))
+  var photo = photograph_scale()
+  photo.paint(on.0, on.1, 41, 21, 900)
+  expect_carton(measured_against(photograph_scale(), photo), photo)
+
+  photo = photograph_scale()
+  photo.paint(off.0, off.1, 41, 21, 900)
+  expect measured_against(photograph_scale(), photo) fails :off_table
+}
+
+test "that's reported after there being several, and before its being unreadable" {
+  var photo = with_carton(photograph_scale(), 75)
+  photo.paint(90, 51, 10, 20, 0)
+  expect measured_against(photograph_scale(), photo) fails :off_table
+  photo.paint(40, 30, 10, 10, 900)
+  expect measured_against(photograph_scale(), photo) fails :several_parcels
+}
+
+test "a parcel may stand on what was level with the table, or gave no reading" {
+  var empty = photograph_scale()
+  empty.paint(50, 35, 20, 10, each(0, 1005))
+  photo = with_carton(empty)
+  expect_carton(measured_against(empty, photo), photo)
+}

@@ -25,6 +25,9 @@ pub type Refusal =
   | station_changed
   // An object touches a fixture in the image, so part of it may be hidden.
   | obstructed
+  // The middle of the box's base is over something lower than the learned table, so the parcel may
+  // stand on that.
+  | off_table
 
 // Says what went wrong in a few words, for the station's operator or its log.
 export fn explain(refusal: Refusal) -> Str {
@@ -39,5 +42,6 @@ export fn explain(refusal: Refusal) -> Str {
     :unreadable => "part of the parcel can't be seen"
     :station_changed => "the table or the camera has moved since the station was learned"
     :obstructed => "something touches a fixture, or is partly hidden by one"
+    :off_table => "the parcel isn't standing on the table"
   }
 }

@@ -10,6 +10,7 @@ test explain {
   :unreadable      => "part of the parcel can't be seen"
   :station_changed => "the table or the camera has moved since the station was learned"
   :obstructed      => "something touches a fixture, or is partly hidden by one"
+  :off_table       => "the parcel isn't standing on the table"
 }
 
 test "no two refusals are explained alike" {
