@@ -45,7 +45,7 @@ pub fn has_flap(
 }
 
 // Whether the point is between the box's walls, once they're moved out by `margin`.
-fn is_near(point: Vec3<F64>, pose: Pose, box: Dimensions, margin: F64) -> Bool {
+pub fn is_near(point: Vec3<F64>, pose: Pose, box: Dimensions, margin: F64) -> Bool {
   offset = point - pose.corner
   -margin <= offset.dot(pose.length_axis) <= F64(box.length) + margin
     and -margin <= offset.dot(pose.width_axis) <= F64(box.width) + margin

@@ -4,6 +4,7 @@ must only panic explicitly
 
 import ./backdrops { Learned, is_off_table }
 import ./boxes { Point, UprightBox, encloses, fit_box, is_smallest, is_snug }
+import ./droops { has_droop }
 import ./flaps { has_flap }
 import ./frames { DepthImage, Frame, Lens, is_good_image, is_good_lens }
 import ./lockers { Dimensions, choose_compartment, is_best_choice }
@@ -195,6 +196,7 @@ fn find_parcel(frame: Frame, top: Tabletop, settings: Settings, backdrop: [Learn
 
   if has_rough_part(region, sights, frame, pose, box.dimensions, settings) { fail :unreadable }
   if has_flap(region, sights, frame, top, pose, box.dimensions, settings) { fail :unreadable }
+  if has_droop(region, sights, frame, top, pose, box.dimensions, settings) { fail :unreadable }
 
   mask = mask_of(accepted, sights.size)
   prove region.filter(pixel => mask[pixel]) == accepted

@@ -680,3 +680,76 @@ test "a parcel may stand on what was level with the table, or gave no reading" {
   photo = with_carton(empty)
   expect_carton(measured_against(empty, photo), photo)
 }
+
+// The carton is flush with the platter's right edge, so the bench begins at column 86.
+fn photograph_flush_carton() -> Photo { with_carton(photograph_scale(), 45) }
+
+test "a part that hangs under the plane is unreadable once it shows min_area" {
+  // At 1020 mm a pixel covers 69.9 square millimeters, so these show 419.5.
+  scale = photograph_scale()
+  var photo = photograph_flush_carton()
+  photo.paint(86, 35, 2, 3, 1020)
+  expect measured_against(scale, photo, Settings { min_area: 419.0 }) fails :unreadable
+  expect_carton(measured_against(scale, photo, Settings { min_area: 420.0 }), photo)
+}
+
+test "so is one that's level with the table, or slopes through its plane" {
+  var photo = photograph_flush_carton()
+  for step, depth in each([1000, 1000, 1003], [998, 1002, 1020], [990, 1000, 1030]) {
+    photo.paint(86 + step, 35, 1, 6, u16(depth))
+  }
+
+  expect measured_against(photograph_scale(), photo) fails :unreadable
+}
+
+test "and one that's a cord, is ribbed, or is joined by a gap" {
+  (left, width, height, groove) =
+    each((86, 8, 1, 0), (86, 3, 9, 0), (86, 3, 9, 1045), (87, 3, 9, 1020))
+  var photo = photograph_flush_carton()
+  photo.paint(86, 35, 1, 1, 0)
+  photo.paint(left, 35, width, height, u16(groove))
+  for top in 35..35 + height by 2 { photo.paint(left, top, width, 1, 1020) }
+  expect measured_against(photograph_scale(), photo) fails :unreadable
+}
+
+test "and one where a fixture stood, or where no depth was learned" {
+  var empty = photograph_scale()
+  empty.paint(86, 35, 3, 6, each(0, 800))
+  var photo = photograph_flush_carton()
+  photo.paint(86, 35, 3, 6, 1020)
+  expect measured_against(empty, photo) fails :unreadable
+}
+
+test "one that runs out of the image is cut off" {
+  var photo = photograph_flush_carton()
+  photo.paint(86, 35, columns - 86, 6, each(1000, 1020))
+  expect measured_against(photograph_scale(), photo) fails :cut_off
+}
+
+test "a fringe at an overhanging edge, or along the platter's, isn't such a part" {
+  var photo = photograph_scale()
+  photo.paint(86, 25, 1, 40, 1030)
+  photo = with_carton(photo, 55)
+  photo.paint(96, 30, 1, 21, 1020)
+  photo.paint(97, 30, 1, 21, each(0, 1060))
+  expect_carton(measured_against(photograph_scale(), photo), photo)
+}
+
+test "nor is what's level with the table between the box's walls, as an overhanging foot is" {
+  // The parcel is an L, and its low part lies over a notch in the platter.
+  var empty = photograph_scale()
+  empty.paint(70, 33, 5, 15, 1060)
+  var photo = copy empty
+  photo.paint(75, 30, 8, 21, 900)
+  photo.paint(58, 30, 25, 3, 900)
+  photo.paint(70, 33, 5, 15, 1003)
+  expect measured_against(empty, photo).mask == photo.depths.map(depth => depth == 900)
+  photo.paint(70, 33, 5, 15, 1007)
+  expect measured_against(empty, photo) fails :unreadable
+}
+
+test "a reflection from under the learned table itself is glare, as it is without a station" {
+  var photo = with_carton(photograph_scale())
+  photo.paint(50, 35, 5, 5, 1400)
+  expect_carton(measured_against(photograph_scale(), photo), photo)
+}

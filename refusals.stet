@@ -19,7 +19,8 @@ pub type Refusal =
   // More than one thing stands on the table.
   | several_parcels
   // Part of the parcel may give no readings, since a blank patch beside it is too wide for a
-  // shadow. Or part of it is too thin to tell from the table, or too rough to show a surface.
+  // shadow. Or part of it is too thin to tell from the table, or too rough to show a surface. Or
+  // part of it hangs under a learned table's plane.
   | unreadable
   // Over 2% of the learned table now reads under its plane, so it or the camera has moved.
   | station_changed

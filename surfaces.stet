@@ -15,6 +15,9 @@ pub type Sight =
   | fixture
   // No reading, or a reflection that seems to be under the table. A parcel could be here.
   | unread
+  // Something new beside a learned table, that doesn't rise above it. A parcel could hang down
+  // here.
+  | sunken
   // Too low to tell from noise, but high enough to be suspect. These hold a parcel together if it's
   // barely thick enough to see, so that a piece of it isn't measured as though it were the whole.
   | faint
@@ -299,7 +302,16 @@ fn first_sight(
   if is_unchanged { return :clear }
 
   // Depth alone doesn't make it the floor, since a tipped camera sees the table's far end as deep.
-  if height < -settings.noise and depth < settings.floor_depth { :unread } else { :clear }
+  is_under = height < -settings.noise
+  if is_under and depth >= settings.floor_depth { return :clear }
+
+  match learned.ground {
+    // Nothing can be under the table itself, so that's a reflection.
+    :table | :level => if is_under { :unread } else { :clear }
+    // A bag that slopes off the table passes through its plane, and mustn't seem to end there.
+    :lower => :sunken
+    :fixture | :speck | :unknown => if is_under { :sunken } else { :clear }
+  }
 }
 
 fn are_raised(sights: [Sight], pixels: [Size]) -> Bool {
