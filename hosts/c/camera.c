@@ -13,16 +13,27 @@ static void clip(double start, double rate, double low, double high, double *ent
   *leaves = fmin(*leaves, fmax(at_low, at_high));
 }
 
-static double depth_at(parcels_Lens lens, double tilt, Carton carton, double column, double row) {
+static double depth_at(parcels_Lens lens, const Scene *scene, double column, double row) {
   double x = (column - lens.center_x) / lens.focal_x, down = (row - lens.center_y) / lens.focal_y;
-  double y = sin(tilt) - down * cos(tilt), z = -cos(tilt) - down * sin(tilt);
-  double c = cos(carton.degrees * M_PI / 180), s = sin(carton.degrees * M_PI / 180);
+  double y = sin(scene->tilt) - down * cos(scene->tilt), z = -cos(scene->tilt) - down * sin(scene->tilt);
 
-  double enters = 0, leaves = INFINITY;
-  clip(-carton.x * c - carton.y * s, x * c + y * s, -carton.length / 2, carton.length / 2, &enters, &leaves);
-  clip(carton.x * s - carton.y * c, y * c - x * s, -carton.width / 2, carton.width / 2, &enters, &leaves);
-  clip(ALTITUDE, z, 0, carton.height, &enters, &leaves);
-  return enters <= leaves ? enters : ALTITUDE / -z;
+  double depth = scene->altitude / -z;
+  for (size_t i = 0; i < scene->count; i++) {
+    Carton carton = scene->cartons[i];
+    double c = cos(carton.degrees * M_PI / 180), s = sin(carton.degrees * M_PI / 180);
+    double enters = 0, leaves = INFINITY;
+    clip(-carton.x * c - carton.y * s, x * c + y * s, -carton.length / 2, carton.length / 2, &enters, &leaves);
+    clip(carton.x * s - carton.y * c, y * c - x * s, -carton.width / 2, carton.width / 2, &enters, &leaves);
+    clip(scene->altitude, z, carton.base, carton.base + carton.height, &enters, &leaves);
+    if (enters <= leaves) depth = fmin(depth, enters);
+  }
+  return depth;
+}
+
+Scene with_carton(Scene scene, Carton carton) {
+  if (scene.count == sizeof scene.cartons / sizeof *scene.cartons) abort();
+  scene.cartons[scene.count++] = carton;
+  return scene;
 }
 
 // From 0 up to 1, and the same on every machine.
@@ -32,19 +43,23 @@ static double next_random(uint64_t *state) {
 }
 
 Shot take_shot(uint32_t width, uint32_t height, Carton carton, bool is_rough) {
+  return take_scene_shot(width, height, with_carton((Scene){.altitude = ALTITUDE, .tilt = TILT}, carton), is_rough);
+}
+
+Shot take_scene_shot(uint32_t width, uint32_t height, Scene scene, uint64_t seed) {
   parcels_Lens lens = {
       .focal_x = 0.9 * width, .focal_y = 0.9 * width, .center_x = width / 2.0, .center_y = height / 2.0};
   size_t size = (size_t)width * height;
   uint16_t *depths = malloc(size * sizeof *depths);
   if (!depths) abort();
 
-  uint64_t state = 1;
+  uint64_t state = seed;
   for (size_t pixel = 0; pixel < size; pixel++) {
     double column = pixel % width, row = pixel / width;
-    double depth = depth_at(lens, TILT, carton, column, row);
-    if (is_rough) {
+    double depth = depth_at(lens, &scene, column, row);
+    if (seed) {
       // A pixel on an edge sees some of each surface, and reads somewhere between them.
-      double beside = depth_at(lens, TILT, carton, column + 1, row);
+      double beside = depth_at(lens, &scene, column + 1, row);
       if (fabs(beside - depth) > 30) depth += (beside - depth) * next_random(&state);
 
       double luck = next_random(&state);
@@ -66,10 +81,10 @@ Shot take_overhead_shot(const Carton *cartons, size_t count) {
   uint16_t *depths = malloc(SIZE * sizeof *depths);
   if (!depths) abort();
 
+  Scene scene = {.altitude = ALTITUDE};
+  for (size_t i = 0; i < count; i++) scene = with_carton(scene, cartons[i]);
   for (size_t pixel = 0; pixel < SIZE; pixel++) {
-    double depth = ALTITUDE;
-    for (size_t i = 0; i < count; i++) depth = fmin(depth, depth_at(lens, 0, cartons[i], pixel % WIDTH, pixel / WIDTH));
-    depths[pixel] = (uint16_t)lround(depth);
+    depths[pixel] = (uint16_t)lround(depth_at(lens, &scene, pixel % WIDTH, pixel / WIDTH));
   }
 
   return (Shot){{.width = WIDTH, .height = HEIGHT, .depths = {depths, SIZE}, .micrometers_per_step = 1000}, lens};
@@ -87,6 +102,13 @@ Shot with_gaussian_noise(Shot shot, double sigma, uint64_t seed) {
 
   shot.image.depths.data = depths;
   return shot;
+}
+
+void lose_readings(Shot *shot, double share, uint64_t seed) {
+  uint16_t *depths = (uint16_t *)shot->image.depths.data;
+  for (size_t pixel = 0; pixel < shot->image.depths.size; pixel++) {
+    if (next_random(&seed) < share) depths[pixel] = 0;
+  }
 }
 
 void free_shot(Shot *shot) { free((void *)shot->image.depths.data); }

@@ -6,10 +6,20 @@
 #include <stdbool.h>
 #include "parcels.h"
 
-// A carton on the table, in millimeters from the spot below the camera.
+// A carton on the table, in millimeters from the spot below the camera. `base` is the height of
+// whatever it stands on.
 typedef struct {
-  double length, width, height, x, y, degrees;
+  double length, width, height, x, y, degrees, base;
 } Carton;
+
+// Cartons on wide, flat ground, below a camera that's tipped by `tilt` radians.
+typedef struct {
+  double altitude, tilt;
+  size_t count;
+  Carton cartons[6];
+} Scene;
+
+Scene with_carton(Scene scene, Carton carton);
 
 typedef struct {
   parcels_DepthImage image;
@@ -19,11 +29,17 @@ typedef struct {
 // A rough shot has up to 2 mm of noise, lost and wild readings, and a fringe at the carton's edges.
 Shot take_shot(uint32_t width, uint32_t height, Carton carton, bool is_rough);
 
+// The same for a scene. It's rough unless `seed` is 0.
+Shot take_scene_shot(uint32_t width, uint32_t height, Scene scene, uint64_t seed);
+
 // Looks straight down at several cartons, with no noise. It's 640 x 480, in whole millimeters.
 Shot take_overhead_shot(const Carton *cartons, size_t count);
 
 // Returns a new shot, with noise whose standard deviation is `sigma` millimeters.
 Shot with_gaussian_noise(Shot shot, double sigma, uint64_t seed);
+
+// Takes away that share of a shot's readings.
+void lose_readings(Shot *shot, double share, uint64_t seed);
 
 void free_shot(Shot *shot);
 
