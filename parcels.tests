@@ -753,3 +753,53 @@ test "a reflection from under the learned table itself is glare, as it is withou
   photo.paint(50, 35, 5, 5, 1400)
   expect_carton(measured_against(photograph_scale(), photo), photo)
 }
+
+test "no lens or setting makes a learned station panic" (
+  any_lens: Lens,
+  settings: Settings,
+  unit: u16,
+) {
+  var empty = photograph_fixtures(), photo = with_carton(photograph_fixtures())
+  empty.roughen(unit)
+  photo.roughen(u32(unit) + 1)
+  micrometers_per_step: u32 = 1 + unit % 1000
+  images = List.filled(5, DepthImage { ..empty.image(), micrometers_per_step })
+  for (tried_lens, tried_settings) in [
+    (any_lens, Settings {}),
+    (Lens { ..lens, focal_x: any_lens.focal_x }, Settings {}),
+    (lens, settings),
+    (lens, Settings { noise: settings.noise, min_area: 0.0 }),
+  ] {
+    station = learn_station(
+      images,
+      tried_lens,
+      tried_settings,
+      unit % columns,
+      unit % rows,
+    ) catch _ {
+      continue
+    }
+
+    image = DepthImage { ..photo.image(), micrometers_per_step }
+    answer = measure_against(station, image, bank, 5) catch _ { continue }
+    expect answer.mask.size == image.depths.size and answer.mask.has(true)
+  }
+}
+
+test "on a bare table, a learned station gives the answer that `measure` does" (seed: u32) {
+  var rng = random.new(seed), photo = photograph([])
+
+  // Parts, flaps, gaps, reflections and wires, which are all well clear of the rim.
+  for _ in 0..rng.below(6) {
+    depth = u16(rng.choice([700, 900, 900, 900, 985, 992, 995, 0, 1100]) else 0)
+    (width, height) = if depth == 1100 { (6, 6) } else { (rng.between(1, 30), rng.between(1, 20)) }
+    photo.paint(rng.between(40, 60), rng.between(30, 45), width, height, depth)
+  }
+
+  expected = measured(photo) catch why {
+    expect measured_against(photograph([]), photo) fails other and other == why
+    return
+  }
+
+  expect measured_against(photograph([]), photo).mask == expected.mask
+}

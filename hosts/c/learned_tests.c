@@ -1,6 +1,9 @@
 // Tests a learned station as a C program sees it.
+#include <math.h>
+#include <pthread.h>
 #include <stdio.h>
 #include <stdlib.h>
+#include <time.h>
 
 #include "camera.h"
 #include "parcels.h"
@@ -181,6 +184,73 @@ static void test_learning_refusals(void) {
   free_shot(&small);
 }
 
+static parcels_Station learn_roughly(uint32_t width, uint32_t height, Scene scene) {
+  Shot shots[5];
+  for (int i = 0; i < 5; i++) shots[i] = take_scene_shot(width, height, scene, 1 + i);
+  return learn_from(shots, 5);
+}
+
+// Each edge has a fringe, which is new under the plane. So is the foot of the carton's near wall.
+static void test_rough_overhang(Scene scene, double degrees_tipped) {
+  double base = scene.cartons[0].height, y = (scene.altitude - base) * tan(degrees_tipped * M_PI / 180);
+  scene.tilt = degrees_tipped * M_PI / 180;
+  scene.cartons[0] = block(450, 400, base, 0, y, 0);
+  parcels_Station station = learn_roughly(1280, 960, scene);
+  for (int degrees = 0; degrees <= 90; degrees += 45) {
+    Carton carton = block(600, 300, 100, 0, y, base);
+    carton.degrees = degrees;
+    EXPECT(gives(&station, take_scene_shot(1280, 960, with_carton(scene, carton), 6 + degrees), 600, 300, 100, 10));
+  }
+  parcels_drop_Station(&station);
+}
+
+// However far its end hangs down, from level with the platter, a bag isn't measured without it.
+static void test_droops(void) {
+  parcels_Station station = learn_roughly(640, 480, SCALE);
+  Scene bag = with_carton(SCALE, block(300, 200, 20, 75, 0, 60));
+  for (int drop = 0; drop <= 50; drop += 5) {
+    Shot shot = take_scene_shot(640, 480, with_carton(bag, block(25, 200, 60 - drop, 237.5, 0, 0)), 6 + drop);
+    EXPECT(is_refused(&station, shot, parcels_Refusal_unreadable));
+  }
+  parcels_drop_Station(&station);
+}
+
+static void *measure_on_scale(void *station) {
+  for (int round = 0; round < 5; round++) {
+    Scene loaded = with_carton(SCALE, block(300, 200, 20 + 20 * round, 0, 0, 60));
+    EXPECT(gives(station, shoot(loaded), 300, 200, 20 + 20 * round, 1));
+  }
+  return NULL;
+}
+
+static void test_threads(void) {
+  parcels_Station station = learn(SCALE);
+  pthread_t threads[4];
+  for (int i = 0; i < 4; i++) EXPECT(pthread_create(&threads[i], NULL, measure_on_scale, &station) == 0);
+  for (int i = 0; i < 4; i++) EXPECT(pthread_join(threads[i], NULL) == 0);
+  parcels_drop_Station(&station);
+}
+
+static double milliseconds_since(clock_t start) { return 1000.0 * (clock() - start) / CLOCKS_PER_SEC; }
+
+// Learns a wide bench, measures a carton that fills about half of the view, and prints both times.
+static void test_large(uint32_t width, uint32_t height, size_t count) {
+  Shot empty[] = {take_scene_shot(width, height, BENCH, 1), take_scene_shot(width, height, BENCH, 2),
+                  take_scene_shot(width, height, BENCH, 3)}, shots[64];
+  for (size_t i = 0; i < count; i++) shots[i] = empty[i % 3];
+  clock_t start = clock();
+  parcels_StationOrRefusal learned = try_learning(shots, count, width / 2, height / 2);
+  double learning = milliseconds_since(start);
+  EXPECT(learned.kind == parcels_StationOrRefusal_ok);
+  for (int i = 0; i < 3; i++) free_shot(&empty[i]);
+
+  Shot shot = take_scene_shot(width, height, with_carton(BENCH, block(850, 480, 150, 0, 0, 0)), 4);
+  start = clock();
+  EXPECT(gives(&learned.ok, shot, 850, 480, 150, 10));
+  printf("%u x %u: %.0f ms to learn from %zu, %.1f ms to measure\n", width, height, learning, count, milliseconds_since(start));
+  parcels_drop_Station(&learned.ok);
+}
+
 int main(void) {
   test_scale();
   test_fixtures();
@@ -188,5 +258,12 @@ int main(void) {
   test_boards();
   test_hand_while_learning();
   test_learning_refusals();
+  test_rough_overhang(SCALE, 25);
+  test_rough_overhang(TABLE, 0);
+  test_droops();
+  test_threads();
+  test_large(640, 480, 5);
+  test_large(640, 480, 64);
+  test_large(4096, 3072, 64);
   puts("The C tests of a learned station passed.");
 }
