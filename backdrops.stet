@@ -7,7 +7,7 @@ import ./lockers { Dimensions }
 import ./platters { Platter }
 import ./poses { Pose }
 import ./regions { regions_in }
-import ./surfaces { Sight }
+import ./surfaces { Sight, is_above, is_below }
 import ./tabletops { Tabletop }
 import ./tuning { Settings }
 
@@ -34,7 +34,7 @@ pub fn learned_at(backdrop: [Learned], pixel: Int) -> Learned {
 
 // Whether the middle of the box's base falls on a pixel that was learned as lower than the table.
 pub fn is_off_table(pose: Pose, box: Dimensions, frame: Frame, backdrop: [Learned]) -> Bool {
-  claim if backdrop.size == 0 { not result }
+  claim if result { backdrop.any(learned => learned.ground is :lower) }
 
   middle = pose.corner
     + pose.length_axis.scale(F64(box.length) / 2.0)
@@ -46,12 +46,19 @@ pub fn is_off_table(pose: Pose, box: Dimensions, frame: Frame, backdrop: [Learne
 // middle readings it takes the deeper, since whatever passed through the view was nearer.
 pub fn median_depths(images: [DepthImage], size: Size) -> List<u16> {
   proved require every image in images { image.depths.size == size }
+  claim never panics
   claim result.size == size
+  claim every pixel in 0..size {
+    (result[pixel] != 0) == (2 * images.count(image => image.depths[pixel] != 0) > images.size)
+  }
 
   var medians = List.filled(size, u16(0)), readings = List<u16>()
   for pixel in 0..size {
     readings.clear()
-    for image in images {
+    for at, image in images {
+      invariant readings.size == images[..at].count(earlier => earlier.depths[pixel] != 0)
+      invariant not readings.has(0)
+
       if image.depths[pixel] != 0 { readings.push(image.depths[pixel]) }
     }
 
@@ -63,15 +70,31 @@ pub fn median_depths(images: [DepthImage], size: Size) -> List<u16> {
   medians
 }
 
+// Whether the backdrop has the frame's depths, and each ground is right for its pixel's height.
+pub spec fn describes(backdrop: [Learned], frame: Frame, top: Tabletop, noise: F64) -> Bool {
+  backdrop.size == frame.depths.size and every pixel in 0..backdrop.size {
+    ground = backdrop[pixel].ground
+    backdrop[pixel].depth == frame.depths[pixel]
+      and (ground is :unknown) == (frame.depth(pixel) == 0.0)
+      and (ground is :fixture | :speck) == is_above(pixel, noise, frame, top)
+      and (ground is :lower) == is_below(pixel, noise, frame, top)
+  }
+}
+
 // Says what each pixel showed, given a frame of the learned depths.
 pub fn backdrop_of(frame: Frame, platter: Platter, settings: Settings) -> List<Learned> {
   proved require every pixel in platter.pixels { pixel < frame.depths.size }
+  proved require settings.noise > 0.0
   claim never panics
-  claim result.size == frame.depths.size
+  claim describes(result, frame, platter.top, settings.noise)
 
   var grounds =
     List.filled_by(frame.depths.size, pixel => first_ground(pixel, frame, platter.top, settings))
-  for pixel in platter.pixels { grounds[pixel] = :table }
+  for pixel in platter.pixels {
+    invariant only_refines(grounds, frame, platter.top, settings)
+
+    if grounds[pixel] is :level { grounds[pixel] = :table }
+  }
 
   // A dark fixture may show only in patches, so pixels with no depth join those together.
   sights = grounds.map(ground => match ground {
@@ -81,15 +104,30 @@ pub fn backdrop_of(frame: Frame, platter: Platter, settings: Settings) -> List<L
   })
 
   for region in regions_in(sights, frame.width) {
+    invariant only_refines(grounds, frame, platter.top, settings)
+
     raised = region.filter(pixel => sights[pixel] is :stray)
     if not frame.total_area(raised) >= settings.min_area { continue }
-    for pixel in raised { grounds[pixel] = :fixture }
+    for pixel in raised {
+      invariant only_refines(grounds, frame, platter.top, settings)
+
+      grounds[pixel] = :fixture
+    }
   }
 
   List.filled_by(grounds.size, pixel => Learned {
     depth: frame.depths[pixel],
     ground: grounds[pixel],
   })
+}
+
+spec fn only_refines(grounds: [Ground], frame: Frame, top: Tabletop, settings: Settings) -> Bool {
+  grounds.size == frame.depths.size and every pixel in 0..grounds.size {
+    first = first_ground(pixel, frame, top, settings)
+    grounds[pixel] == first
+      or (first is :level and grounds[pixel] is :table)
+      or (first is :speck and grounds[pixel] is :fixture)
+  }
 }
 
 // Whatever is raised counts as a speck until it's found to be larger.

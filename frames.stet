@@ -56,7 +56,7 @@ pub fn DepthImage.format(self) -> Format {
 
 // Whether the focal length is positive and finite, and the first and the last pixel are within 4 of
 // it from the center.
-spec fn is_good_axis(focal: F64, center: F64, pixels: Int) -> Bool {
+pub spec fn is_good_axis(focal: F64, center: F64, pixels: Int) -> Bool {
   opaque
   0 < pixels < 1 << 32
     and 0.0 < focal
@@ -124,7 +124,9 @@ pub fn Frame.depth(self, pixel: Int) -> F64 {
 // Whether the pixel has a reading within `noise` millimeters of a depth that's given in steps.
 // Nothing is near 0, which stands for no depth.
 pub fn Frame.reads_near(self, pixel: Size, steps: u16, noise: F64) -> Bool {
-  reading = @depths.get(pixel) else panic("the pixel is in the image")
+  require pixel < @depths.size
+
+  reading = @depths[pixel]
   reading != 0 and steps != 0 and F64((Int(reading) - steps).abs()) * @millimeters_per_step <= noise
 }
 
@@ -167,6 +169,8 @@ pub fn Frame.area(self, pixel: Size) -> F64 {
 }
 
 pub fn Frame.total_area(self, pixels: [Size]) -> F64 {
+  proved require every pixel in pixels { pixel < @depths.size }
+
   var total = 0.0
   for pixel in pixels { total += @area(pixel) }
   total

@@ -11,11 +11,12 @@ import ./lockers { Dimensions, choose_compartment, is_best_choice }
 import ./poses { Pose, is_inside, pose_of, stands_on }
 import ./refusals { Refusal }
 import ./regions {
-  are_apart, is_island, is_off_edge, is_region, isolate, reaches_edge, regions_in, touches_fixture,
+  are_apart, is_island, is_off_edge, is_region, isolate, reaches_edge, regions_in, touches,
+  touches_fixture,
 }
 import ./shadows { has_blind_spot, has_rough_part }
 import ./stations { Station }
-import ./surfaces { Sight, classify, is_on_surface }
+import ./surfaces { Sight, classify, is_above, is_on_surface, shows_fixture }
 import ./tabletops { Tabletop, find_tabletop }
 import ./tuning { Settings, are_good_settings }
 
@@ -96,6 +97,47 @@ export fn measure_against(
   compartments: [Dimensions],
   clearance: u32,
 ) -> Measurement fails Refusal {
+  claim terminates
+  claim never panics
+
+  claim if succeeds { result.dimensions.length >= result.dimensions.width }
+  claim if succeeds {
+    is_best_choice(result.compartment, result.dimensions, compartments, clearance)
+  }
+
+  // The harm: a measurement of a fixture, or of something that touches one or the image's edge.
+  claim if succeeds {
+    seen = Frame.new(image, station.lens)
+    result.mask.size == image.depths.size and every pixel in 0..result.mask.size {
+      if result.mask[pixel] {
+        is_off_edge(pixel, image.width, image.depths.size) and every other in 0..result.mask.size {
+          if other == pixel or touches(pixel, other, image.width) {
+            not shows_fixture(other, seen, station.top, station.settings, station.backdrop)
+          }
+        }
+      }
+    }
+  }
+
+  // Once the image and the table are as they were learned, the caller gets the refusal, or the box,
+  // the mask and the pose, that `find_parcel` makes its claims about.
+  claim if not is_good_image(image) or image.format() != station.format {
+    fails :bad_image
+  } else {
+    seen = Frame.new(image, station.lens)
+    if station.has_changed(seen) {
+      fails :station_changed
+    } else if find_parcel(seen, station.top, station.settings, station.backdrop) fails why {
+      fails why
+    } else {
+      found = find_parcel(seen, station.top, station.settings, station.backdrop)
+      succeeds
+        and result.dimensions == found.box.dimensions
+        and result.mask == found.mask
+        and identical(result.pose, found.pose)
+    }
+  }
+
   if image.format() != station.format { fail :bad_image }
   frame = Frame.new(image, station.lens)
   if station.has_changed(frame) { fail :station_changed }
@@ -161,6 +203,25 @@ fn find_parcel(frame: Frame, top: Tabletop, settings: Settings, backdrop: [Learn
     }
   }
 
+  // The harm: the parcel goes on out of sight, beyond the image's edge or behind a fixture.
+  // Whatever could be more of it is in its region, which is off the edge and has no fixture.
+  claim if succeeds {
+    every pixel in result.region {
+      is_off_edge(pixel, frame.width, frame.depths.size)
+        and not shows_fixture(pixel, frame, top, settings, backdrop)
+        and every other in 0..frame.depths.size {
+          if touches(pixel, other, frame.width)
+              and (frame.depth(other) == 0.0
+                or is_above(other, settings.noise * 2.0 / 3.0, frame, top)) {
+            result.region.has(other)
+          }
+        }
+    }
+  }
+
+  // Without a learned station, its refusals are never given.
+  claim if backdrop.size == 0 { never fails :obstructed | :off_table }
+
   // Each refusal is given just when it's true of the objects in view. One that's solid all over is
   // never unreadable.
   spec judged = classify(frame, top, settings, backdrop)
@@ -173,20 +234,18 @@ fn find_parcel(frame: Frame, top: Tabletop, settings: Settings, backdrop: [Learn
     fails :no_parcel
   } else if objects.size > 1 {
     fails :several_parcels
+  } else if succeeds {
+    result.region == objects[0]
+      and not is_off_table(result.pose, result.box.dimensions, frame, backdrop)
   } else {
-    solid = objects[0].filter(pixel => judged[pixel] is :solid)
-    (fitted, placed) = box_around(solid, frame, top)
-    if is_off_table(placed, fitted.dimensions, frame, backdrop) {
-      fails :off_table
-    } else if succeeds {
-      result.region == objects[0]
-    } else {
-      fails :unreadable and any pixel in objects[0] { judged.get(pixel) is not some(:solid) }
-    }
+    (fails :off_table and backdrop.any(learned => learned.ground is :lower))
+      or (fails :unreadable and any pixel in objects[0] { judged.get(pixel) is not some(:solid) })
   }
 
   sights = classify(frame, top, settings, backdrop)
   region = isolate(objects_in(sights, frame, top, settings), sights, frame.width)
+  prove is_region(region, sights, frame.width)
+  prove every pixel in region { pixel < sights.size }
   accepted = region.filter(pixel => sights[pixel] is :solid)
   (box, pose) = box_around(accepted, frame, top)
   if is_off_table(pose, box.dimensions, frame, backdrop) { fail :off_table }

@@ -34,6 +34,8 @@ pub fn find_platter(frame: Frame, start: Size, noise: F64) -> Platter fails Refu
   var top = plane_near(frame, start, noise) else fail :no_table
   var pixels = joined_on(top, margin, frame, start)
   for _ in 0..refits {
+    invariant every pixel in pixels { pixel < frame.depths.size }
+
     var samples = List<Vec3<F64>>()
     for at in 0..pixels.size by 1 + pixels.size / max_samples {
       samples.push(frame.point(pixels[at]))

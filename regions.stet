@@ -101,6 +101,7 @@ pub fn regions_in(sights: [Sight], width: Size) -> List<List<Size>> {
 pub fn isolate(take objects: List<List<Size>>, sights: [Sight], width: Size) -> List<Size>
     fails Refusal {
   require width > 0
+  proved require every region in objects { is_region(region, sights, width) }
   spec found = old objects
   claim if found.any(region => reaches_edge(region, width, sights.size)) {
     fails :cut_off
@@ -133,6 +134,12 @@ fn is_on_edge(pixel: Size, width: Size, size: Size) -> Bool {
 }
 
 fn borders_fixture(pixel: Size, sights: [Sight], width: Size) -> Bool {
+  require width > 0
+  claim if sights.get(pixel) is not some(:fixture) {
+    result
+      == any other in 0..sights.size { touches(pixel, other, width) and sights[other] is :fixture }
+  }
+
   [pixel - width, Int(pixel), pixel + width].any(row => {
     [row - 1, row, row + 1].any(other => sights.get(other) is some(:fixture))
   })

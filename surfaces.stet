@@ -36,6 +36,13 @@ pub spec fn is_above(pixel: Int, least: F64, frame: Frame, top: Tabletop) -> Boo
     and top.height_of(frame.point(pixel)) > least
 }
 
+// Whether the pixel has a reading that's more than `least` under the table's plane.
+pub spec fn is_below(pixel: Int, least: F64, frame: Frame, top: Tabletop) -> Bool {
+  0 <= pixel < frame.depths.size
+    and frame.depth(pixel) != 0.0
+    and top.height_of(frame.point(pixel)) < -least
+}
+
 // Whether the pixel reads within the noise of a fixture's learned depth, and too high for the
 // table.
 pub spec fn shows_fixture(
@@ -141,6 +148,17 @@ pub fn classify(
       frame.depth(pixel) != 0.0
         and not is_above(pixel, settings.noise, frame, top)
         and not is_above(pixel, settings.noise * 2.0 / 3.0, frame, top)
+    }
+  }
+
+  // Under the plane, just the learned background and the floor are clear.
+  claim if settings.noise > 0.0 {
+    every pixel in 0..result.size {
+      if is_below(pixel, settings.noise, frame, top) {
+        (result[pixel] is :clear)
+          == (frame.reads_near(pixel, learned_at(backdrop, pixel).depth, settings.noise)
+            or frame.depth(pixel) >= settings.floor_depth)
+      }
     }
   }
 
