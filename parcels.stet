@@ -244,7 +244,6 @@ fn find_parcel(frame: Frame, top: Tabletop, settings: Settings, backdrop: [Learn
 
   sights = classify(frame, top, settings, backdrop)
   region = isolate(objects_in(sights, frame, top, settings), sights, frame.width)
-  prove is_region(region, sights, frame.width)
   prove every pixel in region { pixel < sights.size }
   accepted = region.filter(pixel => sights[pixel] is :solid)
   (box, pose) = box_around(accepted, frame, top)

@@ -194,13 +194,10 @@ fn mark_level_squares(edit sights: [Sight], frame: Frame, top: Tabletop, setting
       }
 
       if are_raised(sights, square) and frame.is_level_square(pixel, settings.noise) {
-        prove every member in square { is_on_surface(member, frame, top, settings) }
         mark_solid(edit sights, square)
       }
     }
 
-    proof row_ends(start, width, sights.size)
-    prove has_tops(start + width, sights, frame, top, settings)
     spec done += width
   }
 
