@@ -27,11 +27,6 @@ pub type Ground =
 // The depth is in the images' steps, and is 0 if there's none.
 pub data Learned { depth: u16, ground: Ground }
 
-// Without a learned station the backdrop is empty, and the table is taken to be behind every pixel.
-pub fn learned_at(backdrop: [Learned], pixel: Int) -> Learned {
-  backdrop.get(pixel) else Learned { depth: 0, ground: :table }
-}
-
 // Whether the middle of the box's base falls on a pixel that was learned as lower than the table.
 pub fn is_off_table(pose: Pose, box: Dimensions, frame: Frame, backdrop: [Learned]) -> Bool {
   claim if result { backdrop.any(learned => learned.ground is :lower) }
@@ -39,7 +34,7 @@ pub fn is_off_table(pose: Pose, box: Dimensions, frame: Frame, backdrop: [Learne
   middle = pose.corner
     + pose.length_axis.scale(F64(box.length) / 2.0)
     + pose.width_axis.scale(F64(box.width) / 2.0)
-  frame.pixel_of(middle) is some(pixel) and learned_at(backdrop, pixel).ground is :lower
+  frame.pixel_of(middle) is some(pixel) and backdrop.get(pixel)?.ground is some(:lower)
 }
 
 // Gives each pixel the median of its readings, or 0 unless over half of the images have one. Of two

@@ -162,6 +162,7 @@ data Parcel { region: List<Size>, mask: List<Bool>, box: UprightBox, pose: Pose 
 fn find_parcel(frame: Frame, top: Tabletop, settings: Settings, backdrop: [Learned] = []) -> Parcel
     fails Refusal {
   proved require settings.noise > 0.0
+  proved require backdrop.size == 0 or backdrop.size == frame.depths.size
   claim never panics
   claim if succeeds {
     result.mask.size == frame.depths.size and every pixel in 0..result.mask.size {

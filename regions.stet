@@ -119,7 +119,9 @@ pub fn isolate(take objects: List<List<Size>>, sights: [Sight], width: Size) -> 
     fail :cut_off
   }
 
-  if objects.any(region => region.any(pixel => borders_fixture(pixel, sights, width))) {
+  // Most images have no fixture, and that's much quicker to find out.
+  if sights.has(:fixture)
+      and objects.any(region => region.any(pixel => borders_fixture(pixel, sights, width))) {
     fail :obstructed
   }
 

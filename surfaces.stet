@@ -2,7 +2,7 @@
 
 must only panic explicitly
 
-import ./backdrops { Learned, learned_at }
+import ./backdrops { Learned }
 import ./frames { Frame }
 import ./regions { touches }
 import ./tabletops { Tabletop }
@@ -114,13 +114,15 @@ spec fn are_sound(sights: [Sight], frame: Frame, top: Tabletop, settings: Settin
 
 // A raised pixel is solid if it's in a level square or an even slope of raised pixels. That leaves
 // out lone spikes, and the fringe of false points that a camera hangs between an edge and the
-// table.
+// table. Without a learned station, the backdrop is empty.
 pub fn classify(
   frame: Frame,
   top: Tabletop,
   settings: Settings,
   backdrop: [Learned] = [],
 ) -> List<Sight> {
+  proved require settings.noise > 0.0
+  proved require backdrop.size == 0 or backdrop.size == frame.depths.size
   claim never panics
   claim result.size == frame.depths.size
 
@@ -152,20 +154,30 @@ pub fn classify(
   }
 
   // Under the plane, just the learned background and the floor are clear.
-  claim if settings.noise > 0.0 {
-    every pixel in 0..result.size {
-      if is_below(pixel, settings.noise, frame, top) {
-        (result[pixel] is :clear)
-          == (frame.reads_near(pixel, learned_at(backdrop, pixel).depth, settings.noise)
-            or frame.depth(pixel) >= settings.floor_depth)
-      }
+  claim every pixel in 0..result.size {
+    if is_below(pixel, settings.noise, frame, top) {
+      (result[pixel] is :clear)
+        == ((pixel < backdrop.size
+            and frame.reads_near(pixel, backdrop[pixel].depth, settings.noise))
+          or not frame.depth(pixel) < settings.floor_depth)
     }
   }
 
-  var sights = List.filled_by(
-    frame.depths.size,
-    pixel => first_sight(frame, top, settings, pixel, learned_at(backdrop, pixel)),
-  )
+  var sights = List.filled_by(frame.depths.size, pixel => first_sight(frame, top, settings, pixel))
+  for pixel, learned in backdrop {
+    invariant every other in 0..sights.size {
+      first = first_sight(frame, top, settings, other)
+      sights[other]
+        == if other < pixel {
+          revised(first, backdrop[other], frame, top, settings, other)
+        } else {
+          first
+        }
+    }
+
+    sights[pixel] = revised(sights[pixel], learned, frame, top, settings, pixel)
+  }
+
   mark_level_squares(edit sights, frame, top, settings)
   mark_even_slopes(edit sights, frame, top, settings)
   doubt_low_outline(edit sights, frame, top, settings)
@@ -294,16 +306,30 @@ fn has_clear_near(sights: [Sight], pixel: Size) -> Bool {
 }
 
 // Whatever is raised counts as stray until a surface is found for it.
-fn first_sight(
+fn first_sight(frame: Frame, top: Tabletop, settings: Settings, pixel: Size) -> Sight {
+  depth = frame.depth(pixel)
+  if depth == 0.0 { return :unread }
+
+  height = top.height_of(frame.point(pixel))
+  if height > settings.noise { return :stray }
+  if height > settings.faint_height() { return :faint }
+
+  // Depth alone doesn't make it the floor, since a tipped camera sees the table's far end as deep.
+  if height < -settings.noise and depth < settings.floor_depth { :unread } else { :clear }
+}
+
+// Revises a pixel's first sight by what it showed in the empty station.
+fn revised(
+  first: Sight,
+  learned: Learned,
   frame: Frame,
   top: Tabletop,
   settings: Settings,
   pixel: Size,
-  learned: Learned,
 ) -> Sight {
-  depth = frame.depth(pixel)
-  if depth == 0.0 { return :unread }
+  require pixel < frame.depths.size
 
+  if frame.depth(pixel) == 0.0 { return first }
   height = top.height_of(frame.point(pixel))
   is_unchanged = frame.reads_near(pixel, learned.depth, settings.noise)
 
@@ -312,21 +338,16 @@ fn first_sight(
     return :fixture
   }
 
-  if height > settings.noise { return :stray }
-  if height > settings.faint_height() { return :faint }
+  if first is :stray | :faint { return first }
   if is_unchanged { return :clear }
 
-  // Depth alone doesn't make it the floor, since a tipped camera sees the table's far end as deep.
-  is_under = height < -settings.noise
-  if is_under and depth >= settings.floor_depth { return :clear }
-
-  match learned.ground {
-    // Nothing can be under the table itself, so that's a reflection.
-    :table | :level => if is_under { :unread } else { :clear }
-    // A bag that slopes off the table passes through its plane, and mustn't seem to end there.
-    :lower => :sunken
-    :fixture | :speck | :unknown => if is_under { :sunken } else { :clear }
+  // Nothing can be under the table itself, so that's a reflection.
+  if first is :unread {
+    return if learned.ground is :table | :level { :unread } else { :sunken }
   }
+
+  // A bag that slopes off the table passes through its plane, and mustn't seem to end there.
+  if learned.ground is :lower and height >= -settings.noise { :sunken } else { :clear }
 }
 
 fn are_raised(sights: [Sight], pixels: [Size]) -> Bool {
