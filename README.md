@@ -1,7 +1,8 @@
 # parcels
 A library for C programs that measures a parcel in an overhead depth image, and picks the smallest
 locker compartment that takes it. It fits the table's plane, isolates what rises above it, drops
-stray points, and finds the tightest upright box by rotating calipers.
+stray points, and finds the tightest upright box by rotating calipers. A station that has a scale or
+fixtures in view can be [learned](#learn-the-empty-station) first, and measured against.
 
 ## Try it
 This builds the library and a sample station, which has a pretend camera.
@@ -17,7 +18,12 @@ shoes: 343 x 212 x 123 mm from 19445 pixels, medium compartment
 kettle: 260 x 242 x 304 mm from 24308 pixels, large compartment
 keyboard: 902 x 302 x 103 mm from 71211 pixels, no compartment
 misplaced: not measured, since something is cut off by the image's edge
+on the scale: 342 x 212 x 123 mm from 22042 pixels, medium compartment
+overhanging: 605 x 300 x 53 mm from 49003 pixels, small compartment
+at the post: not measured, since something touches a fixture, or is partly hidden by one
+on the bench: not measured, since the parcel isn't standing on the table
 ```
+The last four are measured against a learned station.
 
 ## Call it
 ```c
@@ -49,15 +55,15 @@ void on_frame(const uint16_t *depths) {
 ```
 A measurement also has a `mask`, with a `bool` for each pixel, and the box's `pose` in front of the
 camera. `parcels_choose_compartment` picks again for known dimensions, as when a locker fills up.
-out/parcels.h describes every field and each reason for a refusal. The library keeps no state, so
-any thread may call it.
+out/parcels.h describes every field and each reason for a refusal. The library keeps no state of its
+own, so any thread may call it.
 
 | Setting | Default | What it is |
 |-|-|-|
 | `noise` | 6 mm | Three standard deviations of the camera's error. A parcel should be over 1.5 times as thick |
 | `min_area` | 400 mm² | Anything smaller, that's apart from the parcel, is a speck |
 | `max_shadow` | 30 mm | How far a patch with no readings, or only stray ones, may reach beyond the box |
-| `floor_depth` | none | The depth from which readings under the table's plane are the floor. **Set it if the floor is in view** |
+| `floor_depth` | none | The depth from which readings under the table's plane are the floor. **Set it if the floor is in view,** unless the station is learned |
 
 A parcel that fills half of the view took 15 ms at 640 x 480, 60 ms at 1280 x 720, and 0.9 s and
 400 MB at 4096 x 3072, on one core.
@@ -72,8 +78,9 @@ and so do wild readings on the parcel that agree over two by two pixels, or that
   than the camera needs, since it can be more than the clearance.
 - A shiny part whose reflection reads as deep as `floor_depth` is taken for the floor.
 
-**The table has to be in view.** A parcel that covers nearly all of the image's rim, or all of a table
-that has floor around it, is taken for the table. Then a thing on top of it is measured alone.
+**The table has to be in view, unless the station is learned.** A parcel that covers nearly all of the
+image's rim, or all of a table that has floor around it, is taken for the table. Then a thing on top of
+it is measured alone.
 
 **A thin part can be left out.** These figures are from traced scenes, with the default `noise`.
 - A part that's under 4 mm thick, such as a card under a box, may be taken for the table. Then the
@@ -82,7 +89,8 @@ that has floor around it, is taken for the table. Then a thing on top of it is m
   pixels. If it's under three pixels wide, it may be missed altogether. A whole parcel that's so thin
   gives `no_parcel` or `unreadable`, or is measured likewise.
 - A board of up to 7 mm that runs over much of the image's edge can tip the table's plane, and be taken
-  for the table. Then a thing on it is measured, though the board is cut off.
+  for the table. Then a thing on it is measured, though the board is cut off. With a learned station
+  it's refused from 5 mm.
 - A side that slopes down to the table loses its foot: about 7 mm at 45 degrees, and 12 mm at 1 in 2.
   One that's as gentle as that may give `unreadable`.
 
@@ -92,9 +100,62 @@ that happened in none of 700 images. With errors of 2.5 mm, it did in up to 3%. 
 their images, so that neighboring pixels err together. Give those about six standard deviations, since
 with three, nearly every image is refused as `cut_off`.
 
+## Learn the empty station
+Pass 5 to 64 images of the empty station, and one pixel of the surface that parcels will stand on,
+such as a scale's platter. That surface is the table, and whatever stands above its plane is a fixture.
+```c
+// `empty` has 9 images of one size and step. They may be freed once this returns.
+parcels_StationOrRefusal learned =
+    parcels_learn_station((parcels_DepthImageSlice){empty, 9}, &lens, &settings, 320, 240);
+if (learned.kind == parcels_StationOrRefusal_failed) return;  // See parcels_explain(learned.failed).
+parcels_Station station = learned.ok;
+
+// For each parcel, on any thread. The answer is read and freed as above.
+parcels_MeasurementOrRefusal answer =
+    parcels_measure_against(&station, &image, (parcels_DimensionsSlice){bank, 3}, clearance);
+
+parcels_drop_Station(&station);  // Once no thread is using it.
+```
+The station keeps its lens and settings, and heights are from its table's plane. A parcel may overhang
+the table, or hide it all. A fixture may be taken away, and something new that's wholly under the plane
+and apart from the parcel, such as a foot, is ignored. The first of these refusals that applies is given.
+
+| Refusal | When |
+|-|-|
+| `bad_image` | Also if the image's size or step isn't the learned one |
+| `station_changed` | Over 2% of the table reads more than `noise` under its plane. Put it back, or learn again |
+| `cut_off` | An object reaches the image's edge |
+| `obstructed` | An object touches a fixture in the image, directly or through pixels with no reading |
+| `no_parcel`, `several_parcels` | There isn't just one object |
+| `off_table` | The middle of the box's base is over something lower than the table |
+| `unreadable` | Also if something new under the plane, larger than a speck, is joined to the parcel |
+
+Learning from 5 images took 30 ms at 640 x 480, and from 64 took 5 s at 4096 x 3072. A station holds
+4 bytes for each pixel, and measuring against it is about as fast as measuring without.
+
+**Some changes aren't noticed,** and give a wrong size with no refusal. Learn again whenever the camera,
+the table or a fixture moves.
+- A change that the parcel hides. If the scale is taken away, and a carton covers 98% of where its
+  platter was seen, the carton is measured too low by the scale's height.
+- A table that has risen while what's around it hasn't. It's measured as part of the parcel.
+- A fixture that has moved by more than `noise`. It's an object like any other, so it's measured if
+  it's alone or touches the parcel. The same goes for a part of one that had no learned depth.
+- A part that droops where the parcel hides it, or that shows only as a line one pixel wide along the
+  parcel's edge.
+
+**Some good parcels are refused.**
+- One that stands where a fixture was is `obstructed` if any reading on it, or in its fringe, is within
+  `noise` of the fixture's learned depth. If a fixture is gone for good, learn again.
+- An overhanging one is `unreadable` or `cut_off` if it meets a wide shadow beside the table, a floor
+  that gives no readings, or background that a fixture used to hide. So it may be if the camera's fringe
+  is over a pixel wide, or if the floor's readings vary by more than `noise`. For that, set `floor_depth`.
+- One on the bench that doesn't rise above the table's plane is `no_parcel`, and not `off_table`.
+- A reflection that reads from under the table counts toward `station_changed`.
+
 ## What's proved
-These hold for every image and every set of figures. "The table" is the plane that was fitted, and
-an "object" is a group of touching pixels that was judged to be more than a speck.
+These hold for every image and every set of figures, with or without a learned station. "The table" is
+the plane that was fitted or learned, and an "object" is a group of touching pixels that was judged to
+be more than a speck.
 - **The box holds the parcel.** Placed by its `pose`, it has the point of every pixel in the mask
   inside all six faces, to 0.01 mm. Its axes are unit vectors at right angles, and it stands upright
   on the table.
@@ -110,13 +171,22 @@ an "object" is a group of touching pixels that was judged to be more than a spec
   judged to be table is over 1.5 times `noise` high.
 - **No flat top is left out.** The mask has each level square of two by two pixels that's joined to
   the parcel and over 1.5 times `noise` high.
+- **No fixture is measured.** No pixel in the mask shows a fixture, or is joined to one that does,
+  directly or by pixels with no reading. A pixel shows one if it was learned as a fixture, reads within
+  `noise` of its learned depth, and is over two thirds of `noise` high.
 - **`bad_settings`, `bad_image` and `bad_lens`** are given, in that order, just when those are wrong.
-  With good figures, there's `no_table` if over half of the pixels have no reading.
-- **Once a table is found,** there's `cut_off` just if an object reaches the edge. If none does,
-  there's `no_parcel` just if there's no object, and `several_parcels` just if there's more than one.
-  A single object is measured, or is `unreadable`, which takes a pixel in it that wasn't accepted.
-- **`measure` always returns,** and never aborts the program, except for a lack of memory. The checks
-  that remain in the code can't fail. C has to pass slices that are as long as it says.
+  In learning, a pixel outside the image is blamed after the images and before the lens. Without a
+  learned station, there's `no_table` if over half of the pixels have no reading.
+- **A pixel has a learned depth** just if over half of the images have a reading there.
+- **`station_changed`** is given, for a good image, just if over 2% of the pixels that were learned as
+  the table read more than `noise` under its plane.
+- **Once a table is found,** and hasn't changed, there's `cut_off` just if an object reaches the edge.
+  If none does, there's `obstructed` just if one touches a fixture. If none does, there's `no_parcel`
+  just if there's no object, and `several_parcels` just if there's more than one. A single object is
+  measured, or is `off_table`, which takes a learned station, or is `unreadable`, which takes a pixel in
+  it that wasn't accepted.
+- **Learning and measuring always return,** and never abort the program, except for a lack of memory.
+  The checks that remain in the code can't fail. C has to pass slices that are as long as it says.
 
 ## What's only tested
 The proofs stop at these jobs. So they don't say that a real parcel is measured, and a library that
@@ -124,7 +194,9 @@ never found a table would keep them all.
 - Turning a pixel into a point by the lens, and a point into a height above the table.
 - Fitting the table's plane, and the `no_table` and `cut_off` that the image's rim can give. So it's
   only tested that a cut-off parcel isn't taken for the table.
-- Telling an object from a speck by `min_area`.
+- That a learned depth is the median, and which pixels and plane are learned as the table.
+- Telling an object or a fixture from a speck by `min_area`, and whether two depths are within `noise`.
+- When there's `off_table`, and when a part under the plane gives `unreadable`.
 - Telling a surface from stray points: whether a square is level, and whether a slope is even.
 - Whether an unread, rough or thin patch lies far enough outside the box to give `unreadable`.
 - That the shorter of two rectangles with the same area is taken.
