@@ -796,10 +796,26 @@ test "on a bare table, a learned station gives the answer that `measure` does" (
     photo.paint(rng.between(40, 60), rng.between(30, 45), width, height, depth)
   }
 
-  expected = measured(photo) catch why {
-    expect measured_against(photograph([]), photo) fails other and other == why
+  expect_same_answer(photo)
+}
+
+test "and does so on either side of max_shadow" {
+  // The reflection reaches just 30 mm past the parcel's top.
+  var photo = photograph([])
+  photo.paint(57, 33, 27, 17, 900)
+  photo.paint(53, 43, 6, 6, 1100)
+  expect_same_answer(photo, each(29.999, 30.001))
+}
+
+// The two planes differ in their last bits, so the limits are kept off whole millimeters, where
+// either answer would be right.
+fn expect_same_answer(photo: Photo, max_shadow: F64 = 30.001) {
+  settings = Settings { noise: 6.001, max_shadow }
+  expected = measured(photo, settings) catch why {
+    expect measured_against(photograph([]), photo, settings) fails other and other == why
     return
   }
 
-  expect measured_against(photograph([]), photo).mask == expected.mask
+  answer = measured_against(photograph([]), photo, settings)
+  expect answer.mask == expected.mask and answer.dimensions == expected.dimensions
 }
