@@ -1,15 +1,15 @@
 # Notes
 ## Open questions about the spec
-These are all about a learned station.
-- **What's a reading that fits both the table and a fixture,** as at a fixture's foot? Up to two thirds
-  of `noise` high, we take it for the table. Otherwise a fixture that was taken away would leave a
-  line behind it, and a parcel across that line would be `obstructed`.
-- **Is a reading from under the table itself "something new under the plane"?** We say no, since
-  nothing can be there. It's a reflection, and counts as no reading, so shiny tape is still allowed.
-  It does count toward `station_changed`. The alternative is `unreadable`.
-- **What's a new reading that's level with the table, but beside it?** We count it as something new
-  under the plane, and not as the table. A bag that slopes off the platter passes through that level,
-  and its end would otherwise seem to be apart from it, and be ignored.
+These are all about the work area.
+- **What about a thing that's partly in the area?** We give `cut_off`. Ignoring the part that's outside
+  would measure a parcel short, and measuring it all could take in a waiting parcel that it touches.
+  If no more than a speck of it is inside, it's ignored.
+- **Is what's outside ignored even if it's joined to a thing in the area?** We say no, since rules 5 and
+  8 come first. A parcel is still `obstructed` by a fixture just outside the area. A patch with no
+  readings still joins it to the image's edge, a fixture or a waiting parcel, and a black, thin, rough
+  or drooping end out there still gives `unreadable`.
+- **Should `explain` name the work area?** For `cut_off` it still says "the image's edge", since answers
+  mustn't change for a station with no area. Other words, or a refusal of its own, would be clearer.
 
 ## Rules that must always hold
 1. No point that's accepted as the parcel's lies outside its box.
@@ -23,8 +23,10 @@ These are all about a learned station.
 7. A bad image or a bad figure gets a refusal, and doesn't bring the station down.
 8. A fixture is never measured as part of a parcel, and a parcel that touches one in the image gets no
    measurement.
+9. A thing outside the work area is never measured, and never counts as a second parcel.
+10. With no work area, the whole image is used, and every answer is as if there were no such setting.
 
-Rules 1 to 7 hold both with a learned station and without one.
+All but rule 8 hold both with a learned station and without one.
 
 ## Other rules
 ### Decided by the owner
@@ -34,7 +36,7 @@ Rules 1 to 7 hold both with a learned station and without one.
 - The smallest compartment is the one with the least volume, and of equals the first listed.
 - The lens is a pinhole. The station removes distortion first, and its distances are along the
   camera's axis.
-- If more than one thing is on the table, nothing is measured.
+- If more than one thing is in the work area, nothing is measured.
 - Without a learned station, the floor may be in view only if `floor_depth` is set. Otherwise a table
   that runs out of the image is `cut_off`, and one with floor all around it is measured as part of the
   parcel. With it set, a shiny part whose reflection reads that deep is taken for the floor.
@@ -47,6 +49,12 @@ Rules 1 to 7 hold both with a learned station and without one.
 - A part that's about as thin as the noise gives `unreadable` from two thirds of `noise`. A thinner
   one is taken for the table, so the box can stop short of it with no refusal.
 - Rule 6 is about readings whose errors are within `noise`, since Gaussian errors have no limit.
+- A reading that fits both the learned table and a fixture, as at a fixture's foot, is the table up to
+  two thirds of `noise` high. So a fixture that was taken away leaves no line behind it.
+- A reading from under the learned table itself is a reflection, and counts as no reading, so shiny
+  tape is allowed. It does count toward `station_changed`.
+- A new reading that's level with the learned table, but beside it, is something new under the plane.
+  So a bag that slopes off the platter doesn't seem to end there.
 
 ### Measuring
 - The smallest rectangle is the one with the least area. Of two equals, it's the shorter.
@@ -59,10 +67,10 @@ Rules 1 to 7 hold both with a learned station and without one.
 - Things that touch in the image are one parcel, and so are things joined by unread pixels.
 - A patch with no readings that reaches the image's edge counts as the edge.
 - With the floor in view, a parcel that hangs over both sides of a narrow table may give `cut_off`.
-- Anything larger than a speck at the edge, such as a hand, gives `cut_off`, even if a whole parcel
-  is in view too.
+- Anything at the edge that shows more than a speck in the work area, such as a hand, gives `cut_off`,
+  even if a whole parcel is in view too.
 - A reading from under the table counts as no reading, unless it's the floor or the background.
-- What's above the table's plane is never the floor, however deep it is. So a wall that's in view
+- What's above the table's plane is never the floor, however deep it is. So a wall in the work area
   gives `cut_off`, even beyond `floor_depth`, unless it was learned as a fixture.
 - A parcel is `unreadable` if a patch with no readings, joined to it, lies more than `max_shadow`
   outside its box. A patch within the box's outline is taken for glare, so a black part that sticks
@@ -75,6 +83,16 @@ Rules 1 to 7 hold both with a learned station and without one.
   over 1.5 times `noise`. So a side that tapers to the table at 1 in 2, or more gently, may be refused.
 - The same image and figures always give the same answer.
 
+### The work area
+- It's a rectangle of the image, whose first and last columns and rows are part of it. One that isn't
+  within the image, or ends before it begins, gives `bad_settings`, after the images and before the lens.
+- A thing is an object only if it shows `min_area` inside the area. Anything else is ignored, unless
+  it's joined to an object.
+- An object with an accepted point outside the area gives `cut_off`, even if a whole parcel is in the
+  area too. A parcel may reach the area's outermost pixels, and its shadow and fringe may lie outside.
+- The table, the fixtures and `station_changed` go by the whole image. So things outside the area can
+  still give `no_table`, `station_changed`, or the `cut_off` that comes from the image's rim.
+
 ### Without a learned station
 - The table has to face the camera to within 45 degrees, and make up a third of the image's rim. At
   least half of the image has to have readings. Otherwise there's `no_table`.
@@ -84,7 +102,8 @@ Rules 1 to 7 hold both with a learned station and without one.
 
 ### Learning a station
 - It takes 5 to 64 images of one size and step. The settings are checked first, then the images, the
-  pixel and the lens. A pixel outside the image gives `bad_settings`.
+  pixel and the work area, and the lens. A pixel outside the image gives `bad_settings`, but it needn't
+  be in the work area.
 - A pixel's learned depth is the median of its readings (of two, the deeper), if over half of the
   images have one. Otherwise it has none.
 - The table is the flat surface joined to the given pixel. That's the pixels, touching by a side or a
