@@ -2,6 +2,7 @@
 
 must only panic explicitly
 
+import ./areas { is_good_area }
 import ./backdrops { Learned, is_off_table }
 import ./boxes { Point, UprightBox, encloses, fit_box, is_smallest, is_snug }
 import ./droops { has_droop }
@@ -60,6 +61,8 @@ export fn measure(
     fails :bad_settings
   } else if not is_good_image(image) {
     fails :bad_image
+  } else if not is_good_area(settings.work_area, image) {
+    fails :bad_settings
   } else if not is_good_lens(lens, image) {
     fails :bad_lens
   } else {
@@ -68,7 +71,10 @@ export fn measure(
 
   // With good figures, the caller gets the refusal, or the box, the mask and the pose, that
   // `find_tabletop` and `find_parcel` make their claims about.
-  claim if are_good_settings(settings) and is_good_image(image) and is_good_lens(lens, image) {
+  claim if are_good_settings(settings)
+      and is_good_image(image)
+      and is_good_area(settings.work_area, image)
+      and is_good_lens(lens, image) {
     seen = Frame.new(image, lens)
     if find_tabletop(seen, settings) fails why {
       fails why
@@ -84,6 +90,8 @@ export fn measure(
   }
 
   if not settings.are_valid() { fail :bad_settings }
+  if not image.is_valid() { fail :bad_image }
+  if settings.work_area is some(area) and not area.fits(image) { fail :bad_settings }
   frame = Frame.new(image, lens)
   top = find_tabletop(frame, settings)
   measurement_of(find_parcel(frame, top, settings), compartments, clearance)

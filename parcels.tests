@@ -1,5 +1,6 @@
 import random
 import vectors { vec3 }
+import ./areas { WorkArea }
 import ./scenes { Block, Photo, columns, lens, photograph, rows, tub }
 import ./stations { learn_station }
 
@@ -818,4 +819,54 @@ fn expect_same_answer(photo: Photo, max_shadow: F64 = 30.001) {
 
   answer = measured_against(photograph([]), photo, settings)
   expect answer.mask == expected.mask and answer.dimensions == expected.dimensions
+}
+
+// ---- With a work area ----
+
+fn within_area(first_column: Int, last_column: Int, first_row: Int, last_row: Int) -> Settings {
+  Settings {
+    work_area: WorkArea {
+      first_column: u32(first_column),
+      last_column: u32(last_column),
+      first_row: u32(first_row),
+      last_row: u32(last_row),
+    },
+  }
+}
+
+test "a work area may be the whole image, or any one pixel" {
+  settings = each(
+    within_area(0, columns - 1, 0, rows - 1),
+    within_area(0, 0, 0, 0),
+    within_area(columns - 1, columns - 1, rows - 1, rows - 1),
+  )
+
+  empty = photograph([])
+  expect measured(empty, settings) fails :no_parcel
+  expect measured_against(empty, empty, settings) fails :no_parcel
+}
+
+test "one that leaves the image or runs backward is blamed after the image, and before the lens" {
+  settings = each(
+    within_area(0, columns, 0, rows - 1),
+    within_area(0, columns - 1, 0, rows),
+    within_area(50, 49, 10, 20),
+    within_area(10, 20, 50, 49),
+    within_area(0, 4_294_967_295, 0, 4_294_967_295),
+  )
+
+  photo = photograph([])
+  tried_lens = each(lens, Lens { ..lens, focal_x: 0.0 })
+  expect measure(photo.image(), tried_lens, bank, 5, settings) fails :bad_settings
+  expect learn_station(
+    List.filled(5, photo.image()),
+    tried_lens,
+    settings,
+    0,
+    0,
+  ) fails :bad_settings
+
+  short = DepthImage { ..photo.image(), depths: photo.depths[1..] }
+  expect measure(short, tried_lens, bank, 5, settings) fails :bad_image
+  expect learn_station(List.filled(5, short), tried_lens, settings, 0, 0) fails :bad_image
 }

@@ -7,7 +7,8 @@ pub type Refusal =
   // A focal length isn't positive and finite, or a pixel lies over 4 focal lengths from the center.
   | bad_lens
   // A setting is negative or not a number, or `noise` or `floor_depth` is 0, or `noise` is
-  // infinite. Or the pixel to learn from is outside the image.
+  // infinite. Or the pixel to learn from is outside the image. Or the work area isn't within the
+  // image, or ends before it begins.
   | bad_settings
   // No flat surface that faces the camera, to within 45 degrees, was found around the image's rim.
   // In learning, none that shows 10,000 square millimeters is joined to the given pixel.

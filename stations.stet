@@ -2,6 +2,7 @@
 
 must only panic explicitly
 
+import ./areas { is_good_area }
 import ./backdrops { Learned, backdrop_of, describes, median_depths }
 import ./frames { DepthImage, Format, Frame, Lens, is_good_axis, is_good_image, is_good_lens }
 import ./platters { find_platter }
@@ -53,6 +54,8 @@ export fn learn_station(
     fails :bad_image
   } else if column >= images[0].width or row >= images[0].height {
     fails :bad_settings
+  } else if not is_good_area(settings.work_area, images[0]) {
+    fails :bad_settings
   } else if not is_good_lens(lens, images[0]) {
     fails :bad_lens
   } else {
@@ -80,6 +83,7 @@ export fn learn_station(
   format = images[0].format()
   if not images.all(image => image.is_valid() and image.format() == format) { fail :bad_image }
   if column >= format.width or row >= format.height { fail :bad_settings }
+  if settings.work_area is some(area) and not area.fits(images[0]) { fail :bad_settings }
 
   depths = median_depths(images, images[0].depths.size)
   frame = Frame.new(DepthImage { ..images[0], depths }, lens)
