@@ -23,3 +23,19 @@ pub fn WorkArea.fits(self, image: DepthImage) -> Bool {
     and @last_column < image.width
     and @last_row < image.height
 }
+
+// Whether the pixel is in the area, if there is one.
+pub spec fn is_in_area(pixel: Int, work_area: WorkArea?, width: Int) -> Bool {
+  if work_area is some(area) {
+    width > 0
+      and area.first_column <= pixel % width <= area.last_column
+      and area.first_row * width <= pixel < (area.last_row + 1) * width
+  }
+}
+
+pub fn WorkArea.has(self, pixel: Size, width: Size) -> Bool {
+  require width > 0
+  claim result == is_in_area(pixel, self, width)
+
+  @first_column <= pixel % width <= @last_column and @first_row <= pixel / width <= @last_row
+}

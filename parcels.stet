@@ -2,7 +2,7 @@
 
 must only panic explicitly
 
-import ./areas { is_good_area }
+import ./areas { is_good_area, is_in_area }
 import ./backdrops { Learned, is_off_table }
 import ./boxes { Point, UprightBox, encloses, fit_box, is_smallest, is_snug }
 import ./droops { has_droop }
@@ -12,8 +12,8 @@ import ./lockers { Dimensions, choose_compartment, is_best_choice }
 import ./poses { Pose, is_inside, pose_of, stands_on }
 import ./refusals { Refusal }
 import ./regions {
-  are_apart, is_island, is_off_edge, is_region, isolate, reaches_edge, regions_in, touches,
-  touches_fixture,
+  are_apart, is_island, is_off_edge, is_region, isolate, reaches_edge, regions_in, shows_in_area,
+  touches, touches_fixture,
 }
 import ./shadows { has_blind_spot, has_rough_part }
 import ./stations { Station }
@@ -228,6 +228,14 @@ fn find_parcel(frame: Frame, top: Tabletop, settings: Settings, backdrop: [Learn
     }
   }
 
+  // The harm: something outside the work area keeps an empty one from being seen as empty.
+  claim if (every pixel in 0..frame.depths.size {
+    not (is_in_area(pixel, settings.work_area, frame.width)
+      and is_above(pixel, settings.noise, frame, top))
+  }) {
+    fails :no_parcel
+  }
+
   // Without a learned station, its refusals are never given.
   claim if backdrop.size == 0 { never fails :obstructed | :off_table }
 
@@ -311,7 +319,7 @@ fn objects_in(
   claim never panics
   claim every region in result {
     is_region(region, sights, frame.width)
-      and region.any(pixel => sights.get(pixel) is some(:solid))
+      and shows_in_area(region, sights, settings.work_area, frame.width)
   }
 
   claim are_apart(result)
@@ -324,8 +332,9 @@ fn objects_in(
   regions
 }
 
-// Only what's well above the noise counts toward the area. A sheet that's just at that level shows
-// in patches, and one of those could be measured as a parcel of its own.
+// Whether the region shows `min_area` in the work area. Only what's well above the noise counts. A
+// sheet that's just at that level shows in patches, and one of those could be measured as a parcel
+// of its own.
 fn is_object(
   region: [Size],
   sights: [Sight],
@@ -333,10 +342,13 @@ fn is_object(
   top: Tabletop,
   settings: Settings,
 ) -> Bool {
-  claim if result { region.any(pixel => sights.get(pixel) is some(:solid)) }
+  claim if result {
+    shows_in_area(region, sights, settings.work_area, frame.width)
+  }
 
   var area = 0.0
   for pixel in region {
+    if settings.work_area is some(work_area) and not work_area.has(pixel, frame.width) { continue }
     if not is_thick(pixel, sights, frame, top, settings) { continue }
 
     // Noise lifts lone readings all over a wide, thin sheet, and they'd add up.

@@ -870,3 +870,70 @@ test "one that leaves the image or runs backward is blamed after the image, and 
   expect measure(short, tried_lens, bank, 5, settings) fails :bad_image
   expect learn_station(List.filled(5, short), tried_lens, settings, 0, 0) fails :bad_image
 }
+
+// This is 10 pixels larger than the carton on each side.
+const around_carton = within_area(30, 90, 20, 60)
+
+// Measures on a bare table, both with a learned station and without one.
+fn measured_each_way(photo: Photo, settings: Settings) -> Measurement {
+  if each(false, true) {
+    measured_against(photograph([]), photo, settings)
+  } else {
+    measured(photo, settings)
+  }
+}
+
+test "a thing just outside the area is ignored on any side, even if it runs out of the image" {
+  (left, top, width, height) = each(
+    (20, 30, 10, 10),
+    (91, 30, 10, 10),
+    (50, 10, 10, 10),
+    (50, 61, 10, 10),
+    (0, 30, 30, 10),
+    (50, 61, 10, rows - 61),
+  )
+
+  var photo = photograph([])
+  photo.paint(left, top, width, height, 850)
+  expect measured_each_way(photo, around_carton) fails :no_parcel
+  photo = with_carton(photo)
+  expect_carton(measured_each_way(photo, around_carton), photo)
+}
+
+test "so is one whose shadow, fringe or thin flap is in the area" {
+  var photo = with_carton(photograph([]))
+  photo.paint(91, 30, 20, 20, 850)
+  (width, depth) = each((6, 0), (1, 930), (6, 995))
+  photo.paint(91 - width, 30, width, 20, u16(depth))
+  expect_carton(measured_each_way(photo, around_carton), photo)
+}
+
+test "two things in the area are several" {
+  var photo = with_carton(photograph([]))
+  photo.paint(84, 54, 7, 7, 850)
+  expect measured_each_way(photo, around_carton) fails :several_parcels
+}
+
+test "a thing outside the area may touch a fixture, and the pixel to learn from may be out there" {
+  empty = photograph_fixtures()
+  var photo = with_carton(empty)
+  photo.paint(95, 45, 10, 10, 850)
+  expect measured_against(empty, photo) fails :obstructed
+  station = learn_station(List.filled(5, empty.image()), lens, around_carton, 5, 90)
+  expect_carton(measure_against(station, photo.image(), bank, 5), photo)
+}
+
+test "the table is still judged by the whole image" {
+  // A thin board lies along the rim, and then most of the view gives no readings.
+  var photo = with_carton(photograph([]))
+  photo.paint(0, 0, columns, 5, 993)
+  expect measured(photo, around_carton) fails :cut_off
+  photo = Photo { depths: List.filled(columns * rows, 0) }
+  photo.paint(25, 15, 70, 50, 1000)
+  expect measured(with_carton(photo), around_carton) fails :no_table
+
+  // The table has sunk, but only outside the area.
+  photo = with_carton(photograph([]))
+  photo.paint(0, 80, columns, 5, 1010)
+  expect measured_against(photograph([]), photo, around_carton) fails :station_changed
+}

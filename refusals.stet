@@ -15,9 +15,9 @@ pub type Refusal =
   | no_table
   // Something that stands above the table may go on beyond the image's edge.
   | cut_off
-  // Nothing stands above the table.
+  // Nothing in the work area stands above the table.
   | no_parcel
-  // More than one thing stands on the table.
+  // More than one thing in the work area stands on the table.
   | several_parcels
   // Part of the parcel may give no readings, since a blank patch beside it is too wide for a
   // shadow. Or part of it is too thin to tell from the table, or too rough to show a surface. Or

@@ -4,6 +4,7 @@
 
 must only panic explicitly
 
+import ./areas { WorkArea, is_in_area }
 import ./refusals { Refusal }
 import ./surfaces { Sight }
 
@@ -19,6 +20,12 @@ pub spec fn is_off_edge(pixel: Int, width: Int, size: Int) -> Bool {
 
 pub spec fn reaches_edge(region: [Size], width: Int, size: Int) -> Bool {
   any pixel in region { not is_off_edge(pixel, width, size) }
+}
+
+pub spec fn shows_in_area(region: [Size], sights: [Sight], area: WorkArea?, width: Int) -> Bool {
+  any pixel in region {
+    sights.get(pixel) is some(:solid) and is_in_area(pixel, area, width)
+  }
 }
 
 pub spec fn touches_fixture(region: [Size], sights: [Sight], width: Int) -> Bool {
