@@ -12,8 +12,8 @@ import ./lockers { Dimensions, choose_compartment, is_best_choice }
 import ./poses { Pose, is_inside, pose_of, stands_on }
 import ./refusals { Refusal }
 import ./regions {
-  are_apart, is_island, is_off_edge, is_region, isolate, reaches_edge, regions_in, shows_in_area,
-  touches, touches_fixture,
+  are_apart, is_island, is_off_edge, is_region, isolate, leaves_area, reaches_edge, regions_in,
+  shows_in_area, touches, touches_fixture,
 }
 import ./shadows { has_blind_spot, has_rough_part }
 import ./stations { Station }
@@ -53,6 +53,13 @@ export fn measure(
   claim if succeeds {
     result.mask.size == image.depths.size and every pixel in 0..result.mask.size {
       if result.mask[pixel] { is_off_edge(pixel, image.width, image.depths.size) }
+    }
+  }
+
+  // The harm: a measurement of something outside the work area.
+  claim if succeeds {
+    every pixel in 0..result.mask.size {
+      if result.mask[pixel] { is_in_area(pixel, settings.work_area, image.width) }
     }
   }
 
@@ -124,6 +131,13 @@ export fn measure_against(
           }
         }
       }
+    }
+  }
+
+  // The harm: a measurement of something outside the work area.
+  claim if succeeds {
+    every pixel in 0..result.mask.size {
+      if result.mask[pixel] { is_in_area(pixel, station.settings.work_area, image.width) }
     }
   }
 
@@ -245,6 +259,8 @@ fn find_parcel(frame: Frame, top: Tabletop, settings: Settings, backdrop: [Learn
   spec objects = objects_in(judged, frame, top, settings)
   claim if objects.any(region => reaches_edge(region, frame.width, judged.size)) {
     fails :cut_off
+  } else if objects.any(region => leaves_area(region, judged, settings.work_area, frame.width)) {
+    fails :cut_off
   } else if objects.any(region => touches_fixture(region, judged, frame.width)) {
     fails :obstructed
   } else if objects.size == 0 {
@@ -260,7 +276,8 @@ fn find_parcel(frame: Frame, top: Tabletop, settings: Settings, backdrop: [Learn
   }
 
   sights = classify(frame, top, settings, backdrop)
-  region = isolate(objects_in(sights, frame, top, settings), sights, frame.width)
+  region =
+    isolate(objects_in(sights, frame, top, settings), sights, frame.width, settings.work_area)
   prove every pixel in region { pixel < sights.size }
   accepted = region.filter(pixel => sights[pixel] is :solid)
   (box, pose) = box_around(accepted, frame, top)

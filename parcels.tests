@@ -937,3 +937,114 @@ test "the table is still judged by the whole image" {
   photo.paint(0, 80, columns, 5, 1010)
   expect measured_against(photograph([]), photo, around_carton) fails :station_changed
 }
+
+test "a parcel may fill the area, but is cut off if it's a pixel over on any side" {
+  photo = with_carton(photograph([]))
+  expect_carton(measured_each_way(photo, within_area(40, 80, 30, 50)), photo)
+  settings = each(
+    within_area(41, 80, 30, 50),
+    within_area(40, 79, 30, 50),
+    within_area(40, 80, 31, 50),
+    within_area(40, 80, 30, 49),
+  )
+
+  expect measured_each_way(photo, settings) fails :cut_off
+}
+
+test "its shadow and its fringe may lie outside" {
+  var photo = with_carton(photograph([]))
+  photo.paint(81, 30, 3, 21, 0)
+  photo.paint(39, 30, 1, 21, 950)
+  expect_carton(measured_each_way(photo, within_area(40, 80, 30, 50)), photo)
+}
+
+test "but a black, rough or thin end isn't left out because it's outside" {
+  (height, depth) = each((10, 0), (1, 900), (10, 995))
+  var photo = with_carton(photograph([]))
+  photo.paint(81, 35, 20, height, u16(depth))
+  expect measured_each_way(photo, within_area(40, 80, 30, 50)) fails :unreadable
+}
+
+test "nor is one that droops" {
+  var photo = photograph_flush_carton()
+  photo.paint(86, 35, 3, 9, 1020)
+  expect measured_against(photograph_scale(), photo, within_area(45, 85, 30, 50)) fails :unreadable
+}
+
+test "a waiting parcel isn't measured with one that it touches, even through a gap" {
+  var photo = with_carton(photograph([]))
+  photo.paint(91, 30, 20, 20, 850)
+  photo.paint(81, 35, 10, 5, each(0, 900))
+  expect measured_each_way(photo, around_carton) fails :cut_off
+}
+
+test "the image's edge and a fixture still count when they're outside the area" {
+  var photo = with_carton(photograph([]))
+  photo.paint(0, 35, 40, 1, 0)
+  expect measured_each_way(photo, around_carton) fails :cut_off
+
+  // The carton ends at column 94, and the dispenser begins at 95.
+  empty = photograph_fixtures()
+  photo = with_carton(empty, 54)
+  expect measured_against(empty, photo, within_area(30, 94, 25, 60)) fails :obstructed
+  expect measured_against(empty, photo, within_area(30, 93, 25, 60)) fails :cut_off
+}
+
+test "a thing that reaches into the area is ignored until it shows min_area there" {
+  // At 900 mm a pixel covers 54.4 square millimeters, so the 6 that are inside show 326.6.
+  var photo = with_carton(photograph([]))
+  photo.paint(89, 58, each(20, columns - 89), 10, 900)
+  answer = measured_each_way(photo, Settings { ..around_carton, min_area: 327.0 })
+  expect_carton(answer, with_carton(photograph([])))
+  expect measured_each_way(photo, Settings { ..around_carton, min_area: 326.0 }) fails :cut_off
+}
+
+test "wherever the area is, a block is measured whole or not at all" (seed: u32) {
+  var rng = random.new(seed), photo = photograph([]), alone = List<Photo>()
+  (first, top) = (rng.below(90), rng.below(20))
+  (last, bottom) = (rng.between(first, columns - 1), rng.between(20, rows - 1))
+
+  // Three blocks that are apart. Each of their pixels shows more than min_area.
+  var cut = 0
+  for left in [5, 45, 85] {
+    (row, width, height) = (rng.between(10, 30), rng.between(3, 30), rng.between(3, 20))
+    photo.paint(left, row, width, height, 900)
+    across = min(left + width - 1, last) - max(left, first) + 1
+    down = min(row + height - 1, bottom) - max(row, top) + 1
+    if across == width and down == height {
+      var block = photograph([])
+      block.paint(left, row, width, height, 900)
+      alone.push(block)
+    } else if across > 0 and down > 0 {
+      cut += 1
+    }
+  }
+
+  settings = Settings { ..within_area(first, last, top, bottom), min_area: 50.0 }
+  if cut > 0 {
+    expect measured(photo, settings) fails :cut_off
+  } else if alone.size == 0 {
+    expect measured(photo, settings) fails :no_parcel
+  } else if alone.size > 1 {
+    expect measured(photo, settings) fails :several_parcels
+  } else {
+    expect measured(photo, settings) == measured(alone[0])
+  }
+}
+
+test "an area that's the whole image changes no answer" (seed: u32) {
+  var rng = random.new(seed), photo = photograph([])
+  for _ in 0..rng.below(4) {
+    depth = u16(rng.choice([700, 900, 900, 900, 985, 992, 995, 0, 1100]) else 0)
+    photo.paint(rng.below(columns - 29), rng.below(rows - 19), 30, 20, depth)
+  }
+
+  photo.roughen(seed)
+  whole = within_area(0, columns - 1, 0, rows - 1)
+  expected = measured(photo) catch why {
+    expect measured(photo, whole) fails other and other == why
+    return
+  }
+
+  expect measured(photo, whole) == expected
+}

@@ -13,7 +13,8 @@ pub type Refusal =
   // No flat surface that faces the camera, to within 45 degrees, was found around the image's rim.
   // In learning, none that shows 10,000 square millimeters is joined to the given pixel.
   | no_table
-  // Something that stands above the table may go on beyond the image's edge.
+  // Something that stands above the table may go on beyond the image's edge, or is only partly in
+  // the work area.
   | cut_off
   // Nothing in the work area stands above the table.
   | no_parcel

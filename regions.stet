@@ -28,6 +28,13 @@ pub spec fn shows_in_area(region: [Size], sights: [Sight], area: WorkArea?, widt
   }
 }
 
+// Whether a surface of the region lies outside the area. Its shadow and its fringe may.
+pub spec fn leaves_area(region: [Size], sights: [Sight], area: WorkArea?, width: Int) -> Bool {
+  any pixel in region {
+    sights.get(pixel) is some(:solid) and not is_in_area(pixel, area, width)
+  }
+}
+
 pub spec fn touches_fixture(region: [Size], sights: [Sight], width: Int) -> Bool {
   any pixel in region {
     any other in 0..sights.size { touches(pixel, other, width) and sights[other] is :fixture }
@@ -104,13 +111,20 @@ pub fn regions_in(sights: [Sight], width: Size) -> List<List<Size>> {
   regions
 }
 
-// Returns the one object that's in view. The objects are the regions that aren't specks.
-pub fn isolate(take objects: List<List<Size>>, sights: [Sight], width: Size) -> List<Size>
-    fails Refusal {
+// Returns the one object that's in view. The objects are the regions that show more than a speck in
+// the work area.
+pub fn isolate(
+  take objects: List<List<Size>>,
+  sights: [Sight],
+  width: Size,
+  work_area: WorkArea?,
+) -> List<Size> fails Refusal {
   require width > 0
   proved require every region in objects { is_region(region, sights, width) }
   spec found = old objects
   claim if found.any(region => reaches_edge(region, width, sights.size)) {
+    fails :cut_off
+  } else if found.any(region => leaves_area(region, sights, work_area, width)) {
     fails :cut_off
   } else if found.any(region => touches_fixture(region, sights, width)) {
     fails :obstructed
@@ -123,6 +137,11 @@ pub fn isolate(take objects: List<List<Size>>, sights: [Sight], width: Size) -> 
   }
 
   if objects.any(region => region.any(pixel => is_on_edge(pixel, width, sights.size))) {
+    fail :cut_off
+  }
+
+  // Just the part that's inside would be measured short, and the whole may take in another parcel.
+  if work_area is some(area) and objects.any(region => sticks_out(region, sights, area, width)) {
     fail :cut_off
   }
 
@@ -140,6 +159,13 @@ fn is_on_edge(pixel: Size, width: Size, size: Size) -> Bool {
   require width > 0
 
   pixel < width or pixel + width >= size or pixel % width == 0 or pixel % width == width - 1
+}
+
+fn sticks_out(region: [Size], sights: [Sight], area: WorkArea, width: Size) -> Bool {
+  require width > 0
+  claim result == leaves_area(region, sights, area, width)
+
+  region.any(pixel => sights.get(pixel) is some(:solid) and not area.has(pixel, width))
 }
 
 fn borders_fixture(pixel: Size, sights: [Sight], width: Size) -> Bool {

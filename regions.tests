@@ -12,7 +12,7 @@ fn isolate_in(picture: Str) -> List<Size> {
 
   objects = regions_in(sights, lines[0].size)
     .filter(region => region.count(pixel => sights[pixel] is :solid) >= 2)
-  isolate(objects, sights, lines[0].size).sorted()
+  isolate(objects, sights, lines[0].size, none).sorted()
 }
 
 test "a parcel is one region, across corners, gaps and strays" {

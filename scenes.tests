@@ -98,6 +98,7 @@ pub fn Photo.paint(edit self, left: Int, top: Int, width: Int, height: Int, dept
 pub fn Photo.roughen(edit self, seed: u32) {
   var rng = random.new(seed)
   for edit depth in @depths {
+    if depth == 0 { continue }
     depth = match rng.below(200) {
       0 => u16(200 + rng.below(2000))
       1..=4 => 0
