@@ -1,6 +1,8 @@
 // A small measuring station. It puts some cartons under a pretend camera, and says where each goes.
 // The first are on a bare table, and the rest on a scale, at a station that it has learned.
+// The last are measured in a work area, with other things on the bench.
 #include <stdio.h>
+#include <stdlib.h>
 
 #include "camera.h"
 #include "parcels.h"
@@ -47,7 +49,7 @@ static void report(const char *what, Carton carton) {
   free_shot(&shot);
 }
 
-static parcels_StationOrRefusal learn(void) {
+static parcels_Station learn(parcels_Settings settings) {
   Shot shots[EMPTY_SHOTS];
   parcels_DepthImage images[EMPTY_SHOTS];
   for (int i = 0; i < EMPTY_SHOTS; i++) {
@@ -56,15 +58,20 @@ static parcels_StationOrRefusal learn(void) {
   }
 
   // The middle pixel shows the scale's platter.
-  parcels_Settings settings = parcels_default_settings();
   parcels_StationOrRefusal learned =
       parcels_learn_station((parcels_DepthImageSlice){images, EMPTY_SHOTS}, &shots[0].lens, &settings, 320, 240);
   for (int i = 0; i < EMPTY_SHOTS; i++) free_shot(&shots[i]);
-  return learned;
+  if (learned.kind == parcels_StationOrRefusal_failed) {
+    parcels_Str why = parcels_explain(learned.failed);
+    printf("The station wasn't learned, since %.*s\n", (int)why.size, why.data);
+    exit(1);
+  }
+
+  return learned.ok;
 }
 
-static void report_at(const parcels_Station *station, const char *what, Carton carton) {
-  Shot shot = take_scene_shot(640, 480, with_carton(EMPTY, carton), 1);
+static void report_at(const parcels_Station *station, const char *what, Scene scene, Carton carton) {
+  Shot shot = take_scene_shot(640, 480, with_carton(scene, carton), 1);
   print_answer(what, parcels_measure_against(station, &shot.image, BANK, CLEARANCE));
   free_shot(&shot);
 }
@@ -76,17 +83,23 @@ int main(void) {
   report("keyboard", (Carton){.length = 900, .width = 300, .height = 100, .y = 100, .degrees = 5});
   report("misplaced", (Carton){.length = 340, .width = 210, .height = 120, .x = 550});
 
-  parcels_StationOrRefusal learned = learn();
-  if (learned.kind == parcels_StationOrRefusal_failed) {
-    parcels_Str why = parcels_explain(learned.failed);
-    printf("The station wasn't learned, since %.*s\n", (int)why.size, why.data);
-    return 1;
-  }
+  parcels_Settings settings = parcels_default_settings();
+  parcels_Station station = learn(settings);
+  Carton shoes = {.length = 340, .width = 210, .height = 120, .degrees = 20, .base = 60};
+  report_at(&station, "on the scale", EMPTY, shoes);
+  report_at(&station, "overhanging", EMPTY, (Carton){.length = 600, .width = 300, .height = 50, .base = 60});
+  report_at(&station, "at the post", EMPTY, (Carton){.length = 340, .width = 300, .height = 120, .y = 150, .base = 60});
+  report_at(&station, "on the bench", EMPTY, (Carton){.length = 200, .width = 200, .height = 100, .x = 400});
+  parcels_drop_Station(&station);
 
-  const parcels_Station *station = &learned.ok;
-  report_at(station, "on the scale", (Carton){.length = 340, .width = 210, .height = 120, .degrees = 20, .base = 60});
-  report_at(station, "overhanging", (Carton){.length = 600, .width = 300, .height = 50, .base = 60});
-  report_at(station, "at the post", (Carton){.length = 340, .width = 300, .height = 120, .y = 150, .base = 60});
-  report_at(station, "on the bench", (Carton){.length = 200, .width = 200, .height = 100, .x = 400});
-  parcels_drop_Station(&learned.ok);
+  // The next parcel waits beside the scale, and the operator's arm runs out of the image.
+  Scene busy = with_carton(EMPTY, (Carton){.length = 150, .width = 150, .height = 100, .x = 480});
+  busy = with_carton(busy, (Carton){.length = 400, .width = 80, .height = 60, .x = -600, .base = 200});
+
+  settings.work_area.is_some = true;
+  settings.work_area.value = (parcels_WorkArea){.first_column = 160, .last_column = 479, .first_row = 100, .last_row = 379};
+  station = learn(settings);
+  report_at(&station, "in the work area", busy, shoes);
+  report_at(&station, "too long for it", busy, (Carton){.length = 700, .width = 100, .height = 50, .y = -130, .base = 60});
+  parcels_drop_Station(&station);
 }
