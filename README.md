@@ -2,7 +2,8 @@
 A library for C programs that measures a parcel in an overhead depth image, and picks the smallest
 locker compartment that takes it. It fits the table's plane, isolates what rises above it, drops
 stray points, and finds the tightest upright box by rotating calipers. A station that has a scale or
-fixtures in view can be [learned](#learn-the-empty-station) first, and measured against.
+fixtures in view can be [learned](#learn-the-empty-station) first, and measured against. One
+that has other things on its bench can [mark a work area](#mark-a-work-area).
 
 ## Try it
 This builds the library and a sample station, which has a pretend camera.
@@ -22,8 +23,11 @@ on the scale: 342 x 212 x 123 mm from 22042 pixels, medium compartment
 overhanging: 605 x 300 x 53 mm from 49003 pixels, small compartment
 at the post: not measured, since something touches a fixture, or is partly hidden by one
 on the bench: not measured, since the parcel isn't standing on the table
+in the work area: 343 x 211 x 123 mm from 21999 pixels, medium compartment
+too long for it: not measured, since something is cut off by the image's edge
 ```
-The last four are measured against a learned station.
+The last six are measured against a learned station. The last two have a work area, with a waiting
+parcel and an arm outside it.
 
 ## Call it
 ```c
@@ -64,6 +68,7 @@ own, so any thread may call it.
 | `min_area` | 400 mm² | Anything smaller, that's apart from the parcel, is a speck |
 | `max_shadow` | 30 mm | How far a patch with no readings, or only stray ones, may reach beyond the box |
 | `floor_depth` | none | The depth from which readings under the table's plane are the floor. **Set it if the floor is in view,** unless the station is learned |
+| `work_area` | none | The rectangle of the image in which to look for the parcel. With none, it's the whole image |
 
 A parcel that fills half of the view took 15 ms at 640 x 480, 60 ms at 1280 x 720, and 0.9 s and
 400 MB at 4096 x 3072, on one core.
@@ -124,7 +129,7 @@ and apart from the parcel, such as a foot, is ignored. The first of these refusa
 |-|-|
 | `bad_image` | Also if the image's size or step isn't the learned one |
 | `station_changed` | Over 2% of the table reads more than `noise` under its plane. Put it back, or learn again |
-| `cut_off` | An object reaches the image's edge |
+| `cut_off` | An object reaches the image's edge, or is only partly in the work area |
 | `obstructed` | An object touches a fixture in the image, directly or through pixels with no reading |
 | `no_parcel`, `several_parcels` | There isn't just one object |
 | `off_table` | The middle of the box's base is over something lower than the table |
@@ -152,10 +157,40 @@ the table or a fixture moves.
 - One on the bench that doesn't rise above the table's plane is `no_parcel`, and not `off_table`.
 - A reflection that reads from under the table counts toward `station_changed`.
 
+## Mark a work area
+With a work area, the next parcels may wait beside it, and the operator's arm may be at the side of the
+view. Give its first and last column and row, which count from 0 and are part of it.
+```c
+parcels_Settings settings = parcels_default_settings();
+settings.work_area.is_some = true;
+settings.work_area.value =
+    (parcels_WorkArea){.first_column = 160, .last_column = 479, .first_row = 100, .last_row = 379};
+```
+Pass these to `parcels_measure`, or to `parcels_learn_station`, whose station keeps them. The pixel to
+learn from needn't be in the area. An area that isn't within the image, or that ends before it begins,
+gives `bad_settings`. The mask still has an entry for each pixel of the image, and the pose is the same.
+
+| A thing that's | Is |
+|-|-|
+| Outside the area, or shows less than `min_area` in it | Ignored, even if it runs out of the image or touches a fixture |
+| Wholly in the area, apart from its shadow and its fringe | An object. With none there's `no_parcel`, and with two `several_parcels` |
+| Partly in the area | `cut_off`, even if a whole parcel is in it too. `parcels_explain` still speaks of the image's edge |
+
+**Leave room for the tallest parcel.** Its top is nearer to the camera, and so covers more of the image
+than its base does.
+
+**What's outside the area can still cause a refusal.**
+- The table is found or learned from the whole image, and `station_changed` goes by all of it. So
+  without a learned station, things that cover much of the rim, or a thin sheet on it, can give
+  `no_table` or `cut_off`.
+- Whatever is joined to the parcel in the image counts, wherever it lies. If the parcel touches a thing
+  that's outside, directly or through pixels with no reading, there's `cut_off`, or `obstructed` for a
+  fixture. A black, thin, rough or drooping end gives `unreadable`, as it would inside.
+
 ## What's proved
 These hold for every image and every set of figures, with or without a learned station. "The table" is
 the plane that was fitted or learned, and an "object" is a group of touching pixels that was judged to
-be more than a speck.
+show more than a speck in the work area. With no area, that's the whole image.
 - **The box holds the parcel.** Placed by its `pose`, it has the point of every pixel in the mask
   inside all six faces, to 0.01 mm. Its axes are unit vectors at right angles, and it stands upright
   on the table.
@@ -174,17 +209,21 @@ be more than a speck.
 - **No fixture is measured.** No pixel in the mask shows a fixture, or is joined to one that does,
   directly or by pixels with no reading. A pixel shows one if it was learned as a fixture, reads within
   `noise` of its learned depth, and is over two thirds of `noise` high.
+- **Nothing outside the work area is measured, or counted.** Every pixel in the mask is in the area.
+  Each object has an accepted point there, so a thing that's wholly outside is never a second parcel.
+  Once a table is found, and hasn't changed, there's `no_parcel` if nothing in the area is more than
+  `noise` above it.
 - **`bad_settings`, `bad_image` and `bad_lens`** are given, in that order, just when those are wrong.
-  In learning, a pixel outside the image is blamed after the images and before the lens. Without a
-  learned station, there's `no_table` if over half of the pixels have no reading.
+  A bad work area, and in learning a pixel outside the image, is blamed after the images and before the
+  lens. Without a learned station, there's `no_table` if over half of the pixels have no reading.
 - **A pixel has a learned depth** just if over half of the images have a reading there.
 - **`station_changed`** is given, for a good image, just if over 2% of the pixels that were learned as
   the table read more than `noise` under its plane.
-- **Once a table is found,** and hasn't changed, there's `cut_off` just if an object reaches the edge.
-  If none does, there's `obstructed` just if one touches a fixture. If none does, there's `no_parcel`
-  just if there's no object, and `several_parcels` just if there's more than one. A single object is
-  measured, or is `off_table`, which takes a learned station, or is `unreadable`, which takes a pixel in
-  it that wasn't accepted.
+- **Once a table is found,** and hasn't changed, there's `cut_off` just if an object reaches the edge,
+  or has an accepted point outside the work area. If none does, there's `obstructed` just if one touches
+  a fixture. If none does, there's `no_parcel` just if there's no object, and `several_parcels` just if
+  there's more than one. A single object is measured, or is `off_table`, which takes a learned station,
+  or is `unreadable`, which takes a pixel in it that wasn't accepted.
 - **Learning and measuring always return,** and never abort the program, except for a lack of memory.
   The checks that remain in the code can't fail. C has to pass slices that are as long as it says.
 
@@ -196,11 +235,13 @@ never found a table would keep them all.
   only tested that a cut-off parcel isn't taken for the table.
 - That a learned depth is the median, and which pixels and plane are learned as the table.
 - Telling an object or a fixture from a speck by `min_area`, and whether two depths are within `noise`.
+- That a parcel's answer is the same with a work area around it as it is alone with none, and that an
+  area of the whole image changes nothing.
 - When there's `off_table`, and when a part under the plane gives `unreadable`.
 - Telling a surface from stray points: whether a square is level, and whether a slope is even.
 - Whether an unread, rough or thin patch lies far enough outside the box to give `unreadable`.
 - That the shorter of two rectangles with the same area is taken.
 - The words that `explain` gives, and the default settings.
 
-The tests use traced scenes with noise, gaps and wild readings, in Stet and from C (test/hosts.sh).
+The tests use traced scenes with noise, gaps and wild readings, in Stet and from C (test/).
 None uses an image from a real camera.
