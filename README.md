@@ -188,56 +188,71 @@ than its base does.
   fixture. A black, thin, rough or drooping end gives `unreadable`, as it would inside.
 
 ## What's proved
-These hold for every image and every set of figures, with or without a learned station. "The table" is
-the plane that was fitted or learned, and an "object" is a group of touching pixels that was judged to
-show more than a speck in the work area. With no area, that's the whole image.
-- **The box holds the parcel.** Placed by its `pose`, it has the point of every pixel in the mask
-  inside all six faces, to 0.01 mm. Its axes are unit vectors at right angles, and it stands upright
-  on the table.
+These hold for every image and every set of figures, with or without a learned station. They're about
+the readings and the mask. That the mask has all of the real parcel, and nothing else, isn't proved, and
+the sections above say where it fails.
+
+"The table" is the plane that was fitted or learned. An "object" is a group of touching pixels that was
+judged to show more than a speck in the work area, or in the whole image if there's no area. It takes in
+the pixels joined to it that have no reading, so its shadow can join it to something else.
+
+The box and the compartment:
+- **The box holds every point in the mask.** Placed by its `pose`, it has them inside all six faces, to
+  0.01 mm. Its axes are unit vectors at right angles, and it stands upright on the table.
 - **It's no larger than it has to be.** No rectangle around those points, at any angle, has less area
   than the one it stands on, with points taken to the nearest micrometer and areas to the square
-  micrometer. Each side is rounded up to a whole millimeter, and the length is at least the width.
+  micrometer. Each side is then rounded up to a whole millimeter, and the length is at least the width.
 - **The compartment** holds the box squarely with its clearance, and no other with less volume does.
   There's no compartment only if none holds it.
-- **What's measured is clear of the image's edge.** No pixel in the mask is on the edge, or is joined
-  to it by pixels that have no reading, or that are over two thirds of `noise` above the table.
-- **The mask has nothing low, and no lone spike.** Each of its pixels is more than `noise` above the
-  table, and so are a neighbor in its row and one in its column. One that's beside a pixel that was
-  judged to be table is over 1.5 times `noise` high.
-- **No flat top is left out.** The mask has each level square of two by two pixels that's joined to
-  the parcel and over 1.5 times `noise` high.
-- **No fixture is measured.** No pixel in the mask shows a fixture, or is joined to one that does,
-  directly or by pixels with no reading. A pixel shows one if it was learned as a fixture, reads within
-  `noise` of its learned depth, and is over two thirds of `noise` high.
-- **Nothing outside the work area is measured, or counted.** Every pixel in the mask is in the area.
-  Each object has an accepted point there, so a thing that's wholly outside is never a second parcel.
-  Once a table is found, and hasn't changed, there's `no_parcel` if nothing in the area is more than
-  `noise` above it.
+
+The mask:
+- **It's clear of the image's edge.** No pixel in it is on the edge, or is joined to the edge by pixels
+  that have no reading, or that are over two thirds of `noise` above the table.
+- **It's inside the work area.**
+- **It has nothing low, and no lone spike.** Each of its pixels is more than `noise` above the table, and
+  so are a neighbor in its row and one in its column. One that's beside a pixel that was judged to be
+  table is over 1.5 times `noise` high.
+- **No flat top is left out.** It has each level square of two by two pixels that's joined to the parcel
+  and over 1.5 times `noise` high.
+- **It's clear of any fixture that's seen where it was learned.** No pixel in it shows a fixture, or is
+  joined to one that does, directly or by pixels with no reading. A pixel shows one if it was learned as
+  a fixture, reads within `noise` of its learned depth, and is over two thirds of `noise` high. So a
+  fixture that has moved can be measured, and one that's hidden under the parcel adds to its height.
+
+Refusals:
 - **`bad_settings`, `bad_image` and `bad_lens`** are given, in that order, just when those are wrong.
-  A bad work area, and in learning a pixel outside the image, is blamed after the images and before the
-  lens. Without a learned station, there's `no_table` if over half of the pixels have no reading.
+  A bad work area, and in learning a pixel outside the image, gives `bad_settings` after the images and
+  before the lens.
+- **The table is checked next.** With a learned station, there's `station_changed` just if over 2% of
+  the pixels that were learned as the table read more than `noise` under its plane. Without one, there's
+  `no_table` if over half of the pixels have no reading. The image's rim can then give `no_table` or
+  `cut_off` too, even from outside the work area, and when it does is only tested.
+- **If the table passes,** the answer is the first of these that applies.
+  1. `cut_off`, if an object reaches the image's edge, or has an accepted point outside the work area.
+  2. `obstructed`, if an object touches a fixture.
+  3. `no_parcel` if there's no object, or `several_parcels` if there's more than one.
+  4. A measurement, `off_table` or `unreadable`. There's `off_table` only with a learned station, and
+     `unreadable` only if the object has a pixel that wasn't accepted.
+- **A thing that's wholly outside the work area is no object,** so it's never a second parcel. If the
+  table passes, and nothing in the area is more than `noise` above it, there's `no_parcel`.
+
+The rest:
 - **A pixel has a learned depth** just if over half of the images have a reading there.
-- **`station_changed`** is given, for a good image, just if over 2% of the pixels that were learned as
-  the table read more than `noise` under its plane.
-- **Once a table is found,** and hasn't changed, there's `cut_off` just if an object reaches the edge,
-  or has an accepted point outside the work area. If none does, there's `obstructed` just if one touches
-  a fixture. If none does, there's `no_parcel` just if there's no object, and `several_parcels` just if
-  there's more than one. A single object is measured, or is `off_table`, which takes a learned station,
-  or is `unreadable`, which takes a pixel in it that wasn't accepted.
 - **Learning and measuring always return,** and never abort the program, except for a lack of memory.
   The checks that remain in the code can't fail. C has to pass slices that are as long as it says.
 
 ## What's only tested
 The proofs stop at these jobs. So they don't say that a real parcel is measured, and a library that
 never found a table would keep them all.
-- Turning a pixel into a point by the lens, and a point into a height above the table.
+- Turning a reading into a point by the lens and the step, and a point into a height above the table.
 - Fitting the table's plane, and the `no_table` and `cut_off` that the image's rim can give. So it's
   only tested that a cut-off parcel isn't taken for the table.
 - That a learned depth is the median, and which pixels and plane are learned as the table.
 - Telling an object or a fixture from a speck by `min_area`, and whether two depths are within `noise`.
 - That a parcel's answer is the same with a work area around it as it is alone with none, and that an
   area of the whole image changes nothing.
-- When there's `off_table`, and when a part under the plane gives `unreadable`.
+- When there's `off_table`, and when a part under the plane gives `unreadable`. So it isn't proved that
+  the parcel stands on the table. One on the bench can be measured too low (REVIEWS.md).
 - Telling a surface from stray points: whether a square is level, and whether a slope is even.
 - Whether an unread, rough or thin patch lies far enough outside the box to give `unreadable`.
 - That the shorter of two rectangles with the same area is taken.
