@@ -74,3 +74,64 @@ Each was seen, and all but the last give a wrong size with no refusal.
    area, an envelope of 230 x 160, and 4 to 8 thick, at (620, 0) gives `cut_off`. So do waiting rows of
    300 x 1100 x 100 at (560, 0) and (-560, 0). In one random scene, four things outside gave `cut_off`
    together, though none did alone.
+
+## 2027-01-08, second review, at ae44c65
+One new bug, which gives many needless refusals, and sometimes too small a compartment. The code hasn't
+changed since the review above, so its two bugs are still open. The camera, the settings and the names
+are as above. A tipped camera is turned about x, is still 1200 above the bench, and is aimed at (0, 0)
+from the side of negative y.
+
+### What was tried
+All from C++, against the release, with a new tracer. No real camera was used.
+- Cameras whose depths come in coarse steps (the bug), that smooth their images (gap 1), that cast a
+  projector's shadow (gap 5), or that can't read what's near (gap 3).
+- 1,500 cartons, half of them on a learned scale, with wide and off-center lenses, pixels that aren't
+  square, rolled cameras, four image sizes and steps of 200 to 1000 micrometers. All were measured, and
+  no side was short by over two pixels.
+- 600 low platters, with `noise` at 12 to 30, and 21 open cartons with thin walls. None was refused, or
+  measured too low by over 2.
+- About 250 bags that slope off a learned scale, over shadow, glare or a fixture's old place. All were
+  refused.
+- Empty slices, the largest clearance, each rounding mode and floating-point traps. No crash or wrong
+  answer, and valgrind found no leak or bad access.
+- Checkered, random and nearly full images of 4096 x 3072. The slowest took 2.7 s.
+
+### Bugs
+**1. A slightly tipped camera, with depths in coarse steps, learns the wrong plane.**
+- Input: round each depth to a multiple of 4 mm, as a camera that works by disparity may at this range.
+  No reading is off by over 2, so the default `noise` of 6 is about five standard deviations. Tip the
+  camera by 2 degrees, learn the bare bench, and stand a parcel of 200 x 100 x 74 at (0, 150).
+- Right answer: a height of at least 72, and the 190 mm compartment. The bench is one flat surface, and
+  all of it is within half of `noise` of one plane. `measure` gives 199 x 98 x 77 for the same image.
+- The program gave 199 x 100 x **68** and the **80 mm compartment,** which doesn't leave the clearance.
+  Its pose has the camera looking straight down. Learning from 64 images gave the same.
+- More often, a good parcel is refused. On that bare bench, the carton is `obstructed` at (0, -150), and
+  `off_table` at (0, 150). Tipped by 1.5 degrees, it's `cut_off` in the middle of the view.
+- Over tips of 0.1 to 2.5 degrees, with the carton at y = -100, 0 and 100, 28 of 75 were refused on the
+  bench, and 18 on the scale. With 1 mm of noise before the rounding, 33 and 21 were. With `noise` at 9,
+  none was.
+- Plain whole millimeters do it too, with `noise` at 1.5. Tipped by 1 degree, the carton in the middle of
+  the bare bench is `obstructed`, where `measure` gives 299 x 199 x 101.
+- Without a station, the 4 mm steps gave a false `cut_off` at 6 of 250 tips, such as 0.7 degrees, even
+  for the empty bench. With 1 mm of noise they never did.
+
+### Known gaps, for the owner to decide
+Each was seen, and all but the last give a wrong size with no refusal.
+1. **A camera that smooths across edges makes boxes up to a third too long and wide.** With each depth
+   the mean of three by three, a parcel of 600 x 360 x 300 gave 783 x 471 x 300 and no compartment,
+   though it fits the largest. All of 100 random cartons were over 15 too long. With weights of 1, 2, 1,
+   47 were, and 80 once `noise` was raised to 12. NOTES.md accepts an even slope, but this is the fringe
+   that should be dropped as stray points. README.md's only advice for such cameras is to raise `noise`.
+2. **Without a station, an end that droops steeply off the table is left out, though it's in view.** Take
+   a table of 1000 x 800, with the floor 750 lower and `floor_depth` at 1500. A bag of 300 x 200 x 20 is
+   at (350, 0), and its end reaches 100 past the edge while it falls by 200. That gave 300 x 198 x 20, and
+   not a length of 400. NOTES.md counts those readings as none. A learned station gives `unreadable`.
+3. **A part that's nearer than the camera can read is taken for glare.** You accepted that for black
+   parts, but this needs only a tall parcel. With no readings under 800, one of 500 x 360 x 300, with
+   250 x 200 x 250 on top, gave a height of 300 and the 410 mm compartment. It's 550 high, and fits none.
+4. **A rod one pixel wide can reach far outside the box.** One 3 thick, that sticks out 200 from the
+   carton's top edge, was left out: 298 x 199 x 100. At 250 it's `unreadable`.
+5. **A narrow shadow beside a learned scale refuses parcels that are wholly on it.** With the projector
+   75 to the side, the scale's shadow is two pixels wide. A parcel of 350 x 200 x 200 is then `unreadable`,
+   and so were 28 of 100 centered ones that fit on the platter. README.md warns only of an overhanging
+   parcel and a wide shadow.
