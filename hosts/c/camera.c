@@ -90,6 +90,17 @@ Shot take_overhead_shot(const Carton *cartons, size_t count) {
   return (Shot){{.width = WIDTH, .height = HEIGHT, .depths = {depths, SIZE}, .micrometers_per_step = 1000}, lens};
 }
 
+Shot with_glare(Shot shot, Carton patch, uint16_t reading) {
+  uint16_t *depths = (uint16_t *)shot.image.depths.data;
+  double depth = ALTITUDE - patch.base - patch.height;
+  for (size_t pixel = 0; pixel < shot.image.depths.size; pixel++) {
+    double x = (pixel % shot.image.width - shot.lens.center_x) / shot.lens.focal_x * depth;
+    double y = (shot.lens.center_y - pixel / shot.image.width) / shot.lens.focal_y * depth;
+    if (fabs(x - patch.x) <= patch.length / 2 && fabs(y - patch.y) <= patch.width / 2) depths[pixel] = reading;
+  }
+  return shot;
+}
+
 Shot with_gaussian_noise(Shot shot, double sigma, uint64_t seed) {
   uint16_t *depths = malloc(shot.image.depths.size * sizeof *depths);
   if (!depths) abort();

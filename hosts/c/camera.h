@@ -35,6 +35,9 @@ Shot take_scene_shot(uint32_t width, uint32_t height, Scene scene, uint64_t seed
 // Looks straight down at several cartons, with no noise. It's 640 x 480, in whole millimeters.
 Shot take_overhead_shot(const Carton *cartons, size_t count);
 
+// Gives one reading to each pixel of an overhead shot that looks at the top of `patch`, as glare does.
+Shot with_glare(Shot shot, Carton patch, uint16_t reading);
+
 // Returns a new shot, with noise whose standard deviation is `sigma` millimeters.
 Shot with_gaussian_noise(Shot shot, double sigma, uint64_t seed);
 

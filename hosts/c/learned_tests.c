@@ -119,6 +119,40 @@ static void test_fixtures(void) {
   parcels_drop_Station(&station);
 }
 
+static Shot shoot_overhead(Scene scene) { return take_overhead_shot(scene.cartons, scene.count); }
+
+// Learns at a pixel of the middle row, from five of the shot, and frees it.
+static parcels_Station learn_at(Shot shot, uint32_t column) {
+  parcels_StationOrRefusal learned = try_learning((Shot[]){shot, shot, shot, shot, shot}, 5, column, 240);
+  EXPECT(learned.kind == parcels_StationOrRefusal_ok);
+  free_shot(&shot);
+  return learned.ok;
+}
+
+static void expect_off_table(Shot empty, Scene scene) {
+  parcels_Station station = learn_at(empty, 320);
+  EXPECT(is_refused(&station, shoot_overhead(scene), parcels_Refusal_off_table));
+  parcels_drop_Station(&station);
+}
+
+// A dispenser or glare hid the parcel's spot while the station was learned.
+static void test_hidden_ground(void) {
+  Carton dispenser = block(90, 90, 100, 330, 0, 0), parcel = block(200, 200, 125, 325, 0, 0);
+  expect_off_table(shoot_overhead(with_carton(SCALE, dispenser)), with_carton(SCALE, parcel));
+  expect_off_table(with_glare(shoot_overhead(SCALE), block(40, 40, 0, 345, 0, 0), 0), with_carton(SCALE, parcel));
+  Scene low = with_carton(BENCH, block(450, 400, 20, 0, 0, 0));
+  expect_off_table(shoot_overhead(with_carton(low, block(90, 90, 50, 400, 0, 0))),
+                   with_carton(low, block(150, 100, 85, 400, 0, 0)));
+
+  // These spots have only the table around them.
+  parcels_Station station = learn_at(with_glare(shoot_overhead(SCALE), block(40, 40, 60, 0, 0, 0), 0), 360);
+  EXPECT(gives(&station, shoot_overhead(with_carton(SCALE, block(300, 200, 100, 0, 0, 60))), 300, 200, 100, 1));
+  parcels_drop_Station(&station);
+  station = learn_at(shoot_overhead(with_carton(BENCH, dispenser)), 320);
+  EXPECT(gives(&station, shoot_overhead(with_carton(BENCH, parcel)), 200, 200, 125, 1));
+  parcels_drop_Station(&station);
+}
+
 static void test_arm(void) {
   Scene arm = with_carton(BENCH, block(100, 3000, 20, 200, 0, 380));
   parcels_Station station = learn(arm);
@@ -254,6 +288,7 @@ static void test_large(uint32_t width, uint32_t height, size_t count) {
 int main(void) {
   test_scale();
   test_fixtures();
+  test_hidden_ground();
   test_arm();
   test_boards();
   test_hand_while_learning();
