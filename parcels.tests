@@ -682,6 +682,32 @@ test "a parcel may stand on what was level with the table, or gave no reading" {
   expect_carton(measured_against(empty, photo), photo)
 }
 
+test "a parcel on the bench is off the table, whatever hid its spot in learning" (seed: u32) {
+  var rng = random.new(seed), empty = photograph_scale(), photo = photograph_scale()
+
+  // Glare, and things above, level with and under the platter, lie one inside another.
+  (column, row) = (rng.between(100, 110), rng.between(30, 60))
+  for radius in reverse 0..rng.between(1, 8) {
+    depth = u16(rng.choice([0, 800, 960, 995, 1000, 1005, 1030]) else 0)
+    empty.paint(column - radius, row - radius, 2 * radius + 1, 2 * radius + 1, depth)
+  }
+
+  // The middle of its base is within a pixel or two of theirs.
+  photo.paint(column - rng.between(6, 8), row - rng.between(9, 11), 21, 21, 935)
+  expect measured_against(empty, photo) fails :off_table
+}
+
+test "and one on the platter is measured, whatever hid a spot in the middle of that" (seed: u32) {
+  var rng = random.new(seed), empty = photograph_scale()
+  for radius in reverse 0..rng.between(1, 7) {
+    depth = u16(rng.choice([0, 800, 960, 995, 1000, 1005]) else 0)
+    empty.paint(60 - radius, 41 - radius, 2 * radius + 1, 2 * radius + 1, depth)
+  }
+
+  photo = with_carton(photograph_scale())
+  expect_carton(measured_against(empty, photo), photo)
+}
+
 // The carton is flush with the platter's right edge, so the bench begins at column 86.
 fn photograph_flush_carton() -> Photo { with_carton(photograph_scale(), 45) }
 
