@@ -25,8 +25,9 @@ These are all about the work area.
    measurement.
 9. A thing outside the work area is never measured, and never counts as a second parcel.
 10. With no work area, the whole image is used, and every answer is as if there were no such setting.
+11. A parcel that stands alone on the bench, beside a learned scale, gets no measurement.
 
-All but rule 8 hold both with a learned station and without one.
+Rule 8, and those from 11 on, are about a learned station. The rest hold with one and without.
 
 ## Other rules
 ### Decided by the owner
@@ -127,7 +128,8 @@ All but rule 8 hold both with a learned station and without one.
   3. `cut_off`.
   4. `obstructed`, if an object touches a fixture, directly or through pixels with no reading.
   5. `no_parcel` or `several_parcels`.
-  6. `off_table`, if the middle of the box's base falls on a pixel whose learned depth is more than
-     `noise` under the plane. One that has no learned depth, or is outside the image, doesn't count.
+  6. `off_table`, if the middle of the box's base falls on lower ground, whose learned depth is more than
+     `noise` under the plane, or in an unseen patch that touches any. That's touching pixels that were a
+     fixture or a speck, had no learned depth, or were level with the table and no longer read so.
   7. `unreadable`, also if what's new under the plane and joined to the parcel shows `min_area` in
      all. A fringe one pixel wide along an edge doesn't count, and nor does the foot of the box's wall.

@@ -27,14 +27,46 @@ pub type Ground =
 // The depth is in the images' steps, and is 0 if there's none.
 pub data Learned { depth: u16, ground: Ground }
 
-// Whether the middle of the box's base falls on a pixel that was learned as lower than the table.
-pub fn is_off_table(pose: Pose, box: Dimensions, frame: Frame, backdrop: [Learned]) -> Bool {
+// Whether the middle of the box's base may be over something lower than the table.
+pub fn is_off_table(
+  pose: Pose,
+  box: Dimensions,
+  frame: Frame,
+  backdrop: [Learned],
+  noise: F64,
+) -> Bool {
   claim if result { backdrop.any(learned => learned.ground is :lower) }
 
   middle = pose.corner
     + pose.length_axis.scale(F64(box.length) / 2.0)
     + pose.width_axis.scale(F64(box.width) / 2.0)
-  frame.pixel_of(middle) is some(pixel) and backdrop.get(pixel)?.ground is some(:lower)
+  start = frame.pixel_of(middle) else return false
+  if not is_unseen(start, frame, backdrop, noise) { return is_lower(start, backdrop) }
+
+  // Lower ground may go on under any unseen patch that it touches.
+  frame
+    .joined_to(
+      start,
+      pixel => is_unseen(pixel, frame, backdrop, noise) or is_lower(pixel, backdrop),
+    )
+    .any(pixel => is_lower(pixel, backdrop))
+}
+
+fn is_lower(pixel: Size, backdrop: [Learned]) -> Bool {
+  backdrop.get(pixel)?.ground is some(:lower)
+}
+
+// Whether the station never saw the ground that's now at this pixel. What was level with the table
+// may have been a fixture's side, or a box that's gone, so it only counts while it's still seen.
+fn is_unseen(pixel: Size, frame: Frame, backdrop: [Learned], noise: F64) -> Bool {
+  require pixel < frame.depths.size
+
+  learned = backdrop.get(pixel) else return false
+  match learned.ground {
+    :table | :lower => false
+    :level => not frame.reads_near(pixel, learned.depth, noise)
+    :fixture | :speck | :unknown => true
+  }
 }
 
 // Gives each pixel the median of its readings, or 0 unless over half of the images have one. Of two

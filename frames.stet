@@ -107,8 +107,33 @@ pub fn Frame.pixel_at(self, column: Int, row: Int) -> Size? {
   if 0 <= column < @width and 0 <= row < @height() { row * @width + column } else { none }
 }
 
+// Returns `start`, and the pixels that belong and are joined to it by sides or corners. Unlike a
+// region, these may reach the image's edge, so the end of a row mustn't touch the start of the
+// next.
+pub fn Frame.joined_to(self, start: Size, belongs: pure fn(Size) -> Bool) -> List<Size> {
+  proved require start < @depths.size
+  claim every pixel in result { pixel < @depths.size }
+
+  var tried = List.filled(@depths.size, false), joined: List<Size> = [start]
+  tried[start] = true
+  for done in 0..@depths.size {
+    pixel = joined.get(done) else break
+    (column, row) = (pixel % @width, pixel / @width)
+    for down in -1..=1 {
+      for across in -1..=1 {
+        other = @pixel_at(column + across, row + down) else continue
+        if not replace(edit tried[other], true) and belongs(other) { joined.push(other) }
+      }
+    }
+  }
+
+  joined
+}
+
 // The pixel that a point falls on, or none if it's out of view.
 pub fn Frame.pixel_of(self, point: Vec3<F64>) -> Size? {
+  claim if result is some(pixel) { pixel < @depths.size }
+
   if not point.z > 0.0 { return none }
 
   column = try (@lens.center_x + @lens.focal_x * point.x / point.z).round().to_int()

@@ -269,7 +269,7 @@ fn find_parcel(frame: Frame, top: Tabletop, settings: Settings, backdrop: [Learn
     fails :several_parcels
   } else if succeeds {
     result.region == objects[0]
-      and not is_off_table(result.pose, result.box.dimensions, frame, backdrop)
+      and not is_off_table(result.pose, result.box.dimensions, frame, backdrop, settings.noise)
   } else {
     (fails :off_table and backdrop.any(learned => learned.ground is :lower))
       or (fails :unreadable and any pixel in objects[0] { judged.get(pixel) is not some(:solid) })
@@ -281,7 +281,7 @@ fn find_parcel(frame: Frame, top: Tabletop, settings: Settings, backdrop: [Learn
   prove every pixel in region { pixel < sights.size }
   accepted = region.filter(pixel => sights[pixel] is :solid)
   (box, pose) = box_around(accepted, frame, top)
-  if is_off_table(pose, box.dimensions, frame, backdrop) { fail :off_table }
+  if is_off_table(pose, box.dimensions, frame, backdrop, settings.noise) { fail :off_table }
   if has_blind_spot(region, sights, frame, pose, box.dimensions, settings.max_shadow) {
     fail :unreadable
   }

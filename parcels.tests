@@ -682,6 +682,34 @@ test "a parcel may stand on what was level with the table, or gave no reading" {
   expect_carton(measured_against(empty, photo), photo)
 }
 
+test "but not once that touches lower ground, even by a corner" {
+  // The platter begins at column 36 and row 25, and the carton hides the whole patch.
+  depth = u16(each(0, 800, 1005))
+  var empty = photograph_scale()
+  empty.paint(37, 35, 20, 10, depth)
+  photo = with_carton(photograph_scale(), 25)
+  expect_carton(measured_against(empty, photo), photo)
+  empty.paint(36, each(34, 40), 1, 1, 1060)
+  expect measured_against(empty, photo) fails :off_table
+}
+
+test "a parcel may stand on a shelf that's level with the table, while that's seen around it" {
+  var empty = photograph_scale()
+  empty.paint(90, 25, 35, 35, 1000)
+  var photo = copy empty
+  photo.paint(98, 30, 21, 21, 900)
+  expect measured_against(empty, photo).dimensions.height is 100 | 101
+}
+
+test "a patch at one side of the image doesn't touch lower ground at the other" {
+  var bare = photograph([])
+  bare.paint(0, 0, 10, rows, 1060)
+  var empty = copy bare
+  empty.paint(55, 35, columns - 55, 10, 800)
+  photo = with_carton(bare)
+  expect_carton(measured_against(empty, photo), photo)
+}
+
 test "a parcel on the bench is off the table, whatever hid its spot in learning" (seed: u32) {
   var rng = random.new(seed), empty = photograph_scale(), photo = photograph_scale()
 

@@ -88,26 +88,12 @@ fn points_near(frame: Frame, start: Size) -> List<Vec3<F64>> {
   points
 }
 
-// Returns `start`, and the pixels within `margin` of the plane that are joined to it. Unlike a
-// region, these may reach the image's edge, so the end of a row mustn't touch the start of the
-// next.
+// Returns `start`, and the pixels within `margin` of the plane that are joined to it.
 fn joined_on(top: Tabletop, margin: F64, frame: Frame, start: Size) -> List<Size> {
   proved require start < frame.depths.size
   claim every pixel in result { pixel < frame.depths.size }
 
-  var tried = List.filled(frame.depths.size, false), joined: List<Size> = [start]
-  tried[start] = true
-  for done in 0..frame.depths.size {
-    pixel = joined.get(done) else break
-    (column, row) = (pixel % frame.width, pixel / frame.width)
-    for down in -1..=1 {
-      for across in -1..=1 {
-        other = frame.pixel_at(column + across, row + down) else continue
-        if replace(edit tried[other], true) or frame.depths[other] == 0 { continue }
-        if top.height_of(frame.point(other)).abs() <= margin { joined.push(other) }
-      }
-    }
-  }
-
-  joined
+  frame.joined_to(start, pixel => {
+    frame.depth(pixel) != 0.0 and top.height_of(frame.point(pixel)).abs() <= margin
+  })
 }

@@ -28,8 +28,8 @@ pub type Refusal =
   | station_changed
   // An object touches a fixture in the image, so part of it may be hidden.
   | obstructed
-  // The middle of the box's base is over something lower than the learned table, so the parcel may
-  // stand on that.
+  // The middle of the box's base is over something lower than the learned table, or over a spot
+  // beside that which was hidden in learning. So the parcel may not stand on the table.
   | off_table
 
 // Says what went wrong in a few words, for the station's operator or its log.
