@@ -736,6 +736,17 @@ test "and one on the platter is measured, whatever hid a spot in the middle of t
   expect_carton(measured_against(empty, photo), photo)
 }
 
+test "an L that lies around a corner of the scale is off the table, wherever its middle is" (
+  seed: u32,
+) {
+  var rng = random.new(seed), photo = photograph_scale()
+  (length, width, thickness) = (rng.between(15, 55), rng.between(15, 45), rng.between(3, 8))
+  (right, bottom) = (rng.between(98, 102), rng.between(76, 80))
+  photo.paint(right - length, bottom - thickness, length, thickness, 935)
+  photo.paint(right - thickness, bottom - width, thickness, width, 935)
+  expect measured_against(photograph_scale(), photo) fails :off_table
+}
+
 // The carton is flush with the platter's right edge, so the bench begins at column 86.
 fn photograph_flush_carton() -> Photo { with_carton(photograph_scale(), 45) }
 
