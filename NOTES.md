@@ -131,5 +131,6 @@ Rule 8, and those from 11 on, are about a learned station. The rest hold with on
   6. `off_table`, if the middle of the box's base falls on lower ground, whose learned depth is more than
      `noise` under the plane, or in an unseen patch that touches any. That's touching pixels that were a
      fixture or a speck, had no learned depth, or were level with the table and no longer read so.
+     Also if some of the parcel is over lower ground, and none over the table or what's level with it.
   7. `unreadable`, also if what's new under the plane and joined to the parcel shows `min_area` in
      all. A fringe one pixel wide along an edge doesn't count, and nor does the foot of the box's wall.

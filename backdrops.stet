@@ -52,6 +52,25 @@ pub fn is_off_table(
     .any(pixel => is_lower(pixel, backdrop))
 }
 
+// Whether some of the parcel's pixels stand over lower ground, and none over the table. An L can
+// lie around a scale's corner so, with the middle of its box over the platter.
+pub fn misses_table(pixels: [Size], frame: Frame, top: Tabletop, backdrop: [Learned]) -> Bool {
+  proved require every pixel in pixels { pixel < frame.depths.size }
+  claim if result { backdrop.any(learned => learned.ground is :lower) }
+
+  if backdrop.is_empty() { return false }
+
+  var is_over_lower = false
+  for pixel in pixels {
+    point = frame.point(pixel)
+    below = frame.pixel_of(point - top.up.scale(top.height_of(point))) else continue
+    if backdrop.get(below)?.ground is some(:table | :level) { return false }
+    if is_lower(below, backdrop) { is_over_lower = true }
+  }
+
+  is_over_lower
+}
+
 fn is_lower(pixel: Size, backdrop: [Learned]) -> Bool {
   backdrop.get(pixel)?.ground is some(:lower)
 }

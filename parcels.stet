@@ -3,7 +3,7 @@
 must only panic explicitly
 
 import ./areas { is_good_area, is_in_area }
-import ./backdrops { Learned, is_off_table }
+import ./backdrops { Learned, is_off_table, misses_table }
 import ./boxes { Point, UprightBox, encloses, fit_box, is_smallest, is_snug }
 import ./droops { has_droop }
 import ./flaps { has_flap }
@@ -282,6 +282,7 @@ fn find_parcel(frame: Frame, top: Tabletop, settings: Settings, backdrop: [Learn
   accepted = region.filter(pixel => sights[pixel] is :solid)
   (box, pose) = box_around(accepted, frame, top)
   if is_off_table(pose, box.dimensions, frame, backdrop, settings.noise) { fail :off_table }
+  if misses_table(accepted, frame, top, backdrop) { fail :off_table }
   if has_blind_spot(region, sights, frame, pose, box.dimensions, settings.max_shadow) {
     fail :unreadable
   }

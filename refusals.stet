@@ -28,8 +28,9 @@ pub type Refusal =
   | station_changed
   // An object touches a fixture in the image, so part of it may be hidden.
   | obstructed
-  // The middle of the box's base is over something lower than the learned table, or over a spot
-  // beside that which was hidden in learning. So the parcel may not stand on the table.
+  // The parcel may stand on ground that's lower than the learned table. The middle of its box is
+  // over that, or over a spot next to it that was hidden in learning, or none of it is over the
+  // table.
   | off_table
 
 // Says what went wrong in a few words, for the station's operator or its log.
