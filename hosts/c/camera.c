@@ -75,19 +75,23 @@ Shot take_scene_shot(uint32_t width, uint32_t height, Scene scene, uint64_t seed
   return (Shot){image, lens};
 }
 
-Shot take_overhead_shot(const Carton *cartons, size_t count) {
+Shot take_stepped_shot(Scene scene, int step) {
   enum { WIDTH = 640, HEIGHT = 480, SIZE = WIDTH * HEIGHT };
   parcels_Lens lens = {.focal_x = 576, .focal_y = 576, .center_x = WIDTH / 2, .center_y = HEIGHT / 2};
   uint16_t *depths = malloc(SIZE * sizeof *depths);
   if (!depths) abort();
 
-  Scene scene = {.altitude = ALTITUDE};
-  for (size_t i = 0; i < count; i++) scene = with_carton(scene, cartons[i]);
   for (size_t pixel = 0; pixel < SIZE; pixel++) {
-    depths[pixel] = (uint16_t)lround(depth_at(lens, &scene, pixel % WIDTH, pixel / WIDTH));
+    depths[pixel] = (uint16_t)(step * lround(depth_at(lens, &scene, pixel % WIDTH, pixel / WIDTH) / step));
   }
 
   return (Shot){{.width = WIDTH, .height = HEIGHT, .depths = {depths, SIZE}, .micrometers_per_step = 1000}, lens};
+}
+
+Shot take_overhead_shot(const Carton *cartons, size_t count) {
+  Scene scene = {.altitude = ALTITUDE};
+  for (size_t i = 0; i < count; i++) scene = with_carton(scene, cartons[i]);
+  return take_stepped_shot(scene, 1);
 }
 
 Shot with_glare(Shot shot, Carton patch, uint16_t reading) {

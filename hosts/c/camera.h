@@ -32,6 +32,9 @@ Shot take_shot(uint32_t width, uint32_t height, Carton carton, bool is_rough);
 // The same for a scene. It's rough unless `seed` is 0.
 Shot take_scene_shot(uint32_t width, uint32_t height, Scene scene, uint64_t seed);
 
+// A shot of 640 x 480 with no noise, whose depths are rounded to multiples of `step` millimeters.
+Shot take_stepped_shot(Scene scene, int step);
+
 // Looks straight down at several cartons, with no noise. It's 640 x 480, in whole millimeters.
 Shot take_overhead_shot(const Carton *cartons, size_t count);
 

@@ -1,0 +1,91 @@
+// Tests the library with a camera whose depths come in coarse steps.
+#include <math.h>
+#include <stdio.h>
+#include <stdlib.h>
+
+#include "camera.h"
+#include "parcels.h"
+
+#define EXPECT(condition) \
+  ((condition) ? (void)0 : (printf("FAILED at line %d: %s\n", __LINE__, #condition), exit(1)))
+
+enum { SMALL, MEDIUM, LARGE };
+static const parcels_Dimensions COMPARTMENTS[] = {{640, 380, 80}, {640, 380, 190}, {640, 380, 410}};
+static const parcels_DimensionsSlice BANK = {COMPARTMENTS, 3};
+
+static const Carton CARTON = {.length = 300, .width = 200, .height = 100};
+
+static Scene tipped_bench(double degrees) { return (Scene){.altitude = 1200, .tilt = degrees * M_PI / 180}; }
+
+// Places the carton `y` beyond the spot that the camera is aimed at.
+static Scene with_carton_at(Scene scene, Carton carton, double y) {
+  carton.y = scene.altitude * tan(scene.tilt) + y;
+  return with_carton(scene, carton);
+}
+
+// Learns at the middle pixel, from five of the shot. This frees the shot, and so do the next two.
+static parcels_Station learn(Shot shot, double noise) {
+  parcels_DepthImage image = shot.image, images[] = {image, image, image, image, image};
+  parcels_Settings settings = parcels_default_settings();
+  settings.noise = noise;
+  parcels_StationOrRefusal learned = parcels_learn_station((parcels_DepthImageSlice){images, 5}, &shot.lens, &settings, 320, 240);
+  EXPECT(learned.kind == parcels_StationOrRefusal_ok);
+  free_shot(&shot);
+  return learned.ok;
+}
+
+static parcels_MeasurementOrRefusal measure(Shot shot) {
+  parcels_Settings settings = parcels_default_settings();
+  parcels_MeasurementOrRefusal answer = parcels_measure(&shot.image, &shot.lens, BANK, 5, &settings);
+  free_shot(&shot);
+  return answer;
+}
+
+static parcels_MeasurementOrRefusal measure_at(const parcels_Station *station, Shot shot) {
+  parcels_MeasurementOrRefusal answer = parcels_measure_against(station, &shot.image, BANK, 5);
+  free_shot(&shot);
+  return answer;
+}
+
+static bool is_refused(parcels_MeasurementOrRefusal answer, parcels_Refusal why) {
+  return answer.kind == parcels_MeasurementOrRefusal_failed && answer.failed == why;
+}
+
+// A length or a width may be from 5 mm short to 2 over, and a height from 2 short to 4 over. This frees the answer.
+static bool gives(parcels_MeasurementOrRefusal answer, Carton carton, int compartment) {
+  if (answer.kind != parcels_MeasurementOrRefusal_ok) return false;
+  parcels_Dimensions box = answer.ok.dimensions;
+  parcels_IntOrNone choice = answer.ok.compartment;
+  parcels_drop_Measurement(&answer.ok);
+  return carton.length - 5 <= box.length && box.length <= carton.length + 2 && carton.width - 5 <= box.width &&
+         box.width <= carton.width + 2 && carton.height - 2 <= box.height && box.height <= carton.height + 4 &&
+         choice.is_some && choice.value == compartment;
+}
+
+static bool is_measured_on_learned_bench(double degrees, int step, double noise, Carton carton, double y) {
+  Scene bench = tipped_bench(degrees);
+  parcels_Station station = learn(take_stepped_shot(bench, step), noise);
+  bool is_measured = gives(measure_at(&station, take_stepped_shot(with_carton_at(bench, carton, y), step)), carton, MEDIUM);
+  parcels_drop_Station(&station);
+  return is_measured;
+}
+
+static void test_steps_with_station(void) {
+  EXPECT(is_measured_on_learned_bench(2, 4, 6, (Carton){.length = 200, .width = 100, .height = 74}, 150));
+  EXPECT(is_measured_on_learned_bench(2, 4, 6, CARTON, -150));
+  EXPECT(is_measured_on_learned_bench(2, 4, 6, CARTON, 150));
+  EXPECT(is_measured_on_learned_bench(1.5, 4, 6, CARTON, 0));
+  EXPECT(is_measured_on_learned_bench(1, 1, 1.5, CARTON, 0));
+}
+
+static void test_steps_without_station(void) {
+  Scene bench = tipped_bench(0.7);
+  EXPECT(gives(measure(take_stepped_shot(with_carton_at(bench, CARTON, 0), 4)), CARTON, MEDIUM));
+  EXPECT(is_refused(measure(take_stepped_shot(bench, 4)), parcels_Refusal_no_parcel));
+}
+
+int main(void) {
+  test_steps_with_station();
+  test_steps_without_station();
+  puts("The C tests of other cameras passed.");
+}
