@@ -85,6 +85,36 @@ pub fn photograph(solids: [Solid], tilt: F64 = 0.0) -> Photo {
   Photo { depths }
 }
 
+// A bare table that's `middle` away at the lens's center, and slopes by `across` along the rows and
+// `down` along the columns. `reading` is given each pixel's column, row and true depth.
+pub fn photograph_table(
+  middle: F64,
+  across: F64,
+  down: F64,
+  reading: fn(Int, Int, F64) -> F64,
+) -> Photo {
+  var depths = List<u16>()
+  for row in 0..rows {
+    for column in 0..columns {
+      rise = across * (F64(column) - lens.center_x) / lens.focal_x
+        + down * (F64(row) - lens.center_y) / lens.focal_y
+      depths.push(u16(reading(column, row, middle / (1.0 + rise)).to_int(1, 65_535) else 0))
+    }
+  }
+
+  Photo { depths }
+}
+
+// A slope of up to 2.5 degrees either way. Many are so slight that a table spans just two steps.
+pub fn slight_slope(edit rng: random.Rng) -> F64 { 0.044 * (2.0 * rng.float() - 1.0).powi(3) }
+
+// A bare table that's slightly tipped in any direction, with its depths in steps of 4 mm.
+pub fn photograph_terraces(edit rng: random.Rng) -> Photo {
+  (middle, across, down) =
+    (998.0 + 4.0 * rng.float(), slight_slope(edit rng), slight_slope(edit rng))
+  photograph_table(middle, across, down, (_, _, depth) => 4.0 * (depth / 4.0).round())
+}
+
 pub fn Photo.image(self) -> DepthImage {
   DepthImage { width: columns, height: rows, depths: @depths, micrometers_per_step: 1000 }
 }

@@ -1,5 +1,8 @@
+import random
 import ./backdrops { Ground }
-import ./scenes { Photo, columns, lens, photograph, rows }
+import ./scenes {
+  Photo, columns, lens, photograph, photograph_table, photograph_terraces, rows, slight_slope,
+}
 
 fn learned_from(photo: Photo, settings: Settings = Settings {}) -> Station {
   learn_station(List.filled(5, photo.image()), lens, settings, 64, 48)
@@ -91,4 +94,40 @@ test "the table has to show, however little else does" {
   expect learned_from(photo) fails :no_table
   photo.paint(55, 40, 20, 20, 940)
   expect learned_from(photo).top.distance.is_near(940.0, 0.001)
+}
+
+fn learned_anywhere(photo: Photo, edit rng: random.Rng) -> Station {
+  (column, row) = (u32(rng.below(columns)), u32(rng.below(rows)))
+  learn_station(List.filled(5, photo.image()), lens, Settings {}, column, row)
+}
+
+test "all of a flat table is learned as the table, though its depths come in steps" (seed: u32) {
+  var rng = random.new(seed)
+  photo = photograph_terraces(edit rng)
+  expect learned_anywhere(photo, edit rng).backdrop.all(learned => learned.ground is :table)
+}
+
+test "none of it is a fixture or lower ground, however it errs within a third of the noise" (
+  seed: u32,
+) {
+  var rng = random.new(seed)
+  (across, down) = (slight_slope(edit rng), slight_slope(edit rng))
+
+  // The errors run in waves, stripes or ramps, of any width and in any direction.
+  (shape, phase) = (rng.below(3), rng.float())
+  (per_column, per_row) = (0.1 * rng.float().powi(2), 0.1 * rng.float().powi(2))
+  photo = photograph_table(1000.0, across, down, (column, row, depth) => {
+    turns = phase + per_column * F64(column) + per_row * F64(row)
+    part = turns - turns.floor()
+    error = match shape {
+      0 => 2.0 * (360.0 * part).to_radians().sin()
+      1 => if part < 0.5 { 2.0 } else { -2.0 }
+      else => 4.0 * part - 2.0
+    }
+
+    (depth + error).round().clamp((depth - 2.0).ceil(), (depth + 2.0).floor())
+  })
+
+  expect learned_anywhere(photo, edit rng).backdrop
+    .all(learned => learned.ground is :table | :level)
 }

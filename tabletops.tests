@@ -1,4 +1,4 @@
-import ./scenes { Block, Photo, columns, photograph, rows }
+import ./scenes { Block, Photo, columns, photograph, photograph_terraces, rows }
 
 fn tabletop_in(photo: Photo, settings: Settings = Settings {}) -> Tabletop {
   find_tabletop(Frame.new(photo.image(), scenes.lens), settings)
@@ -14,6 +14,15 @@ test "a tilted table is found through noise, gaps and wild readings" {
   var photo = photograph([Block { length: 300.0, width: 200.0, height: 100.0 }.solid()], tilt)
   photo.roughen(1)
   expect_table(tabletop_in(photo), tilt)
+}
+
+test "a table whose depths come in steps is found, however it's tipped" (seed: u32) {
+  var rng = random.new(seed)
+  for _ in 0..5 {
+    photo = photograph_terraces(edit rng)
+    (frame, top) = (Frame.new(photo.image(), scenes.lens), tabletop_in(photo))
+    expect photo.depths.size.all_below(pixel => top.height_of(frame.point(pixel)).abs() < 4.001)
+  }
 }
 
 test "a parcel that covers most of the view isn't taken for the table" {
