@@ -26,6 +26,8 @@ These are all about the work area.
 9. A thing outside the work area is never measured, and never counts as a second parcel.
 10. With no work area, the whole image is used, and every answer is as if there were no such setting.
 11. A parcel that stands alone on the bench, beside a learned scale, gets no measurement.
+12. No part of a flat table is learned as a fixture or as lower ground, if its readings err by a third
+    of `noise` at most.
 
 Rule 8, and those from 11 on, are about a learned station. The rest hold with one and without.
 
@@ -108,7 +110,8 @@ Rule 8, and those from 11 on, are about a learned station. The rest hold with on
 - A pixel's learned depth is the median of its readings (of two, the deeper), if over half of the
   images have one. Otherwise it has none.
 - The table is the flat surface joined to the given pixel. That's the pixels, touching by a side or a
-  corner, whose learned depths are within half of `noise` of one plane. The given pixel may be `noise`
+  corner, whose learned depths are within 0.7 times `noise` of one plane, or half of it if a thin ledge
+  adjoins. So a platter of up to two thirds of `noise` is one with its bench. The given pixel may be `noise`
   off it. It has to show 10,000 mm² to the camera and face it to within 45 degrees, or there's `no_table`.
 - Whatever stood more than `noise` above the plane, and shows `min_area`, is a fixture. Pieces that are
   joined by pixels with no learned depth count together.

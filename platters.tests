@@ -25,6 +25,24 @@ test "the table is the surface at the given pixel, even at its corner or just be
   }
 }
 
+test "a thin platter isn't taken for a terrace of the bench, even through noise" {
+  var photo = photograph([])
+  photo.paint(40, 30, 50, 45, 995)
+  expect_surface(platter_in(photo, 60, 50), photo, 995)
+  expect_surface(platter_in(photo, 10, 10), photo, 1000)
+
+  photo.paint(40, 30, 50, 45, 993)
+  photo.roughen(each(1, 2, 3))
+  photo.paint(60, 50, 1, 1, 993)
+  expect platter_in(photo, 60, 50).top.distance.is_near(993.0, 0.3)
+}
+
+test "a fit that leans across one step goes on past the next" {
+  var photo = photograph([])
+  for left in 0..columns by 32 { photo.paint(left, 0, 16, rows, 996) }
+  expect platter_in(photo, each(16, 48, 64), 48).pixels.size == columns * rows
+}
+
 test "a surface at the same height isn't part of it, unless it's joined" {
   var photo = photograph([])
   photo.paint(60, 0, 4, rows, each(0, 700))
