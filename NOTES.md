@@ -101,7 +101,9 @@ Rule 8, and those from 11 on, are about a learned station. The rest hold with on
   least half of the image has to have readings. Otherwise there's `no_table`.
 - If over 2% of the rim lies more than half of `noise` below the table's plane, the image is refused
   as `cut_off`. So it is if over 2% lies from a half to 1.5 times `noise` above it, as a mat's edge
-  may. A warped image, or a `noise` that's set too low, can cause either.
+  may. A warped image, or a `noise` that's set too low, can cause either. Neither applies if one
+  plane has nearly all of the rim within a third of `noise`, so a board of two thirds may pass for a step
+  in the camera's depths.
 
 ### Learning a station
 - It takes 5 to 64 images of one size and step. The settings are checked first, then the images, the

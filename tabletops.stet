@@ -113,22 +113,75 @@ pub fn find_tabletop(frame: Frame, settings: Settings) -> Tabletop fails Refusal
   if 2 * frame.depths.count(depth => depth == 0) > frame.depths.size { fail :no_table }
 
   rim = rim_points(frame, settings)
-  margin = settings.noise / 2.0  // Each of the rim's points is the mean of four readings.
+  margin = rim_margin(settings)
   guess = likeliest_plane(rim, margin) else fail :no_table
   on_rim = rim.filter(point => guess.height_of(point).abs() <= margin)
   if 3 * on_rim.size < rim.size { fail :no_table }
 
   top = fit_plane(on_rim) else fail :no_table
+  if fits_rim(top, rim, settings) { return top }
+
+  // Depths that come in steps make a tipped table a flight of terraces. The fit follows the
+  // largest, and then the others look like boards that run over the edge.
+  near = rim.filter(point => top.height_of(point).abs() <= settings.noise)
+  flat = plane_within(0.3333 * settings.noise, near, top) else fail :cut_off
+  if not fits_rim(flat, rim, settings) { fail :cut_off }
+  flat
+}
+
+fn fits_rim(top: Tabletop, rim: [Vec3<F64>], settings: Settings) -> Bool {
+  margin = rim_margin(settings)
 
   // Nothing lies under a table. If 2% of the rim does, this plane rests on something that stands on
   // the real table and runs over the edge.
-  if 50 * rim.count(point => top.height_of(point) < -margin) > rim.size { fail :cut_off }
+  if 50 * rim.count(point => top.height_of(point) < -margin) > rim.size { return false }
 
   // A thin board that runs over the edge can tip the plane until little is under it. Then some of
   // the rim is above the plane, but too low to be found as an object.
-  lifted = rim.count(point => margin < top.height_of(point) <= settings.sure_height())
-  if 50 * lifted > rim.size { fail :cut_off }
-  top
+  50 * rim.count(point => margin < top.height_of(point) <= settings.sure_height()) <= rim.size
+}
+
+// Each of the rim's points is the mean of four readings.
+fn rim_margin(settings: Settings) -> F64 { settings.noise / 2.0 }
+
+// Each cut leaves 84% of the volume, so these narrow the search about 100,000 times in each
+// direction.
+const cuts = 200
+
+// Searches near `guess` for a plane from which 99% of the points' depths err by under `error`.
+// Least squares can miss one, since it gives up a few points to fit the rest more closely.
+//
+// This is the ellipsoid method. The planes that are left, as `tabletop_at` takes them, lie in an
+// ellipsoid around `normal`. The points that miss say which half of it to keep.
+fn plane_within(error: F64, points: [Vec3<F64>], guess: Tabletop) -> Tabletop? {
+  var normal = guess.up.scale(-1.0 / guess.distance)
+  radius = 0.1 / guess.distance  // That allows a turn of about 6 degrees.
+  var axes = [vec3(radius, 0.0, 0.0), vec3(0.0, radius, 0.0), vec3(0.0, 0.0, radius)]
+  for _ in 0..cuts {
+    var misses = 0, pull = Vec3<F64>.zero()
+    for point in points {
+      excess = point.z / normal.dot(point) - point.z
+      if excess.abs() < error { continue }
+      misses += 1
+      pull += if excess > 0.0 { point } else { point.scale(-1.0) }
+    }
+
+    if misses <= points.size / 100 { return tabletop_at(normal) }
+
+    pulls = vec3(axes[0].dot(pull), axes[1].dot(pull), axes[2].dot(pull))
+    if not pulls.length() > 0.0 { return none }
+    Vec3 { x, y, z } = pulls.scale(1.0 / pulls.length())
+    step = axes[0].scale(x) + axes[1].scale(y) + axes[2].scale(z)
+
+    // The least ellipsoid around that half is shorter along the step, and a little wider across it.
+    (along, across) = (0.75, (9.0 / 8.0).sqrt())
+    normal += step.scale(1.0 - along)
+    for at, share in [x, y, z] {
+      axes[at] = axes[at].scale(across) + step.scale((along - across) * share)
+    }
+  }
+
+  none
 }
 
 // Returns the outermost piece of surface at each end of each row and column. That passes over stray

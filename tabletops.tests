@@ -25,6 +25,14 @@ test "a table whose depths come in steps is found, however it's tipped" (seed: u
   }
 }
 
+test "a step along one side is a terrace up to two thirds of the noise, and a board beyond that" {
+  var photo = photograph([])
+  photo.paint(0, 0, 6, rows, 996)
+  photo.paint(100, 0, 10, 10, each(1000, 900))
+  expect tabletop_in(photo) succeeds
+  expect tabletop_in(photo, Settings { noise: 5.5 }) fails :cut_off
+}
+
 test "a parcel that covers most of the view isn't taken for the table" {
   photo = photograph([Block { length: 900.0, width: 650.0, height: 100.0 }.solid()])
   expect photo.depths.count(depth => depth == 900) > columns * rows * 8 / 10
