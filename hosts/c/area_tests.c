@@ -109,6 +109,19 @@ static void test_learned_station(void) {
   parcels_drop_Station(&marked.ok);
 }
 
+// A shiny band across a parcel reads deeper than the floor's depth.
+static void test_deep_reflection(void) {
+  parcels_Settings settings = middle();
+  settings.floor_depth = 1500;
+  parcels_StationOrRefusal learned = learn(take_overhead_shot(NULL, 0), settings);
+  EXPECT(learned.kind == parcels_StationOrRefusal_ok);
+
+  Carton plank = {.length = 1000, .width = 200, .height = 100, .x = 300}, band = {.length = 48, .width = 200, .height = 100};
+  EXPECT(is_refused(measure_at(&learned.ok, with_glare(SHOOT(plank), placed(band, 300, 0), 1900)), parcels_Refusal_cut_off));
+  EXPECT(gives(measure_at(&learned.ok, with_glare(SHOOT(CARTON), band, 1900)), CARTON, 1));
+  parcels_drop_Station(&learned.ok);
+}
+
 static Shot spoiled(double focal, size_t missing_depths) {
   Shot shot = SHOOT(CARTON);
   shot.lens.focal_x = shot.lens.focal_y = focal;
@@ -164,6 +177,7 @@ static void test_large(uint32_t width, uint32_t height) {
 int main(void) {
   test_bench();
   test_learned_station();
+  test_deep_reflection();
   test_bad_areas();
   test_sliding_out();
   test_large(640, 480);
