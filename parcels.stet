@@ -17,7 +17,7 @@ import ./regions {
 }
 import ./shadows { has_blind_spot, has_rough_part }
 import ./stations { Station }
-import ./surfaces { Sight, classify, is_above, is_on_surface, shows_fixture }
+import ./surfaces { Sight, classify, is_above, is_on_surface, shows_fixture, shows_reflection }
 import ./tabletops { Tabletop, find_tabletop }
 import ./tuning { Settings, are_good_settings }
 
@@ -239,6 +239,18 @@ fn find_parcel(frame: Frame, top: Tabletop, settings: Settings, backdrop: [Learn
             result.region.has(other)
           }
         }
+    }
+  }
+
+  // The harm: a reflection parts the parcel in two, and one piece is measured.
+  claim if succeeds {
+    every pixel in result.region {
+      every other in 0..frame.depths.size {
+        if touches(pixel, other, frame.width)
+            and shows_reflection(other, frame, top, settings, backdrop) {
+          result.region.has(other)
+        }
+      }
     }
   }
 

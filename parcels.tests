@@ -1055,6 +1055,26 @@ test "the image's edge and a fixture still count when they're outside the area" 
   expect measured_against(empty, photo, within_area(30, 93, 25, 60)) fails :cut_off
 }
 
+test "a reflection from under the learned table, however deep, is as good as no reading" (
+  seed: u32,
+) {
+  var rng = random.new(seed), photo = photograph([])
+  settings = Settings { ..around_carton, floor_depth: F64(rng.between(1007, 1500)) }
+
+  // The parcel may end in the area, or run out of it or the image. A band crosses it.
+  photo.paint(40, 30, rng.between(30, columns - 40), 21, 900)
+  (left, width) = (rng.between(43, 60), rng.between(1, 6))
+  var shiny = copy photo
+  shiny.paint(left, 30, width, 21, u16(rng.between(1007, 2500)))
+  photo.paint(left, 30, width, 21, 0)
+  expected = measured_against(photograph([]), photo, settings) catch :cut_off {
+    expect measured_against(photograph([]), shiny, settings) fails :cut_off
+    return
+  }
+
+  expect measured_against(photograph([]), shiny, settings) == expected
+}
+
 test "a thing that reaches into the area is ignored until it shows min_area there" {
   // At 900 mm a pixel covers 54.4 square millimeters, so the 6 that are inside show 326.6.
   var photo = with_carton(photograph([]))

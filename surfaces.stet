@@ -58,6 +58,20 @@ pub spec fn shows_fixture(
     and frame.reads_near(pixel, backdrop[pixel].depth, settings.noise)
 }
 
+// Whether the pixel reads from under the learned table, and not as it did in learning.
+pub spec fn shows_reflection(
+  pixel: Int,
+  frame: Frame,
+  top: Tabletop,
+  settings: Settings,
+  backdrop: [Learned],
+) -> Bool {
+  0 <= pixel < backdrop.size
+    and backdrop[pixel].ground is :table | :level
+    and is_below(pixel, settings.noise, frame, top)
+    and not frame.reads_near(pixel, backdrop[pixel].depth, settings.noise)
+}
+
 // Whether the pixel is above the noise, and so are a neighbor in its row and one in its column.
 pub spec fn is_on_surface(pixel: Int, frame: Frame, top: Tabletop, settings: Settings) -> Bool {
   is_above(pixel, settings.noise, frame, top)
