@@ -28,6 +28,7 @@ These are all about the work area.
 11. A parcel that stands alone on the bench, beside a learned scale, gets no measurement.
 12. No part of a flat table is learned as a fixture or as lower ground, if its readings err by a third
     of `noise` at most.
+13. A reflection from under the learned table never parts a parcel in two.
 
 Rule 8, and those from 11 on, are about a learned station. The rest hold with one and without.
 
@@ -54,8 +55,8 @@ Rule 8, and those from 11 on, are about a learned station. The rest hold with on
 - Rule 6 is about readings whose errors are within `noise`, since Gaussian errors have no limit.
 - A reading that fits both the learned table and a fixture, as at a fixture's foot, is the table up to
   two thirds of `noise` high. So a fixture that was taken away leaves no line behind it.
-- A reading from under the learned table itself is a reflection, and counts as no reading, so shiny
-  tape is allowed. It does count toward `station_changed`.
+- A reading from under the learned table itself is a reflection, and counts as no reading, even at
+  `floor_depth` or more. So shiny tape is allowed. It does count toward `station_changed`.
 - A new reading that's level with the learned table, but beside it, is something new under the plane.
   So a bag that slopes off the platter doesn't seem to end there.
 
@@ -123,7 +124,8 @@ Rule 8, and those from 11 on, are about a learned station. The rest hold with on
 - A reading within `noise` of a fixture's learned depth is that fixture, and no object. A fixture may
   be taken away. One that's moved is an object like any other.
 - Under the plane, a reading within `noise` of its learned depth is background, and so is one at
-  `floor_depth` or more. Anything else there is new, and is ignored if it's apart from the parcel.
+  `floor_depth` or more, unless it's a reflection. What was learned as level with the table gives
+  reflections as the table does. Anything else there is new, and is ignored if it's apart from the parcel.
 - What's new under the plane joins things as unread pixels do. So if it joins the parcel to the image's
   edge there's `cut_off`, and if to a fixture, `obstructed`.
 - The first of these refusals that applies is given.

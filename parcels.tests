@@ -820,6 +820,15 @@ test "a reflection from under the learned table itself is glare, as it is withou
   expect_carton(measured_against(photograph_scale(), photo), photo)
 }
 
+test "beside the learned table, one that's as deep as the floor is the floor" {
+  var photo = photograph_flush_carton()
+  photo.paint(86, 35, columns - 86, 6, 1400)
+  expect_carton(
+    measured_against(photograph_scale(), photo, Settings { floor_depth: 1400.0 }),
+    photo,
+  )
+}
+
 test "no lens or setting makes a learned station panic" (
   any_lens: Lens,
   settings: Settings,

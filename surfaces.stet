@@ -167,13 +167,14 @@ pub fn classify(
     }
   }
 
-  // Under the plane, just the learned background and the floor are clear.
+  // Under the plane, just the learned background and the floor beside the table are clear.
   claim every pixel in 0..result.size {
     if is_below(pixel, settings.noise, frame, top) {
       (result[pixel] is :clear)
         == ((pixel < backdrop.size
             and frame.reads_near(pixel, backdrop[pixel].depth, settings.noise))
-          or not frame.depth(pixel) < settings.floor_depth)
+          or not (frame.depth(pixel) < settings.floor_depth
+            or shows_reflection(pixel, frame, top, settings, backdrop)))
     }
   }
 
@@ -355,10 +356,9 @@ fn revised(
   if first is :stray | :faint { return first }
   if is_unchanged { return :clear }
 
-  // Nothing can be under the table itself, so that's a reflection.
-  if first is :unread {
-    return if learned.ground is :table | :level { :unread } else { :sunken }
-  }
+  // Nothing can be seen under the table itself, not even the floor, so that's a reflection.
+  if learned.ground is :table | :level and height < -settings.noise { return :unread }
+  if first is :unread { return :sunken }
 
   // A bag that slopes off the table passes through its plane, and mustn't seem to end there.
   if learned.ground is :lower and height >= -settings.noise { :sunken } else { :clear }
