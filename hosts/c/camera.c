@@ -13,6 +13,12 @@ static void clip(double start, double rate, double low, double high, double *ent
   *leaves = fmin(*leaves, fmax(at_low, at_high));
 }
 
+// The same for a pair of sides that are `half` from the middle at depth 0, and `spread` more for each millimeter deeper.
+static void clip_sides(double start, double rate, double half, double spread, double *enters, double *leaves) {
+  clip(start, rate - spread, -INFINITY, half, enters, leaves);
+  clip(start, rate + spread, -half, INFINITY, enters, leaves);
+}
+
 static double depth_at(parcels_Lens lens, const Scene *scene, double column, double row) {
   double x = (column - lens.center_x) / lens.focal_x, down = (row - lens.center_y) / lens.focal_y;
   double y = sin(scene->tilt) - down * cos(scene->tilt), z = -cos(scene->tilt) - down * sin(scene->tilt);
@@ -22,8 +28,9 @@ static double depth_at(parcels_Lens lens, const Scene *scene, double column, dou
     Carton carton = scene->cartons[i];
     double c = cos(carton.degrees * M_PI / 180), s = sin(carton.degrees * M_PI / 180);
     double enters = 0, leaves = INFINITY;
-    clip(-carton.x * c - carton.y * s, x * c + y * s, -carton.length / 2, carton.length / 2, &enters, &leaves);
-    clip(carton.x * s - carton.y * c, y * c - x * s, -carton.width / 2, carton.width / 2, &enters, &leaves);
+    double lean = carton.inset ? carton.inset / carton.height : 0, lost = lean * (scene->altitude - carton.base);
+    clip_sides(-carton.x * c - carton.y * s, x * c + y * s, carton.length / 2 - lost, -lean * z, &enters, &leaves);
+    clip_sides(carton.x * s - carton.y * c, y * c - x * s, carton.width / 2 - lost, -lean * z, &enters, &leaves);
     clip(scene->altitude, z, carton.base, carton.base + carton.height, &enters, &leaves);
     if (enters <= leaves) depth = fmin(depth, enters);
   }
@@ -102,6 +109,28 @@ Shot with_glare(Shot shot, Carton patch, uint16_t reading) {
     double y = (shot.lens.center_y - pixel / shot.image.width) / shot.lens.focal_y * depth;
     if (fabs(x - patch.x) <= patch.length / 2 && fabs(y - patch.y) <= patch.width / 2) depths[pixel] = reading;
   }
+  return shot;
+}
+
+Shot smoothed(Shot shot) {
+  uint16_t *depths = malloc(shot.image.depths.size * sizeof *depths);
+  if (!depths) abort();
+
+  int width = shot.image.width, height = shot.image.height;
+  for (int pixel = 0; pixel < width * height; pixel++) {
+    double total = 0, count = 0;
+    for (int row = pixel / width - 1; row <= pixel / width + 1; row++) {
+      for (int column = pixel % width - 1; column <= pixel % width + 1; column++) {
+        if (row < 0 || row >= height || column < 0 || column >= width) continue;
+        total += shot.image.depths.data[row * width + column];
+        count++;
+      }
+    }
+    depths[pixel] = (uint16_t)lround(total / count);
+  }
+
+  free_shot(&shot);
+  shot.image.depths.data = depths;
   return shot;
 }
 

@@ -7,9 +7,9 @@
 #include "parcels.h"
 
 // A carton on the table, in millimeters from the spot below the camera. `base` is the height of
-// whatever it stands on.
+// whatever it stands on. Each side leans in by `inset` from its foot to its top.
 typedef struct {
-  double length, width, height, x, y, degrees, base;
+  double length, width, height, x, y, degrees, base, inset;
 } Carton;
 
 // Cartons on wide, flat ground, below a camera that's tipped by `tilt` radians.
@@ -40,6 +40,9 @@ Shot take_overhead_shot(const Carton *cartons, size_t count);
 
 // Gives one reading to each pixel of an overhead shot that looks at the top of `patch`, as glare does.
 Shot with_glare(Shot shot, Carton patch, uint16_t reading);
+
+// Makes each depth the rounded mean of the three by three around it. This frees the old shot.
+Shot smoothed(Shot shot);
 
 // Returns a new shot, with noise whose standard deviation is `sigma` millimeters.
 Shot with_gaussian_noise(Shot shot, double sigma, uint64_t seed);

@@ -1,4 +1,4 @@
-// Tests the library with a camera whose depths come in coarse steps.
+// Tests the library with a camera whose depths come in coarse steps, and with one that smooths its images.
 #include <math.h>
 #include <stdio.h>
 #include <stdlib.h>
@@ -51,15 +51,19 @@ static bool is_refused(parcels_MeasurementOrRefusal answer, parcels_Refusal why)
   return answer.kind == parcels_MeasurementOrRefusal_failed && answer.failed == why;
 }
 
-// A length or a width may be from 5 mm short to 2 over, and a height from 2 short to 4 over. This frees the answer.
-static bool gives(parcels_MeasurementOrRefusal answer, Carton carton, int compartment) {
+// A length or a width may be `under` short or `over` long, and a height from 2 mm short to 4 over. This frees the answer.
+static bool gives_within(parcels_MeasurementOrRefusal answer, Carton carton, int compartment, double under, double over) {
   if (answer.kind != parcels_MeasurementOrRefusal_ok) return false;
   parcels_Dimensions box = answer.ok.dimensions;
   parcels_IntOrNone choice = answer.ok.compartment;
   parcels_drop_Measurement(&answer.ok);
-  return carton.length - 5 <= box.length && box.length <= carton.length + 2 && carton.width - 5 <= box.width &&
-         box.width <= carton.width + 2 && carton.height - 2 <= box.height && box.height <= carton.height + 4 &&
+  return carton.length - under <= box.length && box.length <= carton.length + over && carton.width - under <= box.width &&
+         box.width <= carton.width + over && carton.height - 2 <= box.height && box.height <= carton.height + 4 &&
          choice.is_some && choice.value == compartment;
+}
+
+static bool gives(parcels_MeasurementOrRefusal answer, Carton carton, int compartment) {
+  return gives_within(answer, carton, compartment, 5, 2);
 }
 
 static bool is_measured_on_learned_bench(double degrees, int step, double noise, Carton carton, double y) {
@@ -84,8 +88,32 @@ static void test_steps_without_station(void) {
   EXPECT(is_refused(measure(take_stepped_shot(bench, 4)), parcels_Refusal_no_parcel));
 }
 
+static void test_smoothing(void) {
+  Carton crate = {.length = 600, .width = 360, .height = 300}, turned = CARTON;
+  turned.degrees = 30;
+  Carton cartons[] = {crate, CARTON, turned};
+  int compartments[] = {LARGE, MEDIUM, MEDIUM};
+  parcels_Station station = learn(smoothed(take_overhead_shot(NULL, 0)), 6);
+  for (int i = 0; i < 3; i++) {
+    EXPECT(gives_within(measure(smoothed(take_overhead_shot(&cartons[i], 1))), cartons[i], compartments[i], 10, 10));
+    EXPECT(gives_within(measure_at(&station, smoothed(take_overhead_shot(&cartons[i], 1))), cartons[i], compartments[i], 10, 10));
+  }
+  parcels_drop_Station(&station);
+}
+
+// Its sides are a real slope, so it loses only its foot.
+static void test_tub(void) {
+  Carton tub = {.length = 300, .width = 200, .height = 100, .inset = 50};
+  parcels_MeasurementOrRefusal answer = measure(take_overhead_shot(&tub, 1));
+  EXPECT(answer.kind == parcels_MeasurementOrRefusal_ok);
+  EXPECT(answer.ok.dimensions.length == 290 && answer.ok.dimensions.width == 191 && answer.ok.dimensions.height == 100);
+  parcels_drop_Measurement(&answer.ok);
+}
+
 int main(void) {
   test_steps_with_station();
   test_steps_without_station();
+  test_tub();
+  test_smoothing();
   puts("The C tests of other cameras passed.");
 }
