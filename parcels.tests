@@ -103,6 +103,45 @@ test "a tub is measured by its foot, and not by its top" {
   expect answer.dimensions.height == 300
 }
 
+test "a camera's smoothing puts no point in the mask that's far from the parcel" (seed: u32) {
+  var rng = random.new(seed)
+
+  // It's below the camera, so no wall is seen edge on, and it's tall enough for the blur to be
+  // steep.
+  block = Block {
+    length: 300.0 + 100.0 * rng.float(),
+    width: 150.0 + 100.0 * rng.float(),
+    height: 120.0 + 180.0 * rng.float(),
+    x: 100.0 * rng.float() - 50.0,
+    degrees: 180.0 * rng.float(),
+  }
+
+  sharp = photograph([block.solid()], 6.0 * rng.float() - 3.0)
+  photo = sharp.smoothed(rng.between(1, 2))
+  answer = measured(photo)
+
+  // A reading within the noise and two pixels of the top looks like part of it.
+  expect (columns * rows).all_below(
+    pixel => not answer.mask[pixel] or (Int(photo.depths[pixel]) - sharp.depths[pixel]).abs() <= 23
+  )
+
+  // Each end may lose a pixel to the blur, and another as it would in a sharp image.
+  expect block.length - 36.0 <= F64(answer.dimensions.length) <= block.length + 6.0
+  expect block.width - 36.0 <= F64(answer.dimensions.width) <= block.width + 6.0
+}
+
+test "a steep side is no blur from four pixels wide, so the box reaches within two of its foot" (
+  seed: u32,
+) {
+  var rng = random.new(seed)
+  (foot, height) = (200.0 + 50.0 * rng.float(), 150.0 + 150.0 * rng.float())
+  pixels = 4.0 + 6.0 * rng.float()
+  top = (foot / 1000.0 - pixels / lens.focal_x) * (1000.0 - height)
+  photo = photograph([tub(foot, top, height)])
+  answer = measured(photo)
+  expect F64(answer.dimensions.width) >= 2.0 * (foot - 2.0 * (foot - top) / pixels)
+}
+
 test "stray points, crumbs and a strip of shiny tape change nothing" {
   var photo = photograph([])
   photo.paint(40, 30, 41, 21, 900)

@@ -136,3 +136,26 @@ pub fn Photo.roughen(edit self, seed: u32) {
     }
   }
 }
+
+// Makes each depth the mean of the three by three around it. Their middle row and their middle
+// column count `weight` times.
+pub fn Photo.smoothed(self, weight: Int = 1) -> Photo {
+  var depths = copy @depths
+  weights = [1, weight, 1]
+  for row in 1..rows - 1 {
+    for column in 1..columns - 1 {
+      var total = 0
+      for down in 0..3 {
+        for across in 0..3 {
+          total += weights[down] * weights[across]
+            * @depths[(row + down - 1) * columns + column + across - 1]
+        }
+      }
+
+      count = weights.sum().pow(2)
+      depths[row * columns + column] = u16((total + count / 2) / count)
+    }
+  }
+
+  Photo { depths }
+}

@@ -1,3 +1,4 @@
+import random
 import ./frames { Lens }
 import ./scenes { Block, Photo, columns, photograph, tub }
 import ./tabletops { find_tabletop }
@@ -71,6 +72,20 @@ test "a steep side is solid" {
   sights = sights_in(photo)
   expect sights.count(sight => sight is :solid) > 1700
   expect not sights.has(:stray)
+}
+
+test "from five pixels wide, every even part of one is solid" (seed: u32) {
+  var rng = random.new(seed)
+  (foot, height) = (200.0 + 50.0 * rng.float(), 150.0 + 150.0 * rng.float())
+  top = (foot / 1000.0 - (5.0 + 5.0 * rng.float()) / scenes.lens.focal_x) * (1000.0 - height)
+  photo = photograph([tub(foot, top, height)])
+  (frame, sights) = (Frame.new(photo.image(), scenes.lens), sights_in(photo))
+  for corner in 0..sights.size - 3 * columns {
+    block = block_at(corner, columns)
+    if block.all(pixel => photo.depths[pixel] < 991) and is_even_slope(frame, block, 6.0) {
+      expect block.all(pixel => sights[pixel] is :solid)
+    }
+  }
 }
 
 test "gaps and reflections are unread, but the floor is clear" {
