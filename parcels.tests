@@ -118,6 +118,13 @@ test "a camera's smoothing puts no point in the mask that's far from the parcel"
 
   sharp = photograph([block.solid()], 6.0 * rng.float() - 3.0)
   photo = sharp.smoothed(rng.between(1, 2))
+
+  // A corner of the largest can reach the first or the last row.
+  if [0, rows - 1].any(row => sharp.depths[row * columns..][..columns].any(depth => depth < 920)) {
+    expect measured(photo) fails :cut_off
+    return
+  }
+
   answer = measured(photo)
 
   // A reading within the noise and two pixels of the top looks like part of it.
