@@ -65,6 +65,9 @@ Rule 8, and those from 11 on, are about a learned station. The rest hold with on
 - A point is accepted if it's more than `noise` above the table, and belongs to a two-by-two square
   of such pixels whose depths agree to within `noise` and two pixels' width, or to a steep, even
   three-by-three slope. So a part that's only one pixel wide, such as a wire, isn't accepted.
+- A steep slope is fringe if it levels off above and below within three steps from pixel to pixel. A step
+  that's under half of the steepest doesn't count. A slope that ends at a shadow or a sharper drop, or
+  that grows gentler by degrees, is real.
 - A point that's beside a pixel of the table has to be over 1.5 times `noise` high to be accepted.
 - A point counts toward `min_area` if it's over 1.5 times `noise` high, and so are a neighbor in its
   row and one in its column. So a sheet that's thinner than that is mostly `no_parcel`.

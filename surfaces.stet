@@ -4,6 +4,7 @@ must only panic explicitly
 
 import ./backdrops { Learned }
 import ./frames { Frame }
+import ./fringes { is_blur }
 import ./regions { touches }
 import ./tabletops { Tabletop }
 import ./tuning { Settings }
@@ -126,9 +127,9 @@ spec fn are_sound(sights: [Sight], frame: Frame, top: Tabletop, settings: Settin
   }
 }
 
-// A raised pixel is solid if it's in a level square or an even slope of raised pixels. That leaves
-// out lone spikes, and the fringe of false points that a camera hangs between an edge and the
-// table. Without a learned station, the backdrop is empty.
+// A raised pixel is solid if it's in a level square or an even slope of raised pixels, unless
+// that's an edge's blur. That leaves out lone spikes, and the fringe of false points that a camera
+// hangs between an edge and the table. Without a learned station, the backdrop is empty.
 pub fn classify(
   frame: Frame,
   top: Tabletop,
@@ -249,7 +250,9 @@ fn mark_even_slopes(edit sights: [Sight], frame: Frame, top: Tabletop, settings:
     for pixel in start..start + width - 2 {
       if sights[pixel] is not (:stray | :solid) { continue }
       block = block_at(pixel, width)
-      if are_raised(sights, block) and is_even_slope(frame, block, settings.noise) {
+      if are_raised(sights, block)
+          and is_even_slope(frame, block, settings.noise)
+          and not is_blur(block, frame, top) {
         prove every member in block { is_on_surface(member, frame, top, settings) }
         mark_solid(edit sights, block)
       }

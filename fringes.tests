@@ -1,0 +1,55 @@
+import ./scenes { columns, photograph }
+import ./surfaces { block_at }
+import ./tabletops { find_tabletop }
+import ./tuning { Settings }
+
+// Lays the depths out on a table at 1000, in each direction, and judges the block that begins with
+// the one at `first`. Every direction has to give the same answer.
+fn is_blur_in(profile: [u16], first: Size) -> Bool {
+  var answers = List<Bool>()
+  for (is_row, is_reversed) in [(true, false), (true, true), (false, false), (false, true)] {
+    var photo = photograph([])
+    for at, depth in profile {
+      place = 30 + if is_reversed { first + 2 - at } else { at - first }
+      if is_row { photo.paint(place, 30, 1, 3, depth) } else { photo.paint(30, place, 3, 1, depth) }
+    }
+
+    frame = Frame.new(photo.image(), scenes.lens)
+    answers.push(
+      is_blur(block_at(30 * columns + 30, columns), frame, find_tabletop(frame, Settings {}))
+    )
+  }
+
+  expect answers.all(answer => answer == answers[0])
+  answers[0]
+}
+
+test "two readings between a top and what's below it are blur, and three even ones are a slope" {
+  expect is_blur_in([700, 700, 700, 800, 900, 1000, 1000], 2)
+  expect is_blur_in([700, 700, 700, 750, 800, 850, 850, 850], each(2, 3))
+  expect not is_blur_in([700, 700, 700, 775, 850, 925, 1000, 1000], each(2, 3))
+}
+
+test "a step at either end doesn't count until it's half as steep as the steepest" {
+  expect is_blur_in([700, 700, 700, 729, 789, 849, 909, 909, 909], 3)
+  expect not is_blur_in([698, 698, 698, 729, 789, 849, 909, 909, 909], 3)
+}
+
+test "a side that ends at a sharp drop or a shadow is real" {
+  expect is_blur_in([700, 700, 700, 730, 760, 798, 798, 798], 2)
+  expect not is_blur_in([700, 700, 700, 730, 760, 800, 800, 800], 2)
+  expect not is_blur_in([700, 700, 700, 730, 760, 0, 0, 0, 0, 0], 2)
+}
+
+test "so is one that only grows gentler by degrees" {
+  expect not is_blur_in([858, 871, 885, 901, 923, 960, 1000, 1000], 3)
+}
+
+test "readings that drop out change nothing" {
+  expect is_blur_in([700, 0, 700, 800, 900, 0, 1000, 1000], 2)
+  expect not is_blur_in([700, 700, 700, 750, 800, 0, 0, 950, 1000], 2)
+}
+
+test "nor does the blur along a scale's edge, where a parcel crosses it" {
+  expect is_blur_in([910, 910, 910, 940, 970, 1000, 1020, 1040, 1060, 1060], 2)
+}
