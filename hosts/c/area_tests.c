@@ -1,6 +1,7 @@
 // Tests a work area as a C program sees it.
 #include <stdio.h>
 #include <stdlib.h>
+#include <string.h>
 #include <time.h>
 
 #include "camera.h"
@@ -122,6 +123,20 @@ static void test_deep_reflection(void) {
   parcels_drop_Station(&learned.ok);
 }
 
+static bool is_explained_as(parcels_Refusal why, const char *words) {
+  parcels_Str given = parcels_explain(why);
+  return given.size == strlen(words) && memcmp(given.data, words, given.size) == 0;
+}
+
+// Both parcels are on the table, and well inside the image.
+static void test_words(void) {
+  Carton crossing = {.length = 500, .width = 200, .height = 100, .x = 150};
+  EXPECT(is_refused(measure(SHOOT(crossing), middle()), parcels_Refusal_cut_off));
+  EXPECT(is_explained_as(parcels_Refusal_cut_off, "something crosses the edge of the image or the work area"));
+  EXPECT(is_refused(measure(SHOOT(WAITING), middle()), parcels_Refusal_no_parcel));
+  EXPECT(is_explained_as(parcels_Refusal_no_parcel, "there's nothing on the table, or nothing in the work area"));
+}
+
 static Shot spoiled(double focal, size_t missing_depths) {
   Shot shot = SHOOT(CARTON);
   shot.lens.focal_x = shot.lens.focal_y = focal;
@@ -178,6 +193,7 @@ int main(void) {
   test_bench();
   test_learned_station();
   test_deep_reflection();
+  test_words();
   test_bad_areas();
   test_sliding_out();
   test_large(640, 480);
