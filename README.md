@@ -18,13 +18,13 @@ book: 244 x 172 x 38 mm from 9788 pixels, small compartment
 shoes: 343 x 212 x 123 mm from 19445 pixels, medium compartment
 kettle: 260 x 242 x 304 mm from 24308 pixels, large compartment
 keyboard: 902 x 302 x 103 mm from 71211 pixels, no compartment
-misplaced: not measured, since something is cut off by the image's edge
+misplaced: not measured, since something crosses the edge of the image or the work area
 on the scale: 342 x 212 x 123 mm from 22042 pixels, medium compartment
 overhanging: 605 x 300 x 53 mm from 49003 pixels, small compartment
 at the post: not measured, since something touches a fixture, or is partly hidden by one
 on the bench: not measured, since the parcel isn't standing on the table
 in the work area: 343 x 211 x 123 mm from 21999 pixels, medium compartment
-too long for it: not measured, since something is cut off by the image's edge
+too long for it: not measured, since something crosses the edge of the image or the work area
 ```
 The last six are measured against a learned station. The last two have a work area, with a waiting
 parcel and an arm outside it.
@@ -174,7 +174,7 @@ gives `bad_settings`. The mask still has an entry for each pixel of the image, a
 |-|-|
 | Outside the area, or shows less than `min_area` in it | Ignored, even if it runs out of the image or touches a fixture |
 | Wholly in the area, apart from its shadow and its fringe | An object. With none there's `no_parcel`, and with two `several_parcels` |
-| Partly in the area | `cut_off`, even if a whole parcel is in it too. `parcels_explain` still speaks of the image's edge |
+| Partly in the area | `cut_off`, even if a whole parcel is in it too |
 
 **Leave room for the tallest parcel.** Its top is nearer to the camera, and so covers more of the image
 than its base does.

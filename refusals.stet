@@ -40,8 +40,8 @@ export fn explain(refusal: Refusal) -> Str {
     :bad_lens => "the lens figures are impossible"
     :bad_settings => "a setting is out of range"
     :no_table => "the table can't be found"
-    :cut_off => "something is cut off by the image's edge"
-    :no_parcel => "there's nothing on the table"
+    :cut_off => "something crosses the edge of the image or the work area"
+    :no_parcel => "there's nothing on the table, or nothing in the work area"
     :several_parcels => "there's more than one thing on the table"
     :unreadable => "part of the parcel can't be seen"
     :station_changed => "the table or the camera has moved since the station was learned"
