@@ -104,6 +104,12 @@ test "a tub is measured by its foot, and not by its top" {
 }
 
 test "a camera's smoothing puts no point in the mask that's far from the parcel" (seed: u32) {
+  try_smoothed_block(seed)
+}
+
+test "nor does it hide that a corner is cut off" { try_smoothed_block(829_488_293) }
+
+fn try_smoothed_block(seed: u32) {
   var rng = random.new(seed)
 
   // It's below the camera, so no wall is seen edge on, and it's tall enough for the blur to be
