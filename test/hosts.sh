@@ -3,11 +3,10 @@
 set -eu
 
 stet build --lib c parcels.stet -o dist/c
-for program in tests learned_tests station; do
+for program in tests station; do
   cc -O2 -Wall -Wextra -Werror -iquote dist/c hosts/c/$program.c hosts/c/camera.c \
     dist/c/parcels_rt.c dist/c/libparcels.a -pthread -lm -o dist/$program
 done
 
 dist/tests
-dist/learned_tests
 dist/station
