@@ -1,15 +1,13 @@
 # Notes
 ## Open questions about the spec
-These are all about the work area.
-- **What about a thing that's partly in the area?** We give `cut_off`. Ignoring the part that's outside
-  would measure a parcel short, and measuring it all could take in a waiting parcel that it touches.
-  If no more than a speck of it is inside, it's ignored.
-- **Is what's outside ignored even if it's joined to a thing in the area?** We say no, since rules 5 and
-  8 come first. A parcel is still `obstructed` by a fixture just outside the area. A patch with no
-  readings still joins it to the image's edge, a fixture or a waiting parcel, and a black, thin, rough
-  or drooping end out there still gives `unreadable`.
-- **Should `explain` name the work area?** For `cut_off` it still says "the image's edge", since answers
-  mustn't change for a station with no area. Other words, or a refusal of its own, would be clearer.
+- **May rule 11 refuse more than the patch of fixtures and glare that you described?** We say yes, since
+  parcels on the bench were still measured with just that. So the patch also takes in specks, and what was
+  level with the table and is no longer seen. An L with no point over the table is `off_table` too. The
+  cost is that a parcel on a level shelf or a thin mat is refused if it hides that thing's outer edge.
+- **Should a patch that reaches the image's edge, but no lower ground, give `off_table`?** We say no, so
+  that a parcel may stand where a post was. Then rule 11 can fail if none of the bench had a learned depth.
+- **Does rule 13 cover a spot within the table that was a fixture, or had no learned depth?** We say no,
+  since there may be a hole. A reading at `floor_depth` there is the floor.
 
 ## Rules that must always hold
 1. No point that's accepted as the parcel's lies outside its box.
@@ -59,6 +57,12 @@ Rule 8, and those from 11 on, are about a learned station. The rest hold with on
   `floor_depth` or more. So shiny tape is allowed. It does count toward `station_changed`.
 - A new reading that's level with the learned table, but beside it, is something new under the plane.
   So a bag that slopes off the platter doesn't seem to end there.
+- Beside the learned table, or without a station, a reflection that reads as deep as `floor_depth` is the
+  floor. It can part a parcel in two, and with a work area one piece may then be measured.
+- A tip that's under a pixel wide looks like stray points, so it may reach the image's edge unnoticed.
+- A thing that's partly in the work area gives `cut_off`, unless no more than a speck of it is inside.
+- What's outside the work area counts if it's joined to a thing inside, since rules 5 and 8 come first.
+- The other findings of the two reviews of 2027-01-08, in REVIEWS.md, are accepted as limits.
 
 ### Measuring
 - The smallest rectangle is the one with the least area. Of two equals, it's the shorter.
@@ -117,8 +121,9 @@ Rule 8, and those from 11 on, are about a learned station. The rest hold with on
   images have one. Otherwise it has none.
 - The table is the flat surface joined to the given pixel. That's the pixels, touching by a side or a
   corner, whose learned depths are within 0.7 times `noise` of one plane, or half of it if a thin ledge
-  adjoins. So a platter of up to two thirds of `noise` is one with its bench. The given pixel may be `noise`
-  off it. It has to show 10,000 mm² to the camera and face it to within 45 degrees, or there's `no_table`.
+  adjoins. So a platter of up to two thirds of `noise` is one with its bench. The given pixel may be
+  `noise` off the plane. The table has to show 10,000 mm² to the camera and face it to within 45 degrees,
+  or there's `no_table`.
 - Whatever stood more than `noise` above the plane, and shows `min_area`, is a fixture. Pieces that are
   joined by pixels with no learned depth count together.
 
