@@ -81,7 +81,9 @@ and so do wild readings on the parcel that agree over two by two pixels, or that
 - One that sticks up within the box's outline is taken for glare, so the box is too low.
 - One that reaches no more than `max_shadow` beyond the box is taken for a shadow. Set that no higher
   than the camera needs, since it can be more than the clearance.
-- A shiny part whose reflection reads as deep as `floor_depth` is taken for the floor.
+- A shiny part whose reflection reads as deep as `floor_depth` is taken for the floor, unless it's seen
+  against a learned table. A band like that parts a parcel in two. That's refused, but **a work area can
+  turn the refusal into a short measurement,** since it ignores the piece that's outside.
 
 **The table has to be in view, unless the station is learned.** A parcel that covers nearly all of the
 image's rim, or all of a table that has floor around it, is taken for the table. Then a thing on top of
@@ -98,12 +100,30 @@ it is measured alone.
   it's refused from 5 mm.
 - A side that slopes down to the table loses its foot: about 7 mm at 45 degrees, and 12 mm at 1 in 2.
   One that's as gentle as that may give `unreadable`.
+- A tip that's under a pixel wide looks like stray points. So a wedge 488 long was given 454, and not
+  `cut_off`, though its tip reached the image's edge.
+
+**A steep slope that's only about two pixels wide is dropped,** if it lies between a top and what's below.
+That's the blur of a camera that smooths across edges, over up to three by three pixels. With such a
+camera, a side can be short by two pixels at each end.
+- A real wall that's seen nearly edge on can look the same, if it's under four pixels wide. If it leans
+  out, **the box is too small,** with no refusal. A tub 354 long at its foot and 300 at its top was given 300.
+- Wider slopes are measured, and so is blur that runs on from a wall that's in view. Of 300 smoothed
+  cartons, placed up to 150 mm off center, 34 were over 10 mm too large, and 8 over 30. Put parcels right
+  below the camera, where 1 of 150 was over 10, or turn its smoothing off.
+- The blur around a parcel that's under about 45 mm high isn't steep, so some of it is measured.
+
+**Depths may come in coarse steps,** if no reading errs by over a third of `noise`. So the default allows
+steps of 4 mm. A board or a platter that's no thicker than that may be taken for such a step.
 
 **Set `noise` to at least three standard deviations.** A reading of the table that's well over
 `noise` high, beside the parcel, can join the mask. With `noise` at 6 mm and Gaussian errors of 2 mm,
 that happened in none of 700 images. With errors of 2.5 mm, it did in up to 3%. Many cameras smooth
 their images, so that neighboring pixels err together. Give those about six standard deviations, since
 with three, nearly every image is refused as `cut_off`.
+
+REVIEWS.md has cases of further limits, such as a round parcel that's seen at a slant, an end that droops
+off an unlearned table, and a part that's nearer than the camera can read.
 
 ## Learn the empty station
 Pass 5 to 64 images of the empty station, and one pixel of the surface that parcels will stand on,
@@ -132,16 +152,19 @@ and apart from the parcel, such as a foot, is ignored. The first of these refusa
 | `cut_off` | An object reaches the image's edge, or is only partly in the work area |
 | `obstructed` | An object touches a fixture in the image, directly or through pixels with no reading |
 | `no_parcel`, `several_parcels` | There isn't just one object |
-| `off_table` | The middle of the box's base is over something lower than the table |
+| `off_table` | The middle of the box's base is over lower ground, or over a patch that was hidden in learning and touches some. Or the parcel is over lower ground, and nowhere over the table |
 | `unreadable` | Also if something new under the plane, larger than a speck, is joined to the parcel |
 
 Learning from 5 images took 30 ms at 640 x 480, and from 64 took 5 s at 4096 x 3072. A station holds
-4 bytes for each pixel, and measuring against it is about as fast as measuring without.
+4 bytes for each pixel, and measuring against it is about as fast as measuring without. Learning can take
+twice as long with coarse depths, or a thin mat on the table.
 
 **Some changes aren't noticed,** and give a wrong size with no refusal. Learn again whenever the camera,
 the table or a fixture moves.
 - A change that the parcel hides. If the scale is taken away, and a carton covers 98% of where its
   platter was seen, the carton is measured too low by the scale's height.
+- A box that was level with the platter and touched it. It's learned as part of the table, so a parcel on
+  the bench that hides its place is measured too low.
 - A table that has risen while what's around it hasn't. It's measured as part of the parcel.
 - A fixture that has moved by more than `noise`. It's an object like any other, so it's measured if
   it's alone or touches the parcel. The same goes for a part of one that had no learned depth.
@@ -151,6 +174,8 @@ the table or a fixture moves.
 **Some good parcels are refused.**
 - One that stands where a fixture was is `obstructed` if any reading on it, or in its fringe, is within
   `noise` of the fixture's learned depth. If a fixture is gone for good, learn again.
+- One on the table is `off_table` if its middle is where a fixture or glare was, and that reached the
+  table's edge. So is one on a shelf that's level with the table, if it hides the shelf's edge.
 - An overhanging one is `unreadable` or `cut_off` if it meets a wide shadow beside the table, a floor
   that gives no readings, or background that a fixture used to hide. So it may be if the camera's fringe
   is over a pixel wide, or if the floor's readings vary by more than `noise`. For that, set `floor_depth`.
@@ -209,6 +234,9 @@ The mask:
 - **It's clear of the image's edge.** No pixel in it is on the edge, or is joined to the edge by pixels
   that have no reading, or that are over two thirds of `noise` above the table.
 - **It's inside the work area.**
+- **A reflection from under a learned table doesn't end it,** however deep that reads. Each such pixel
+  that touches the object is part of it, as one with no reading is. That's a pixel that was learned within
+  `noise` of the plane, and now reads more than `noise` from its learned depth and under the plane.
 - **It has nothing low, and no lone spike.** Each of its pixels is more than `noise` above the table, and
   so are a neighbor in its row and one in its column. One that's beside a pixel that was judged to be
   table is over 1.5 times `noise` high.
@@ -247,16 +275,17 @@ never found a table would keep them all.
 - Turning a reading into a point by the lens and the step, and a point into a height above the table.
 - Fitting the table's plane, and the `no_table` and `cut_off` that the image's rim can give. So it's
   only tested that a cut-off parcel isn't taken for the table.
-- That a learned depth is the median, and which pixels and plane are learned as the table.
+- That a learned depth is the median, and which pixels and plane are learned as the table. So it's only
+  tested that no part of a flat table is learned as a fixture or as lower ground.
 - Telling an object or a fixture from a speck by `min_area`, and whether two depths are within `noise`.
 - That a parcel's answer is the same with a work area around it as it is alone with none, and that an
   area of the whole image changes nothing.
 - When there's `off_table`, and when a part under the plane gives `unreadable`. So it isn't proved that
-  the parcel stands on the table. One on the bench can be measured too low (REVIEWS.md).
-- Telling a surface from stray points: whether a square is level, and whether a slope is even.
+  the parcel stands on the table.
+- Telling a surface from stray points: whether a square is level, and whether a slope is even or is blur.
 - Whether an unread, rough or thin patch lies far enough outside the box to give `unreadable`.
 - That the shorter of two rectangles with the same area is taken.
 - The words that `explain` gives, and the default settings.
 
-The tests use traced scenes with noise, gaps and wild readings, in Stet and from C (test/).
-None uses an image from a real camera.
+The tests use traced scenes with noise, gaps, wild readings, coarse steps and smoothing, in Stet and from
+C (test/). None uses an image from a real camera.
