@@ -6,7 +6,6 @@
 
 must only panic explicitly
 
-import arrays
 import ./frames { Frame }
 import ./tabletops { Tabletop }
 
@@ -45,7 +44,8 @@ fn steps_to_level(middle: Size, way: Way, steepest: F64, frame: Frame, top: Tabl
   proved require middle < frame.depths.size
   claim if result is some(steps) { 0 <= steps <= 1 }
 
-  shares = arrays.map(try falls_from(middle, way, frame, top), fall => fall / steepest)
+  var shares = try falls_from(middle, way, frame, top)
+  for edit share in shares { share /= steepest }
   for steps in 0..=1 {
     (last, next, after_next) = (shares[steps], shares[steps + 1], shares[steps + 2])
 
