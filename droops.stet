@@ -3,14 +3,14 @@
 
 must only panic explicitly
 
-import ./flaps { is_near }
 import ./frames { Frame }
 import ./lockers { Dimensions }
 import ./poses { Pose }
 import ./regions { reaches_edge }
-import ./surfaces { Sight, block_at }
+import ./surfaces { Sight }
 import ./tabletops { Tabletop }
 import ./tuning { Settings }
+import ./fringes
 
 // Whether the sunken pixels in the parcel's region show more than a speck.
 pub fn has_droop(
@@ -34,9 +34,9 @@ pub fn has_droop(
       panic("a parcel's region is off the edge")
     }
 
-    hanging = block_at(pixel - frame.width - 1, frame.width)
+    hanging = frame.block_around(pixel)
       .filter(other => hangs(other, sights, frame, top, pose, box, settings.noise))
-    if is_fringe(pixel, hanging, frame, settings.noise) { continue }
+    if fringes.is_fringe(pixel, hanging, frame, settings.noise) { continue }
     area += frame.area(pixel)
     if area >= settings.min_area { return true }
   }
@@ -60,26 +60,5 @@ fn hangs(
 
   if sights.get(pixel) is not some(:sunken) { return false }
   point = frame.point(pixel)
-  top.height_of(point) < -noise or not is_near(point, pose, box, noise)
-}
-
-// A camera hangs a line of false points along each step, such as the parcel's edge or the table's.
-// A cord or a rib is as narrow, but has the same background on both sides, and is level along it.
-// `hanging` lists the pixels around this one that hang.
-fn is_fringe(pixel: Size, hanging: [Size], frame: Frame, noise: F64) -> Bool {
-  require frame.width < pixel < frame.depths.size - frame.width - 1
-  claim never panics
-
-  width = frame.width
-  for corner in [pixel - width - 1, pixel - width, pixel - 1, pixel] {
-    if frame.square(corner).all(member => hanging.has(member)) { return false }
-  }
-
-  [1, width].any(step => {
-    sides = [pixel - step, pixel + step]
-    (frame.depth(sides[0]) - frame.depth(sides[1])).abs() > noise
-      and not sides.any(
-        side => hanging.has(side) and frame.reads_near(side, frame.depths[pixel], noise)
-      )
-  })
+  top.height_of(point) < -noise or not poses.is_between_walls(point, pose, box, noise)
 }

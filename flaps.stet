@@ -3,12 +3,11 @@
 
 must only panic explicitly
 
-import vectors { Vec3 }
 import ./frames { Frame }
 import ./lockers { Dimensions }
 import ./poses { Pose }
 import ./regions { reaches_edge }
-import ./surfaces { Sight, block_at }
+import ./surfaces { Sight }
 import ./tabletops { Tabletop }
 import ./tuning { Settings }
 
@@ -31,24 +30,15 @@ pub fn has_flap(
 
   for pixel in region {
     if sights.get(pixel) is not some(:faint | :stray) { continue }
-    if is_near(frame.point(pixel), pose, box, settings.noise) { continue }
+    if poses.is_between_walls(frame.point(pixel), pose, box, settings.noise) { continue }
     if not frame.width < pixel < frame.depths.size - frame.width - 1 {
       panic("a parcel's region is off the edge")
     }
 
-    if is_thin_patch(block_at(pixel - frame.width - 1, frame.width), frame, top, settings) {
-      return true
-    }
+    if is_thin_patch(frame.block_around(pixel), frame, top, settings) { return true }
   }
 
   false
-}
-
-// Whether the point is between the box's walls, once they're moved out by `margin`.
-pub fn is_near(point: Vec3<F64>, pose: Pose, box: Dimensions, margin: F64) -> Bool {
-  offset = point - pose.corner
-  -margin <= offset.dot(pose.length_axis) <= F64(box.length) + margin
-    and -margin <= offset.dot(pose.width_axis) <= F64(box.width) + margin
 }
 
 // The mean of nine readings has a third of their noise, so the table all but never passes for a

@@ -208,6 +208,14 @@ pub fn Frame.square(self, pixel: Size) -> [Size; 4] {
   [pixel, pixel + 1, pixel + @width, pixel + @width + 1]
 }
 
+// The three-by-three block of pixels that has this one in its middle, row by row.
+pub fn Frame.block_around(self, pixel: Size) -> [Size; 9] {
+  require @width < pixel < @depths.size - @width - 1
+
+  (above, below) = (pixel - @width, pixel + @width)
+  [above - 1, above, above + 1, pixel - 1, pixel, pixel + 1, below - 1, below, below + 1]
+}
+
 // Whether the square at this pixel has four readings that agree, as those of one surface do. They
 // may differ by the noise, and by two pixels' width for a slope.
 pub fn Frame.is_level_square(self, pixel: Size, noise: F64) -> Bool {

@@ -1,8 +1,6 @@
-// Tells a real slope from the blur that a camera leaves along an edge, if it smooths its images.
-// The blur's points hang in the air behind the edge, and a box around them would be far too large.
-//
-// A mean of three by three spreads an edge over three even steps. If the edge runs at a slant
-// through the pixels, there can be another step at each end, but it's only a third as steep.
+// Tells a parcel from the false points that a camera hangs in the air along an edge. A sharp camera
+// leaves a fringe one pixel wide, and one that smooths its images leaves a blur that looks like a
+// slope. A box around either would be far too large.
 
 must only panic explicitly
 
@@ -19,6 +17,9 @@ table Way | columns: Int | rows: Int {
 
 // Whether a sloping block of three by three pixels, listed row by row, levels off on both sides
 // within one more step in all. It's judged along the row or the column that has its steepest step.
+//
+// A mean of three by three spreads an edge over three even steps. If the edge runs at a slant
+// through the pixels, there can be another step at each end, but it's only a third as steep.
 pub fn is_blur(block: [Size; 9], frame: Frame, top: Tabletop) -> Bool {
   proved require every pixel in block { pixel < frame.depths.size }
   claim never panics
@@ -80,4 +81,25 @@ fn falls_from(start: Size, way: Way, frame: Frame, top: Tabletop) -> [F64; 4]? {
   }
 
   if found < 2 { none } else { falls }
+}
+
+// Whether a pixel that hangs under the table's plane is in the fringe of the parcel's edge or the
+// table's. A cord or a rib is as narrow, but has the same background on both sides, and is level
+// along it. `hanging` lists the pixels around this one that hang.
+pub fn is_fringe(pixel: Size, hanging: [Size], frame: Frame, noise: F64) -> Bool {
+  require frame.width < pixel < frame.depths.size - frame.width - 1
+  claim never panics
+
+  width = frame.width
+  for corner in [pixel - width - 1, pixel - width, pixel - 1, pixel] {
+    if frame.square(corner).all(member => hanging.has(member)) { return false }
+  }
+
+  [1, width].any(step => {
+    sides = [pixel - step, pixel + step]
+    (frame.depth(sides[0]) - frame.depth(sides[1])).abs() > noise
+      and not sides.any(
+        side => hanging.has(side) and frame.reads_near(side, frame.depths[pixel], noise)
+      )
+  })
 }

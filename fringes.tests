@@ -1,5 +1,4 @@
 import ./scenes { columns, photograph }
-import ./surfaces { block_at }
 import ./tabletops { find_tabletop }
 import ./tuning { Settings }
 
@@ -16,7 +15,7 @@ fn is_blur_in(profile: [u16], first: Size) -> Bool {
 
     frame = Frame.new(photo.image(), scenes.lens)
     answers.push(
-      is_blur(block_at(30 * columns + 30, columns), frame, find_tabletop(frame, Settings {}))
+      is_blur(frame.block_around(31 * columns + 31), frame, find_tabletop(frame, Settings {}))
     )
   }
 

@@ -55,3 +55,35 @@ pub fn pose_of(box: UprightBox, top: Tabletop) -> Pose {
 fn per_length(value: Int, heading: Heading) -> F64 {
   F64(value) / F64(heading.length_squared()).sqrt()
 }
+
+// Whether the point is between the box's walls, once they're moved out by `margin`.
+pub fn is_between_walls(point: Vec3<F64>, pose: Pose, box: Dimensions, margin: F64) -> Bool {
+  offset = point - pose.corner
+  -margin <= offset.dot(pose.length_axis) <= F64(box.length) + margin
+    and -margin <= offset.dot(pose.width_axis) <= F64(box.width) + margin
+}
+
+// The depth at which a line of sight enters the box, once its walls are moved out by `margin`.
+pub fn entry_depth(ray: Vec3<F64>, pose: Pose, box: Dimensions, margin: F64) -> F64? {
+  slabs = [
+    (pose.length_axis, -margin, F64(box.length) + margin),
+    (pose.width_axis, -margin, F64(box.width) + margin),
+    (pose.height_axis, 0.0, F64(box.height)),
+  ]
+
+  // The depths between which the ray is inside each pair of faces so far.
+  var enters = 0.0, leaves = F64.infinity()
+  for (axis, low, high) in slabs {
+    (start, rate) = (-pose.corner.dot(axis), ray.dot(axis))
+    if rate == 0.0 {
+      if low <= start <= high { continue }
+      return none
+    }
+
+    (at_low, at_high) = ((low - start) / rate, (high - start) / rate)
+    enters = max(enters, min(at_low, at_high))
+    leaves = min(leaves, max(at_low, at_high))
+  }
+
+  if enters <= leaves { enters } else { none }
+}

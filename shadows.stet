@@ -4,12 +4,11 @@
 
 must only panic explicitly
 
-import vectors { Vec3 }
 import ./frames { Frame }
 import ./lockers { Dimensions }
 import ./poses { Pose }
 import ./regions { reaches_edge }
-import ./surfaces { Sight, block_at }
+import ./surfaces { Sight }
 import ./tuning { Settings }
 
 // Whether an unread patch in the parcel's region lies more than `max_shadow` millimeters outside
@@ -30,7 +29,7 @@ pub fn has_blind_spot(
     if pixel + frame.width + 1 >= frame.depths.size { panic("a parcel's region is off the edge") }
     square = frame.square(pixel)
     if not square.all(member => sights.get(member) is some(:unread)) { continue }
-    if square.any(member => entry_depth(frame.ray(member), pose, box, max_shadow) is none) {
+    if square.any(member => poses.entry_depth(frame.ray(member), pose, box, max_shadow) is none) {
       return true
     }
   }
@@ -59,11 +58,11 @@ pub fn has_rough_part(
       panic("a parcel's region is off the edge")
     }
 
-    around = block_at(pixel - frame.width - 1, frame.width)
+    around = frame.block_around(pixel)
     if around.any(member => sights.get(member) is some(:solid)) { continue }
 
     // A fringe hangs behind an edge, so the line of sight meets the box before it gets there.
-    entry = entry_depth(frame.ray(pixel), pose, box, settings.max_shadow) else F64.infinity()
+    entry = poses.entry_depth(frame.ray(pixel), pose, box, settings.max_shadow) else F64.infinity()
     if entry <= frame.depth(pixel) + settings.noise { continue }
 
     area += frame.area(pixel)
@@ -71,29 +70,4 @@ pub fn has_rough_part(
   }
 
   false
-}
-
-// The depth at which a line of sight enters the box, once its walls are moved out by `margin`.
-fn entry_depth(ray: Vec3<F64>, pose: Pose, box: Dimensions, margin: F64) -> F64? {
-  slabs = [
-    (pose.length_axis, -margin, F64(box.length) + margin),
-    (pose.width_axis, -margin, F64(box.width) + margin),
-    (pose.height_axis, 0.0, F64(box.height)),
-  ]
-
-  // The depths between which the ray is inside each pair of faces so far.
-  var enters = 0.0, leaves = F64.infinity()
-  for (axis, low, high) in slabs {
-    (start, rate) = (-pose.corner.dot(axis), ray.dot(axis))
-    if rate == 0.0 {
-      if low <= start <= high { continue }
-      return none
-    }
-
-    (at_low, at_high) = ((low - start) / rate, (high - start) / rate)
-    enters = max(enters, min(at_low, at_high))
-    leaves = min(leaves, max(at_low, at_high))
-  }
-
-  if enters <= leaves { enters } else { none }
 }

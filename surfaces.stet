@@ -249,7 +249,7 @@ fn mark_even_slopes(edit sights: [Sight], frame: Frame, top: Tabletop, settings:
 
     for pixel in start..start + width - 2 {
       if sights[pixel] is not (:stray | :solid) { continue }
-      block = block_at(pixel, width)
+      block = frame.block_around(pixel + width + 1)
       if are_raised(sights, block)
           and is_even_slope(frame, block, settings.noise)
           and not is_blur(block, frame, top) {
@@ -369,14 +369,6 @@ fn revised(
 
 fn are_raised(sights: [Sight], pixels: [Size]) -> Bool {
   pixels.all(pixel => sights.get(pixel) is some(:stray | :solid))
-}
-
-// The three-by-three block of pixels that has this one at its top left, row by row.
-pub fn block_at(pixel: Size, width: Size) -> [Size; 9] {
-  require pixel + 2 * width + 2 < 1 << 56
-
-  (middle, bottom) = (pixel + width, pixel + 2 * width)
-  [pixel, pixel + 1, pixel + 2, middle, middle + 1, middle + 2, bottom, bottom + 1, bottom + 2]
 }
 
 // Whether the block is steep, and each of its rows and columns is nearly straight. This keeps

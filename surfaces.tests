@@ -81,7 +81,7 @@ test "from five pixels wide, every even part of one is solid" (seed: u32) {
   photo = photograph([tub(foot, top, height)])
   (frame, sights) = (Frame.new(photo.image(), scenes.lens), sights_in(photo))
   for corner in 0..sights.size - 3 * columns {
-    block = block_at(corner, columns)
+    block = frame.block_around(corner + columns + 1)
     if block.all(pixel => photo.depths[pixel] < 991) and is_even_slope(frame, block, 6.0) {
       expect block.all(pixel => sights[pixel] is :solid)
     }
