@@ -208,9 +208,13 @@ pub fn Frame.square(self, pixel: Size) -> [Size; 4] {
   [pixel, pixel + 1, pixel + @width, pixel + @width + 1]
 }
 
+pub fn Frame.has_block_around(self, pixel: Int) -> Bool {
+  @width < pixel < @depths.size - @width - 1
+}
+
 // The three-by-three block of pixels that has this one in its middle, row by row.
 pub fn Frame.block_around(self, pixel: Size) -> [Size; 9] {
-  require @width < pixel < @depths.size - @width - 1
+  require @has_block_around(pixel)
 
   (above, below) = (pixel - @width, pixel + @width)
   [above - 1, above, above + 1, pixel - 1, pixel, pixel + 1, below - 1, below, below + 1]

@@ -87,7 +87,7 @@ fn falls_from(start: Size, way: Way, frame: Frame, top: Tabletop) -> [F64; 4]? {
 // table's. A cord or a rib is as narrow, but has the same background on both sides, and is level
 // along it. `hanging` lists the pixels around this one that hang.
 pub fn is_fringe(pixel: Size, hanging: [Size], frame: Frame, noise: F64) -> Bool {
-  require frame.width < pixel < frame.depths.size - frame.width - 1
+  require frame.has_block_around(pixel)
   claim never panics
 
   width = frame.width

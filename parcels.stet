@@ -5,17 +5,15 @@ must only panic explicitly
 import ./areas { is_good_area, is_in_area }
 import ./backdrops { Learned, is_off_table, misses_table }
 import ./boxes { Point, UprightBox, encloses, fit_box, is_smallest, is_snug }
-import ./droops { has_droop }
-import ./flaps { has_flap }
 import ./frames { DepthImage, Frame, Lens, is_good_image, is_good_lens }
 import ./lockers { Dimensions, choose_compartment, is_best_choice }
+import ./omissions { BoxInView }
 import ./poses { Pose, is_inside, pose_of, stands_on }
 import ./refusals { Refusal }
 import ./regions {
   are_apart, is_island, is_off_edge, is_region, isolate, leaves_area, reaches_edge, regions_in,
   shows_in_area, touches, touches_fixture,
 }
-import ./shadows { has_blind_spot, has_rough_part }
 import ./stations { Station }
 import ./surfaces { Sight, classify, is_above, is_on_surface, shows_fixture, shows_reflection }
 import ./tabletops { Tabletop, find_tabletop }
@@ -295,13 +293,8 @@ fn find_parcel(frame: Frame, top: Tabletop, settings: Settings, backdrop: [Learn
   (box, pose) = box_around(accepted, frame, top)
   if is_off_table(pose, box.dimensions, frame, backdrop, settings.noise) { fail :off_table }
   if misses_table(accepted, frame, top, backdrop) { fail :off_table }
-  if has_blind_spot(region, sights, frame, pose, box.dimensions, settings.max_shadow) {
-    fail :unreadable
-  }
-
-  if has_rough_part(region, sights, frame, pose, box.dimensions, settings) { fail :unreadable }
-  if has_flap(region, sights, frame, top, pose, box.dimensions, settings) { fail :unreadable }
-  if has_droop(region, sights, frame, top, pose, box.dimensions, settings) { fail :unreadable }
+  in_view = BoxInView { box: box.dimensions, pose, sights, frame, top, settings }
+  if in_view.omits_part_of(region) { fail :unreadable }
 
   mask = mask_of(accepted, sights.size)
   prove region.filter(pixel => mask[pixel]) == accepted
