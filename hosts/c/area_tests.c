@@ -11,7 +11,7 @@
   ((condition) ? (void)0 : (printf("FAILED at line %d: %s\n", __LINE__, #condition), exit(1)))
 
 // An overhead shot of these cartons.
-#define SHOOT(...) take_overhead_shot((Carton[]){__VA_ARGS__}, sizeof(Carton[]){__VA_ARGS__} / sizeof(Carton))
+#define SHOOT(...) take_shot(PLAIN, ON_BENCH(__VA_ARGS__))
 
 static const parcels_DimensionsSlice NO_BANK = {0};
 
@@ -38,13 +38,13 @@ static parcels_Settings middle(void) { return within(160, 479, 100, 379); }
 // This frees the shot, and so do the next two.
 static parcels_MeasurementOrRefusal measure(Shot shot, parcels_Settings settings) {
   parcels_MeasurementOrRefusal answer = parcels_measure(&shot.image, &shot.lens, NO_BANK, 5, &settings);
-  free_shot(&shot);
+  free_shot(shot);
   return answer;
 }
 
 static parcels_MeasurementOrRefusal measure_at(const parcels_Station *station, Shot shot) {
   parcels_MeasurementOrRefusal answer = parcels_measure_against(station, &shot.image, NO_BANK, 5);
-  free_shot(&shot);
+  free_shot(shot);
   return answer;
 }
 
@@ -53,7 +53,7 @@ static parcels_StationOrRefusal learn(Shot shot, parcels_Settings settings) {
   parcels_DepthImage image = shot.image, images[] = {image, image, image, image, image};
   parcels_StationOrRefusal learned = parcels_learn_station((parcels_DepthImageSlice){images, 5}, &shot.lens, &settings,
                                                            image.width / 2, image.height / 2);
-  free_shot(&shot);
+  free_shot(shot);
   return learned;
 }
 
@@ -83,7 +83,7 @@ static void test_bench(void) {
     EXPECT(answer.ok.mask.data[pixel] == (alone.image.depths.data[pixel] != 1200));
   }
   EXPECT(gives(answer, CARTON, 1));
-  free_shot(&alone);
+  free_shot(alone);
 
   EXPECT(gives(measure(SHOOT(CARTON, ARM), middle()), CARTON, 1));
   EXPECT(is_refused(measure(SHOOT(WAITING), middle()), parcels_Refusal_no_parcel));
@@ -91,7 +91,7 @@ static void test_bench(void) {
   EXPECT(is_refused(measure(pair, middle()), parcels_Refusal_several_parcels));
 
   EXPECT(is_refused(measure(SHOOT(CARTON, WAITING), within(0, 639, 0, 479)), parcels_Refusal_several_parcels));
-  EXPECT(is_refused(measure(take_overhead_shot(NULL, 0), within(320, 320, 240, 240)), parcels_Refusal_no_parcel));
+  EXPECT(is_refused(measure(take_shot(PLAIN, bench(0)), within(320, 320, 240, 240)), parcels_Refusal_no_parcel));
 }
 
 static void test_learned_station(void) {
@@ -114,7 +114,7 @@ static void test_learned_station(void) {
 static void test_deep_reflection(void) {
   parcels_Settings settings = middle();
   settings.floor_depth = 1500;
-  parcels_StationOrRefusal learned = learn(take_overhead_shot(NULL, 0), settings);
+  parcels_StationOrRefusal learned = learn(take_shot(PLAIN, bench(0)), settings);
   EXPECT(learned.kind == parcels_StationOrRefusal_ok);
 
   Carton plank = {.length = 1000, .width = 200, .height = 100, .x = 300}, band = {.length = 48, .width = 200, .height = 100};
@@ -162,8 +162,8 @@ static void test_bad_areas(void) {
 // all that's left inside is the foot of its wall, which is under the noise.
 static void test_sliding_out(void) {
   for (int x = 0; x <= 600; x += 10) {
-    Scene scene = with_carton(with_carton((Scene){.altitude = 1200}, ARM), placed(CARTON, x, 0));
-    parcels_MeasurementOrRefusal answer = measure(take_scene_shot(640, 480, scene, 1 + x), middle());
+    Scene scene = ON_BENCH(ARM, placed(CARTON, x, 0));
+    parcels_MeasurementOrRefusal answer = measure(take_shot(rough(FINE, 1 + x), scene), middle());
     if (x <= 150) EXPECT(gives(answer, CARTON, 10));
     else EXPECT(is_refused(answer, x <= 470 ? parcels_Refusal_cut_off : parcels_Refusal_no_parcel));
   }
@@ -174,12 +174,12 @@ static double milliseconds_since(clock_t start) { return 1000.0 * (clock() - sta
 // Measures a carton that fills most of the area, with things on both sides, and prints the times.
 static void test_large(uint32_t width, uint32_t height) {
   Carton crate = {.length = 560, .width = 480, .height = 150};
-  Scene bench = {.altitude = 1200}, busy = with_carton(with_carton(with_carton(bench, crate), WAITING), ARM);
+  Scene busy = ON_BENCH(crate, WAITING, ARM);
   parcels_Settings settings = within(width / 4, width * 3 / 4, height / 5, height * 4 / 5);
-  parcels_StationOrRefusal learned = learn(take_scene_shot(width, height, bench, 0), settings);
+  parcels_StationOrRefusal learned = learn(take_shot(sized(FINE, width, height), bench(0)), settings);
   EXPECT(learned.kind == parcels_StationOrRefusal_ok);
 
-  Shot first = take_scene_shot(width, height, busy, 1), second = take_scene_shot(width, height, busy, 2);
+  Shot first = take_shot(rough(sized(FINE, width, height), 1), busy), second = take_shot(rough(sized(FINE, width, height), 2), busy);
   clock_t start = clock();
   EXPECT(gives(measure(first, settings), crate, 10));
   double unlearned = milliseconds_since(start);

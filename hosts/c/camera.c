@@ -2,9 +2,7 @@
 
 #include <math.h>
 #include <stdlib.h>
-
-static const double ALTITUDE = 1200, TILT = 5 * M_PI / 180;
-enum { STEPS_PER_MILLIMETER = 4 };
+#include <string.h>
 
 // Narrows the depths between which a ray is inside the carton, by one pair of its faces.
 static void clip(double start, double rate, double low, double high, double *enters, double *leaves) {
@@ -37,6 +35,8 @@ static double depth_at(parcels_Lens lens, const Scene *scene, double column, dou
   return depth;
 }
 
+Scene bench(double degrees_tipped) { return (Scene){.altitude = BENCH_ALTITUDE, .tilt = degrees_tipped * M_PI / 180}; }
+
 Scene with_carton(Scene scene, Carton carton) {
   if (scene.count == sizeof scene.cartons / sizeof *scene.cartons) abort();
   scene.cartons[scene.count++] = carton;
@@ -49,22 +49,42 @@ static double next_random(uint64_t *state) {
   return (double)(*state >> 11) / 0x1p53;
 }
 
-Shot take_shot(uint32_t width, uint32_t height, Carton carton, bool is_rough) {
-  return take_scene_shot(width, height, with_carton((Scene){.altitude = ALTITUDE, .tilt = TILT}, carton), is_rough);
+Camera sized(Camera camera, uint32_t width, uint32_t height) {
+  camera.width = width;
+  camera.height = height;
+  return camera;
 }
 
-Shot take_scene_shot(uint32_t width, uint32_t height, Scene scene, uint64_t seed) {
+Camera coarse(Camera camera, uint32_t rounding) {
+  camera.rounding = rounding;
+  return camera;
+}
+
+Camera rough(Camera camera, uint64_t seed) {
+  camera.rough_seed = seed;
+  return camera;
+}
+
+static uint16_t *new_depths(size_t size) {
+  uint16_t *depths = malloc(size * sizeof *depths);
+  if (!depths) abort();
+  return depths;
+}
+
+static uint16_t *depths_of(Shot *shot) { return (uint16_t *)shot->image.depths.data; }
+
+Shot take_shot(Camera camera, Scene scene) {
+  uint32_t width = camera.width, height = camera.height;
   parcels_Lens lens = {
       .focal_x = 0.9 * width, .focal_y = 0.9 * width, .center_x = width / 2.0, .center_y = height / 2.0};
   size_t size = (size_t)width * height;
-  uint16_t *depths = malloc(size * sizeof *depths);
-  if (!depths) abort();
+  uint16_t *depths = new_depths(size);
 
-  uint64_t state = seed;
+  uint64_t state = camera.rough_seed;
   for (size_t pixel = 0; pixel < size; pixel++) {
     double column = pixel % width, row = pixel / width;
     double depth = depth_at(lens, &scene, column, row);
-    if (seed) {
+    if (camera.rough_seed) {
       // A pixel on an edge sees some of each surface, and reads somewhere between them.
       double beside = depth_at(lens, &scene, column + 1, row);
       if (fabs(beside - depth) > 30) depth += (beside - depth) * next_random(&state);
@@ -74,36 +94,25 @@ Shot take_scene_shot(uint32_t width, uint32_t height, Scene scene, uint64_t seed
       else if (luck < 0.022) depth = 300 + 2000 * next_random(&state);
       else depth += 4 * next_random(&state) - 2;
     }
-    depths[pixel] = (uint16_t)lround(depth * STEPS_PER_MILLIMETER);
+    depths[pixel] = (uint16_t)(camera.rounding * lround(depth * camera.steps_per_millimeter / camera.rounding));
   }
 
-  parcels_DepthImage image = {
-      .width = width, .height = height, .depths = {depths, size}, .micrometers_per_step = 1000 / STEPS_PER_MILLIMETER};
-  return (Shot){image, lens};
+  uint32_t step = 1000 / camera.steps_per_millimeter;
+  return (Shot){{.width = width, .height = height, .depths = {depths, size}, .micrometers_per_step = step}, lens};
 }
 
-Shot take_stepped_shot(Scene scene, int step) {
-  enum { WIDTH = 640, HEIGHT = 480, SIZE = WIDTH * HEIGHT };
-  parcels_Lens lens = {.focal_x = 576, .focal_y = 576, .center_x = WIDTH / 2, .center_y = HEIGHT / 2};
-  uint16_t *depths = malloc(SIZE * sizeof *depths);
-  if (!depths) abort();
-
-  for (size_t pixel = 0; pixel < SIZE; pixel++) {
-    depths[pixel] = (uint16_t)(step * lround(depth_at(lens, &scene, pixel % WIDTH, pixel / WIDTH) / step));
-  }
-
-  return (Shot){{.width = WIDTH, .height = HEIGHT, .depths = {depths, SIZE}, .micrometers_per_step = 1000}, lens};
+Shot copy_of(const Shot *shot) {
+  Shot copy = *shot;
+  size_t size = shot->image.depths.size;
+  copy.image.depths.data = memcpy(new_depths(size), shot->image.depths.data, size * sizeof(uint16_t));
+  return copy;
 }
 
-Shot take_overhead_shot(const Carton *cartons, size_t count) {
-  Scene scene = {.altitude = ALTITUDE};
-  for (size_t i = 0; i < count; i++) scene = with_carton(scene, cartons[i]);
-  return take_stepped_shot(scene, 1);
-}
+void free_shot(Shot shot) { free(depths_of(&shot)); }
 
 Shot with_glare(Shot shot, Carton patch, uint16_t reading) {
-  uint16_t *depths = (uint16_t *)shot.image.depths.data;
-  double depth = ALTITUDE - patch.base - patch.height;
+  uint16_t *depths = depths_of(&shot);
+  double depth = BENCH_ALTITUDE - patch.base - patch.height;
   for (size_t pixel = 0; pixel < shot.image.depths.size; pixel++) {
     double x = (pixel % shot.image.width - shot.lens.center_x) / shot.lens.focal_x * depth;
     double y = (shot.lens.center_y - pixel / shot.image.width) / shot.lens.focal_y * depth;
@@ -113,46 +122,39 @@ Shot with_glare(Shot shot, Carton patch, uint16_t reading) {
 }
 
 Shot smoothed(Shot shot) {
-  uint16_t *depths = malloc(shot.image.depths.size * sizeof *depths);
-  if (!depths) abort();
-
+  Shot sharp = copy_of(&shot);
+  uint16_t *depths = depths_of(&shot);
   int width = shot.image.width, height = shot.image.height;
   for (int pixel = 0; pixel < width * height; pixel++) {
     double total = 0, count = 0;
     for (int row = pixel / width - 1; row <= pixel / width + 1; row++) {
       for (int column = pixel % width - 1; column <= pixel % width + 1; column++) {
         if (row < 0 || row >= height || column < 0 || column >= width) continue;
-        total += shot.image.depths.data[row * width + column];
+        total += sharp.image.depths.data[row * width + column];
         count++;
       }
     }
     depths[pixel] = (uint16_t)lround(total / count);
   }
 
-  free_shot(&shot);
-  shot.image.depths.data = depths;
+  free_shot(sharp);
   return shot;
 }
 
 Shot with_gaussian_noise(Shot shot, double sigma, uint64_t seed) {
-  uint16_t *depths = malloc(shot.image.depths.size * sizeof *depths);
-  if (!depths) abort();
-
+  uint16_t *depths = depths_of(&shot);
   double steps = sigma * 1000 / shot.image.micrometers_per_step;
   for (size_t pixel = 0; pixel < shot.image.depths.size; pixel++) {
     double radius = sqrt(-2 * log(1 - next_random(&seed))), angle = 2 * M_PI * next_random(&seed);
-    depths[pixel] = (uint16_t)lround(shot.image.depths.data[pixel] + steps * radius * cos(angle));
+    depths[pixel] = (uint16_t)lround(depths[pixel] + steps * radius * cos(angle));
   }
-
-  shot.image.depths.data = depths;
   return shot;
 }
 
-void lose_readings(Shot *shot, double share, uint64_t seed) {
-  uint16_t *depths = (uint16_t *)shot->image.depths.data;
-  for (size_t pixel = 0; pixel < shot->image.depths.size; pixel++) {
+Shot with_lost_readings(Shot shot, double share, uint64_t seed) {
+  uint16_t *depths = depths_of(&shot);
+  for (size_t pixel = 0; pixel < shot.image.depths.size; pixel++) {
     if (next_random(&seed) < share) depths[pixel] = 0;
   }
+  return shot;
 }
-
-void free_shot(Shot *shot) { free((void *)shot->image.depths.data); }

@@ -15,8 +15,6 @@ static const parcels_DimensionsSlice BANK = {COMPARTMENTS, 3};
 
 static const Carton CARTON = {.length = 300, .width = 200, .height = 100};
 
-static Scene tipped_bench(double degrees) { return (Scene){.altitude = 1200, .tilt = degrees * M_PI / 180}; }
-
 // Places the carton `y` beyond the spot that the camera is aimed at.
 static Scene with_carton_at(Scene scene, Carton carton, double y) {
   carton.y = scene.altitude * tan(scene.tilt) + y;
@@ -30,20 +28,20 @@ static parcels_Station learn(Shot shot, double noise) {
   settings.noise = noise;
   parcels_StationOrRefusal learned = parcels_learn_station((parcels_DepthImageSlice){images, 5}, &shot.lens, &settings, 320, 240);
   EXPECT(learned.kind == parcels_StationOrRefusal_ok);
-  free_shot(&shot);
+  free_shot(shot);
   return learned.ok;
 }
 
 static parcels_MeasurementOrRefusal measure(Shot shot) {
   parcels_Settings settings = parcels_default_settings();
   parcels_MeasurementOrRefusal answer = parcels_measure(&shot.image, &shot.lens, BANK, 5, &settings);
-  free_shot(&shot);
+  free_shot(shot);
   return answer;
 }
 
 static parcels_MeasurementOrRefusal measure_at(const parcels_Station *station, Shot shot) {
   parcels_MeasurementOrRefusal answer = parcels_measure_against(station, &shot.image, BANK, 5);
-  free_shot(&shot);
+  free_shot(shot);
   return answer;
 }
 
@@ -67,9 +65,9 @@ static bool gives(parcels_MeasurementOrRefusal answer, Carton carton, int compar
 }
 
 static bool is_measured_on_learned_bench(double degrees, int step, double noise, Carton carton, double y) {
-  Scene bench = tipped_bench(degrees);
-  parcels_Station station = learn(take_stepped_shot(bench, step), noise);
-  bool is_measured = gives(measure_at(&station, take_stepped_shot(with_carton_at(bench, carton, y), step)), carton, MEDIUM);
+  Scene empty = bench(degrees);
+  parcels_Station station = learn(take_shot(coarse(PLAIN, step), empty), noise);
+  bool is_measured = gives(measure_at(&station, take_shot(coarse(PLAIN, step), with_carton_at(empty, carton, y))), carton, MEDIUM);
   parcels_drop_Station(&station);
   return is_measured;
 }
@@ -83,9 +81,9 @@ static void test_steps_with_station(void) {
 }
 
 static void test_steps_without_station(void) {
-  Scene bench = tipped_bench(0.7);
-  EXPECT(gives(measure(take_stepped_shot(with_carton_at(bench, CARTON, 0), 4)), CARTON, MEDIUM));
-  EXPECT(is_refused(measure(take_stepped_shot(bench, 4)), parcels_Refusal_no_parcel));
+  Scene empty = bench(0.7);
+  EXPECT(gives(measure(take_shot(coarse(PLAIN, 4), with_carton_at(empty, CARTON, 0))), CARTON, MEDIUM));
+  EXPECT(is_refused(measure(take_shot(coarse(PLAIN, 4), empty)), parcels_Refusal_no_parcel));
 }
 
 static void test_smoothing(void) {
@@ -93,10 +91,10 @@ static void test_smoothing(void) {
   turned.degrees = 30;
   Carton cartons[] = {crate, CARTON, turned};
   int compartments[] = {LARGE, MEDIUM, MEDIUM};
-  parcels_Station station = learn(smoothed(take_overhead_shot(NULL, 0)), 6);
+  parcels_Station station = learn(smoothed(take_shot(PLAIN, bench(0))), 6);
   for (int i = 0; i < 3; i++) {
-    EXPECT(gives_within(measure(smoothed(take_overhead_shot(&cartons[i], 1))), cartons[i], compartments[i], 10, 10));
-    EXPECT(gives_within(measure_at(&station, smoothed(take_overhead_shot(&cartons[i], 1))), cartons[i], compartments[i], 10, 10));
+    EXPECT(gives_within(measure(smoothed(take_shot(PLAIN, ON_BENCH(cartons[i])))), cartons[i], compartments[i], 10, 10));
+    EXPECT(gives_within(measure_at(&station, smoothed(take_shot(PLAIN, ON_BENCH(cartons[i])))), cartons[i], compartments[i], 10, 10));
   }
   parcels_drop_Station(&station);
 }
@@ -104,7 +102,7 @@ static void test_smoothing(void) {
 // Its sides are a real slope, so it loses only its foot.
 static void test_tub(void) {
   Carton tub = {.length = 300, .width = 200, .height = 100, .inset = 50};
-  parcels_MeasurementOrRefusal answer = measure(take_overhead_shot(&tub, 1));
+  parcels_MeasurementOrRefusal answer = measure(take_shot(PLAIN, ON_BENCH(tub)));
   EXPECT(answer.kind == parcels_MeasurementOrRefusal_ok);
   EXPECT(answer.ok.dimensions.length == 290 && answer.ok.dimensions.width == 191 && answer.ok.dimensions.height == 100);
   parcels_drop_Measurement(&answer.ok);

@@ -28,7 +28,7 @@ static Carton block(double length, double width, double height, double x, double
   return (Carton){.length = length, .width = width, .height = height, .x = x, .y = y, .base = base};
 }
 
-static Shot shoot(Scene scene) { return take_scene_shot(640, 480, scene, 0); }
+static Shot shoot(Scene scene) { return take_shot(FINE, scene); }
 
 static parcels_StationOrRefusal try_learning(const Shot *shots, size_t count, uint32_t column, uint32_t row) {
   parcels_DepthImage images[65];
@@ -41,7 +41,7 @@ static parcels_StationOrRefusal try_learning(const Shot *shots, size_t count, ui
 static parcels_Station learn_from(Shot *shots, size_t count) {
   parcels_StationOrRefusal learned = try_learning(shots, count, shots[0].image.width / 2, shots[0].image.height / 2);
   EXPECT(learned.kind == parcels_StationOrRefusal_ok);
-  for (size_t i = 0; i < count; i++) free_shot(&shots[i]);
+  for (size_t i = 0; i < count; i++) free_shot(shots[i]);
   return learned.ok;
 }
 
@@ -54,7 +54,7 @@ static parcels_Station learn(Scene scene) {
 // This frees the shot, and so do the next two.
 static parcels_MeasurementOrRefusal measure(const parcels_Station *station, Shot shot) {
   parcels_MeasurementOrRefusal answer = parcels_measure_against(station, &shot.image, (parcels_DimensionsSlice){BANK, 3}, 5);
-  free_shot(&shot);
+  free_shot(shot);
   return answer;
 }
 
@@ -92,7 +92,7 @@ static void test_scale(void) {
   loaded.altitude += 15;
   EXPECT(is_refused(&station, shoot(loaded), parcels_Refusal_station_changed));
 
-  EXPECT(is_refused(&station, take_scene_shot(320, 240, SCALE, 0), parcels_Refusal_bad_image));
+  EXPECT(is_refused(&station, take_shot(sized(FINE, 320, 240), SCALE), parcels_Refusal_bad_image));
   parcels_drop_Station(&station);
 }
 
@@ -114,18 +114,18 @@ static void test_fixtures(void) {
     EXPECT(answer.ok.mask.data[pixel] == (before.image.depths.data[pixel] != after.image.depths.data[pixel]));
   }
   parcels_drop_Measurement(&answer.ok);
-  free_shot(&before);
-  free_shot(&after);
+  free_shot(before);
+  free_shot(after);
   parcels_drop_Station(&station);
 }
 
-static Shot shoot_overhead(Scene scene) { return take_overhead_shot(scene.cartons, scene.count); }
+static Shot shoot_overhead(Scene scene) { return take_shot(PLAIN, scene); }
 
 // Learns at a pixel of the middle row, from five of the shot, and frees it.
 static parcels_Station learn_at(Shot shot, uint32_t column) {
   parcels_StationOrRefusal learned = try_learning((Shot[]){shot, shot, shot, shot, shot}, 5, column, 240);
   EXPECT(learned.kind == parcels_StationOrRefusal_ok);
-  free_shot(&shot);
+  free_shot(shot);
   return learned.ok;
 }
 
@@ -178,10 +178,8 @@ static void test_boards(void) {
 }
 
 // Gaussian errors of 1 mm, and 1% of the readings missing.
-static Shot spoil(Shot clean, uint64_t seed) {
-  Shot shot = with_gaussian_noise(clean, 1, seed);
-  lose_readings(&shot, 0.01, ~seed);
-  return shot;
+static Shot spoil(const Shot *clean, uint64_t seed) {
+  return with_lost_readings(with_gaussian_noise(copy_of(clean), 1, seed), 0.01, ~seed);
 }
 
 static void test_hand_while_learning(void) {
@@ -189,14 +187,14 @@ static void test_hand_while_learning(void) {
   Shot loaded = shoot(with_carton(SCALE, block(300, 200, 100, 0, 0, 60)));
   for (uint64_t seed = 0; seed < 60; seed += 6) {
     Shot shots[5];
-    for (int i = 0; i < 5; i++) shots[i] = spoil(i % 2 ? hand : empty, seed + i);
+    for (int i = 0; i < 5; i++) shots[i] = spoil(i % 2 ? &hand : &empty, seed + i);
     parcels_Station station = learn_from(shots, 5);
-    EXPECT(gives(&station, spoil(loaded, seed + 5), 300, 200, 100, 8));
+    EXPECT(gives(&station, spoil(&loaded, seed + 5), 300, 200, 100, 8));
     parcels_drop_Station(&station);
   }
-  free_shot(&empty);
-  free_shot(&hand);
-  free_shot(&loaded);
+  free_shot(empty);
+  free_shot(hand);
+  free_shot(loaded);
 }
 
 static bool is_not_learned(const Shot *shots, size_t count, uint32_t column, parcels_Refusal why) {
@@ -205,7 +203,7 @@ static bool is_not_learned(const Shot *shots, size_t count, uint32_t column, par
 }
 
 static void test_learning_refusals(void) {
-  Shot shot = shoot(BENCH), small = take_scene_shot(320, 240, BENCH, 0), shots[65];
+  Shot shot = shoot(BENCH), small = take_shot(sized(FINE, 320, 240), BENCH), shots[65];
   for (int i = 0; i < 65; i++) shots[i] = shot;
   EXPECT(is_not_learned(shots, 4, 0, parcels_Refusal_bad_image));
   EXPECT(is_not_learned(shots, 65, 0, parcels_Refusal_bad_image));
@@ -214,13 +212,13 @@ static void test_learning_refusals(void) {
   EXPECT(is_not_learned(shots, 5, 100, parcels_Refusal_no_table));
   shots[4] = small;
   EXPECT(is_not_learned(shots, 5, 0, parcels_Refusal_bad_image));
-  free_shot(&shot);
-  free_shot(&small);
+  free_shot(shot);
+  free_shot(small);
 }
 
 static parcels_Station learn_roughly(uint32_t width, uint32_t height, Scene scene) {
   Shot shots[5];
-  for (int i = 0; i < 5; i++) shots[i] = take_scene_shot(width, height, scene, 1 + i);
+  for (int i = 0; i < 5; i++) shots[i] = take_shot(rough(sized(FINE, width, height), 1 + i), scene);
   return learn_from(shots, 5);
 }
 
@@ -233,7 +231,7 @@ static void test_rough_overhang(Scene scene, double degrees_tipped) {
   for (int degrees = 0; degrees <= 90; degrees += 45) {
     Carton carton = block(600, 300, 100, 0, y, base);
     carton.degrees = degrees;
-    EXPECT(gives(&station, take_scene_shot(1280, 960, with_carton(scene, carton), 6 + degrees), 600, 300, 100, 10));
+    EXPECT(gives(&station, take_shot(rough(sized(FINE, 1280, 960), 6 + degrees), with_carton(scene, carton)), 600, 300, 100, 10));
   }
   parcels_drop_Station(&station);
 }
@@ -243,7 +241,7 @@ static void test_droops(void) {
   parcels_Station station = learn_roughly(640, 480, SCALE);
   Scene bag = with_carton(SCALE, block(300, 200, 20, 75, 0, 60));
   for (int drop = 0; drop <= 50; drop += 5) {
-    Shot shot = take_scene_shot(640, 480, with_carton(bag, block(25, 200, 60 - drop, 237.5, 0, 0)), 6 + drop);
+    Shot shot = take_shot(rough(FINE, 6 + drop), with_carton(bag, block(25, 200, 60 - drop, 237.5, 0, 0)));
     EXPECT(is_refused(&station, shot, parcels_Refusal_unreadable));
   }
   parcels_drop_Station(&station);
@@ -269,16 +267,16 @@ static double milliseconds_since(clock_t start) { return 1000.0 * (clock() - sta
 
 // Learns a wide bench, measures a carton that fills about half of the view, and prints both times.
 static void test_large(uint32_t width, uint32_t height, size_t count) {
-  Shot empty[] = {take_scene_shot(width, height, BENCH, 1), take_scene_shot(width, height, BENCH, 2),
-                  take_scene_shot(width, height, BENCH, 3)}, shots[64];
+  Shot empty[] = {take_shot(rough(sized(FINE, width, height), 1), BENCH), take_shot(rough(sized(FINE, width, height), 2), BENCH),
+                  take_shot(rough(sized(FINE, width, height), 3), BENCH)}, shots[64];
   for (size_t i = 0; i < count; i++) shots[i] = empty[i % 3];
   clock_t start = clock();
   parcels_StationOrRefusal learned = try_learning(shots, count, width / 2, height / 2);
   double learning = milliseconds_since(start);
   EXPECT(learned.kind == parcels_StationOrRefusal_ok);
-  for (int i = 0; i < 3; i++) free_shot(&empty[i]);
+  for (int i = 0; i < 3; i++) free_shot(empty[i]);
 
-  Shot shot = take_scene_shot(width, height, with_carton(BENCH, block(850, 480, 150, 0, 0, 0)), 4);
+  Shot shot = take_shot(rough(sized(FINE, width, height), 4), with_carton(BENCH, block(850, 480, 150, 0, 0, 0)));
   start = clock();
   EXPECT(gives(&learned.ok, shot, 850, 480, 150, 10));
   printf("%u x %u: %.0f ms to learn from %zu, %.1f ms to measure\n", width, height, learning, count, milliseconds_since(start));

@@ -43,24 +43,24 @@ static void print_answer(const char *what, parcels_MeasurementOrRefusal answer) 
 }
 
 static void report(const char *what, Carton carton) {
-  Shot shot = take_shot(640, 480, carton, true);
+  Shot shot = take_shot(rough(FINE, 1), with_carton(bench(5), carton));
   parcels_Settings settings = parcels_default_settings();
   print_answer(what, parcels_measure(&shot.image, &shot.lens, BANK, CLEARANCE, &settings));
-  free_shot(&shot);
+  free_shot(shot);
 }
 
 static parcels_Station learn(parcels_Settings settings) {
   Shot shots[EMPTY_SHOTS];
   parcels_DepthImage images[EMPTY_SHOTS];
   for (int i = 0; i < EMPTY_SHOTS; i++) {
-    shots[i] = take_scene_shot(640, 480, EMPTY, 2 + i);
+    shots[i] = take_shot(rough(FINE, 2 + i), EMPTY);
     images[i] = shots[i].image;
   }
 
   // The middle pixel shows the scale's platter.
   parcels_StationOrRefusal learned =
       parcels_learn_station((parcels_DepthImageSlice){images, EMPTY_SHOTS}, &shots[0].lens, &settings, 320, 240);
-  for (int i = 0; i < EMPTY_SHOTS; i++) free_shot(&shots[i]);
+  for (int i = 0; i < EMPTY_SHOTS; i++) free_shot(shots[i]);
   if (learned.kind == parcels_StationOrRefusal_failed) {
     parcels_Str why = parcels_explain(learned.failed);
     printf("The station wasn't learned, since %.*s\n", (int)why.size, why.data);
@@ -71,9 +71,9 @@ static parcels_Station learn(parcels_Settings settings) {
 }
 
 static void report_at(const parcels_Station *station, const char *what, Scene scene, Carton carton) {
-  Shot shot = take_scene_shot(640, 480, with_carton(scene, carton), 1);
+  Shot shot = take_shot(rough(FINE, 1), with_carton(scene, carton));
   print_answer(what, parcels_measure_against(station, &shot.image, BANK, CLEARANCE));
-  free_shot(&shot);
+  free_shot(shot);
 }
 
 int main(void) {

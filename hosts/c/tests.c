@@ -61,19 +61,20 @@ static void expect_carton(Shot shot, Carton carton, double under, double over, i
 // the carton's surface counts as part of it.
 static void test_every_angle(void) {
   for (Carton carton = SHOES; carton.degrees < 235; carton.degrees += 5) {
-    Shot clean = take_shot(640, 480, carton, false), rough = take_shot(640, 480, carton, true);
+    Scene scene = with_carton(bench(5), carton);
+    Shot clean = take_shot(FINE, scene), noisy = take_shot(rough(FINE, 1), scene);
     expect_carton(clean, carton, 4, 1, 2);
-    expect_carton(rough, carton, 4, 10, 2);
-    free_shot(&clean);
-    free_shot(&rough);
+    expect_carton(noisy, carton, 4, 10, 2);
+    free_shot(clean);
+    free_shot(noisy);
   }
 }
 
 // Gaussian noise has no limit, so hundreds of the table's readings in each image are over `noise`.
 static void test_table_stays_out_of_mask(Carton carton, int images) {
-  Shot clean = take_overhead_shot(&carton, 1);
+  Shot clean = take_shot(PLAIN, ON_BENCH(carton));
   for (int seed = 0; seed < images; seed++) {
-    Shot shot = with_gaussian_noise(clean, 2, seed);
+    Shot shot = with_gaussian_noise(copy_of(&clean), 2, seed);
     parcels_MeasurementOrRefusal answer = measure(shot);
     EXPECT(answer.kind == parcels_MeasurementOrRefusal_ok);
     EXPECT(fabs(answer.ok.dimensions.length - carton.length) <= 4);
@@ -82,20 +83,21 @@ static void test_table_stays_out_of_mask(Carton carton, int images) {
       if (answer.ok.mask.data[pixel]) EXPECT(clean.image.depths.data[pixel] < 1200);
     }
     parcels_drop_Measurement(&answer.ok);
-    free_shot(&shot);
+    free_shot(shot);
   }
-  free_shot(&clean);
+  free_shot(clean);
 }
 
 // However thin the board under a block is, from 5 mm up, it's refused or measured whole.
 static void test_boards(void) {
   for (double thickness = 5; thickness <= 10; thickness++) {
-    Carton parts[] = {{.length = 700, .width = 300, .height = thickness}, {.length = 200, .width = 150, .height = 40}};
-    Shot clean = take_overhead_shot(parts, 2);
+    Carton board = {.length = 700, .width = 300, .height = thickness};
+    Carton block = {.length = 200, .width = 150, .height = 40};
+    Shot clean = take_shot(PLAIN, ON_BENCH(board, block));
     for (int seed = 0; seed < 15; seed++) {
-      Shot shot = with_gaussian_noise(clean, seed % 3, seed);
+      Shot shot = with_gaussian_noise(copy_of(&clean), seed % 3, seed);
       parcels_MeasurementOrRefusal answer = measure(shot);
-      free_shot(&shot);
+      free_shot(shot);
       if (thickness < 10 && is_refused(answer, parcels_Refusal_unreadable)) continue;
 
       // Each end may be short by `noise` and two pixels.
@@ -104,33 +106,33 @@ static void test_boards(void) {
       EXPECT(!answer.ok.compartment.is_some);
       parcels_drop_Measurement(&answer.ok);
     }
-    free_shot(&clean);
+    free_shot(clean);
   }
 }
 
 static void test_sheets(void) {
   Carton thin = {.length = 500, .width = 350, .height = 5, .degrees = 20}, thick = thin;
   thick.height = 10;
-  Shot thin_shot = take_overhead_shot(&thin, 1), thick_shot = take_overhead_shot(&thick, 1);
+  Shot thin_shot = take_shot(PLAIN, ON_BENCH(thin)), thick_shot = take_shot(PLAIN, ON_BENCH(thick));
   for (int seed = 0; seed < 20; seed++) {
-    Shot shot = with_gaussian_noise(thin_shot, 2, seed);
+    Shot shot = with_gaussian_noise(copy_of(&thin_shot), 2, seed);
     EXPECT(is_refused(measure(shot), parcels_Refusal_no_parcel));
-    free_shot(&shot);
+    free_shot(shot);
 
-    shot = with_gaussian_noise(thick_shot, 2, seed);
+    shot = with_gaussian_noise(copy_of(&thick_shot), 2, seed);
     expect_carton(shot, thick, 4, 11, 1);
-    free_shot(&shot);
+    free_shot(shot);
   }
-  free_shot(&thin_shot);
-  free_shot(&thick_shot);
+  free_shot(thin_shot);
+  free_shot(thick_shot);
 }
 
 static void test_refusals(void) {
-  Shot cut_off = take_shot(640, 480, (Carton){.length = 340, .width = 210, .height = 120, .x = 550}, true);
+  Shot cut_off = take_shot(rough(FINE, 1), with_carton(bench(5), (Carton){.length = 340, .width = 210, .height = 120, .x = 550}));
   EXPECT(is_refused(measure(cut_off), parcels_Refusal_cut_off));
-  free_shot(&cut_off);
+  free_shot(cut_off);
 
-  Shot shot = take_shot(640, 480, (Carton){0}, true), broken = shot;
+  Shot shot = take_shot(rough(FINE, 1), with_carton(bench(5), (Carton){0})), broken = shot;
   EXPECT(is_refused(measure(shot), parcels_Refusal_no_parcel));
   broken.image.height++;
   EXPECT(is_refused(measure(broken), parcels_Refusal_bad_image));
@@ -142,7 +144,7 @@ static void test_refusals(void) {
   parcels_Settings unset = {0};
   parcels_DimensionsSlice no_compartments = {0};
   EXPECT(is_refused(parcels_measure(&shot.image, &shot.lens, no_compartments, 5, &unset), parcels_Refusal_bad_settings));
-  free_shot(&shot);
+  free_shot(shot);
 }
 
 static void *measure_shoes(void *shot) {
@@ -151,24 +153,24 @@ static void *measure_shoes(void *shot) {
 }
 
 static void test_threads(void) {
-  Shot shot = take_shot(640, 480, SHOES, true);
+  Shot shot = take_shot(rough(FINE, 1), with_carton(bench(5), SHOES));
   pthread_t threads[4];
   for (int i = 0; i < 4; i++) EXPECT(pthread_create(&threads[i], NULL, measure_shoes, &shot) == 0);
   for (int i = 0; i < 4; i++) EXPECT(pthread_join(threads[i], NULL) == 0);
-  free_shot(&shot);
+  free_shot(shot);
 }
 
 // Measures a carton that fills about half of the view, and prints how long that takes.
 static void test_large(uint32_t width, uint32_t height) {
   Carton crate = {.length = 850, .width = 480, .height = 150, .y = 90, .degrees = 3};
-  Shot shot = take_shot(width, height, crate, true);
+  Shot shot = take_shot(rough(sized(FINE, width, height), 1), with_carton(bench(5), crate));
   expect_carton(shot, crate, 4, 10, -1);
 
   clock_t start = clock();
   parcels_MeasurementOrRefusal answer = measure(shot);
   printf("%u x %u: %.1f ms\n", width, height, 1000.0 * (clock() - start) / CLOCKS_PER_SEC);
   parcels_drop_Measurement(&answer.ok);
-  free_shot(&shot);
+  free_shot(shot);
 }
 
 int main(void) {
