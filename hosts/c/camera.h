@@ -27,7 +27,8 @@ Scene with_carton(Scene scene, Carton carton);
 
 // These cartons on `bench(0)`.
 #define ON_BENCH(...) \
-  ((Scene){.altitude = BENCH_ALTITUDE, .count = sizeof(Carton[]){__VA_ARGS__} / sizeof(Carton), .cartons = {__VA_ARGS__}})
+  ((Scene){.altitude = BENCH_ALTITUDE, .count = sizeof(Carton[]){__VA_ARGS__} / sizeof(Carton), \
+           .cartons = {__VA_ARGS__}})
 
 // Its focal length is 0.9 times its width. Each depth is rounded to a multiple of `rounding` steps.
 // Unless `rough_seed` is 0, a shot has up to 2 mm of noise, lost and wild readings, and a fringe at each edge.
