@@ -30,6 +30,17 @@ static void test_steps_with_station(void) {
   EXPECT(is_measured_on_learned_bench(1, 1, 1.5, CARTON, 0));
 }
 
+static void test_steps_with_scale(void) {
+  Camera camera = coarse(PLAIN, 4);
+  Scene empty = with_carton_at(bench(2), SCALE, 0);
+  parcels_Station station = learn(take_shot(camera, empty), DEFAULTS);
+  Shot on_scale = take_shot(camera, with_carton_at(empty, placed(CARTON, 0, 0, 60), 0));
+  Shot on_bench = take_shot(camera, with_carton_at(empty, placed(block(200, 200, 125), 400, 0, 0), 0));
+  EXPECT(gives_in(measure_against(&station, on_scale), block(300, 199, 103), EXACTLY, MEDIUM));
+  EXPECT(is_refused(measure_against(&station, on_bench), parcels_Refusal_off_table));
+  parcels_drop_Station(&station);
+}
+
 static void test_steps_without_station(void) {
   Camera camera = coarse(PLAIN, 4);
   Scene empty = bench(0.7), loaded = with_carton_at(empty, CARTON, 0);
@@ -51,16 +62,32 @@ static void test_smoothing(void) {
   parcels_drop_Station(&station);
 }
 
+static void test_smoothing_with_scale(void) {
+  parcels_Station station = learn(smoothed(SHOOT(SCALE)), DEFAULTS);
+  Shot shot = smoothed(SHOOT(SCALE, placed(CARTON, 0, 0, 60)));
+  EXPECT(gives(measure_against(&station, shot), block(297, 195, 100), EXACTLY));
+  parcels_drop_Station(&station);
+}
+
+static void test_smoothing_with_work_area(void) {
+  Shot shot = smoothed(SHOOT(CARTON, placed(block(150, 150, 100), 480, 0, 0)));
+  EXPECT(is_refused(measure(copy_of(&shot), DEFAULTS), parcels_Refusal_several_parcels));
+  EXPECT(gives(measure(shot, MIDDLE_AREA), block(295, 195, 100), EXACTLY));
+}
+
 // Its sides are a real slope, so it loses only its foot.
 static void test_tub(void) {
   Carton tub = {.length = 300, .width = 200, .height = 100, .inset = 50};
-  EXPECT(gives(measure(SHOOT(tub), DEFAULTS), block(290, 191, 100), (Tolerance){0}));
+  EXPECT(gives(measure(SHOOT(tub), DEFAULTS), block(290, 191, 100), EXACTLY));
 }
 
 int main(void) {
   test_steps_with_station();
+  test_steps_with_scale();
   test_steps_without_station();
   test_tub();
   test_smoothing();
+  test_smoothing_with_scale();
+  test_smoothing_with_work_area();
   puts("The C tests of other cameras passed.");
 }

@@ -62,6 +62,8 @@ typedef struct {
   double short_by, long_by, low_by, high_by;
 } Tolerance;
 
+static const Tolerance EXACTLY = {0};
+
 // A length or a width may be 5 mm short, and each side `over` too large.
 Tolerance over_by(double over);
 

@@ -95,6 +95,50 @@ static void test_hidden_ground(void) {
   parcels_drop_Station(&station);
 }
 
+// Where no depth was learned there may be a hole, so a shiny band that reads as deep as the floor is the floor.
+static void test_reflection_over_unlearned_spot(void) {
+  Shot empty = with_glare(take_shot(PLAIN, bench(0)), block(80, 260, 0), 0);
+  Shot shiny = with_glare(SHOOT(CARTON), block(48, 200, 100), 1900);
+  parcels_Settings settings = DEFAULTS;
+  settings.floor_depth = 1500;
+  parcels_Station station = learn_at(copy_of(&empty), settings, 100, 240);
+  EXPECT(is_refused(measure_against(&station, copy_of(&shiny)), parcels_Refusal_several_parcels));
+  parcels_drop_Station(&station);
+
+  station = learn_at(empty, DEFAULTS, 100, 240);
+  EXPECT(is_refused(measure_against(&station, shiny), parcels_Refusal_unreadable));
+  parcels_drop_Station(&station);
+}
+
+// The bench around a mat is lower ground only if it's more than `noise` under it.
+static void test_mats(void) {
+  Carton thick = block(450, 400, 8), thin = block(450, 400, 5), parcel = placed(block(150, 150, 100), 400, 0, 0);
+  EXPECT(is_off_table(SHOOT(thick), SHOOT(thick, parcel)));
+
+  parcels_Station station = learn(SHOOT(thin), DEFAULTS);
+  EXPECT(gives(measure_against(&station, SHOOT(thin, parcel)), block(151, 149, 95), EXACTLY));
+  parcels_drop_Station(&station);
+}
+
+// A parcel may stand on a shelf that's level with the scale, unless it hides the shelf's edge.
+static void test_shelf(void) {
+  Carton shelf = placed(block(200, 200, 60), 400, 0, 0);
+  EXPECT(is_off_table(SHOOT(SCALE, shelf), SHOOT(SCALE, shelf, placed(block(240, 240, 50), 400, 0, 60))));
+
+  parcels_Station station = learn(SHOOT(SCALE, shelf), DEFAULTS);
+  Shot shot = SHOOT(SCALE, shelf, placed(block(100, 100, 50), 400, 0, 60));
+  EXPECT(gives_in(measure_against(&station, shot), block(101, 99, 50), EXACTLY, SMALL));
+  parcels_drop_Station(&station);
+}
+
+// This is an accepted limit. The image is that of a taller parcel, with the dispenser taken away.
+static void test_hidden_fixture_adds_to_height(void) {
+  Carton dispenser = block(90, 90, 50);
+  parcels_Station station = learn_at(SHOOT(dispenser), DEFAULTS, 50, 50);
+  EXPECT(gives(measure_against(&station, SHOOT(dispenser, placed(CARTON, 0, 0, 50))), block(299, 197, 150), EXACTLY));
+  parcels_drop_Station(&station);
+}
+
 static void test_arm(void) {
   Carton arm = placed(block(100, 3000, 20), 200, 0, 380);
   parcels_Station station = learn_scene(ON_BENCH(arm));
@@ -232,6 +276,10 @@ int main(void) {
   test_scale();
   test_fixtures();
   test_hidden_ground();
+  test_reflection_over_unlearned_spot();
+  test_mats();
+  test_shelf();
+  test_hidden_fixture_adds_to_height();
   test_arm();
   test_boards();
   test_hand_while_learning();

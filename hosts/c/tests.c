@@ -127,6 +127,22 @@ static void test_no_compartments(void) {
   parcels_drop_Station(&station);
 }
 
+// It's -1 if none of them holds the box.
+static int64_t position_among(const parcels_Dimensions *compartments, size_t count) {
+  parcels_Dimensions box = {298, 199, 100};
+  parcels_DimensionsSlice bank = {compartments, count};
+  parcels_IntOrNone choice = parcels_choose_compartment(&box, bank, CLEARANCE);
+  return choice.is_some ? choice.value : -1;
+}
+
+static void test_choosing_again(void) {
+  parcels_Dimensions small = COMPARTMENTS[SMALL], medium = COMPARTMENTS[MEDIUM], large = COMPARTMENTS[LARGE];
+  EXPECT(position_among((parcels_Dimensions[]){small, medium, large}, 3) == 1);
+  EXPECT(position_among((parcels_Dimensions[]){small, large}, 2) == 1);
+  EXPECT(position_among(&small, 1) == -1);
+  EXPECT(position_among(NULL, 0) == -1);
+}
+
 static void *measure_shoes(void *shot) {
   for (int round = 0; round < 5; round++) expect_carton(copy_of(shot), SHOES, 10, MEDIUM);
   return NULL;
@@ -161,6 +177,7 @@ int main(void) {
   test_sheets();
   test_refusals();
   test_no_compartments();
+  test_choosing_again();
   test_threads();
   test_large(640, 480);
   test_large(1280, 720);
