@@ -4,10 +4,10 @@ must only panic explicitly
 
 import ./frames { DepthImage, Frame }
 import ./lockers { Dimensions }
+import ./patches { patches_in }
 import ./platters { Platter }
 import ./poses { Pose }
-import ./regions { regions_in }
-import ./surfaces { Sight, is_above, is_below }
+import ./surfaces { is_above, is_below }
 import ./tabletops { Tabletop }
 import ./tuning { Settings }
 
@@ -142,29 +142,27 @@ pub fn backdrop_of(frame: Frame, platter: Platter, settings: Settings) -> List<L
     if grounds[pixel] is :level { grounds[pixel] = :table }
   }
 
-  // A dark fixture may show only in patches, so pixels with no depth join those together.
-  sights = grounds.map(ground => match ground {
-    :speck => Sight.stray
-    :unknown => :unread
-    else => :clear
-  })
-
-  for region in regions_in(sights, frame.width) {
-    invariant only_refines(grounds, frame, platter.top, settings)
-
-    raised = region.filter(pixel => sights[pixel] is :stray)
-    if not frame.total_area(raised) >= settings.min_area { continue }
-    for pixel in raised {
-      invariant only_refines(grounds, frame, platter.top, settings)
-
-      grounds[pixel] = :fixture
-    }
-  }
-
+  mark_fixtures(edit grounds, frame, settings.min_area)
   List.filled_by(grounds.size, pixel => Learned {
     depth: frame.depths[pixel],
     ground: grounds[pixel],
   })
+}
+
+// Raised pixels are a fixture if together they show `min_area`. A dark fixture may show only in
+// pieces, so pixels with no depth join those.
+fn mark_fixtures(edit grounds: [Ground], frame: Frame, min_area: F64) {
+  proved require grounds.size == frame.depths.size
+  claim never panics
+  claim every pixel, before in old grounds {
+    grounds[pixel] == before or (before is :speck and grounds[pixel] is :fixture)
+  }
+
+  for patch in patches_in(grounds.map(ground => ground is :speck | :unknown), frame.width) {
+    raised = patch.filter(pixel => grounds[pixel] is :speck)
+    if not frame.total_area(raised) >= min_area { continue }
+    for pixel in raised { grounds[pixel] = :fixture }
+  }
 }
 
 spec fn only_refines(grounds: [Ground], frame: Frame, top: Tabletop, settings: Settings) -> Bool {

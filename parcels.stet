@@ -8,11 +8,12 @@ import ./boxes { Point, UprightBox, encloses, fit_box, is_smallest, is_snug }
 import ./frames { DepthImage, Frame, Lens, is_good_image, is_good_lens }
 import ./lockers { Dimensions, choose_compartment, is_best_choice }
 import ./omissions { BoxInView }
+import ./patches { are_apart, touches }
 import ./poses { Pose, is_inside, pose_of, stands_on }
 import ./refusals { Refusal }
 import ./regions {
-  are_apart, is_island, is_off_edge, is_region, isolate, leaves_area, reaches_edge, regions_in,
-  shows_in_area, touches, touches_fixture,
+  is_island, is_off_edge, is_region, isolate, leaves_area, reaches_edge, regions_in, shows_in_area,
+  touches_fixture,
 }
 import ./stations { Station }
 import ./surfaces { Sight, classify, is_above, is_on_surface, shows_fixture, shows_reflection }

@@ -5,14 +5,9 @@
 must only panic explicitly
 
 import ./areas { WorkArea, is_in_area }
+import ./patches { are_apart, is_in_any, is_joined, patches_in, touches }
 import ./refusals { Refusal }
 import ./surfaces { Sight }
-
-// Whether two pixels share a side or a corner. The end of a row also touches the start of the rows
-// near it, which only joins regions that are both on the edge already.
-pub spec fn touches(a: Int, b: Int, width: Int) -> Bool {
-  (a - b).abs() == 1 or width - 1 <= (a - b).abs() <= width + 1
-}
 
 pub spec fn is_off_edge(pixel: Int, width: Int, size: Int) -> Bool {
   width > 0 and width <= pixel < size - width and 0 < pixel % width < width - 1
@@ -50,17 +45,6 @@ pub spec fn is_whole(region: [Size], sights: [Sight], width: Int) -> Bool {
   }
 }
 
-// Whether each pixel but the first touches an earlier one, and none is listed twice.
-pub spec fn is_joined(region: [Size], width: Int) -> Bool {
-  region.size > 0
-    and (every at in 1..region.size {
-      any earlier in 0..at { touches(region[earlier], region[at], width) }
-    })
-    and (every at in 1..region.size {
-      every earlier in 0..at { region[earlier] != region[at] }
-    })
-}
-
 pub spec fn is_region(region: [Size], sights: [Sight], width: Int) -> Bool {
   opaque
   is_whole(region, sights, width) and is_joined(region, width)
@@ -73,18 +57,6 @@ pub spec fn is_island(region: [Size], sights: [Sight], width: Int) -> Bool {
     and not touches_fixture(region, sights, width)
 }
 
-pub spec fn are_apart(regions: [List<Size>]) -> Bool {
-  every at in 0..regions.size {
-    every earlier in 0..at {
-      every pixel in regions[at] { not regions[earlier].has(pixel) }
-    }
-  }
-}
-
-spec fn is_in_any(pixel: Int, regions: [List<Size>]) -> Bool {
-  any region in regions { region.has(pixel) }
-}
-
 // Returns all of the image's regions, each once.
 pub fn regions_in(sights: [Sight], width: Size) -> List<List<Size>> {
   require width > 0
@@ -92,23 +64,7 @@ pub fn regions_in(sights: [Sight], width: Size) -> List<List<Size>> {
   claim are_apart(result)
   claim every pixel in 0..sights.size { sights[pixel].is_backdrop() or is_in_any(pixel, result) }
 
-  var seen = List.filled(sights.size, false), regions = List<List<Size>>()
-  for start, sight in sights {
-    // No region is left half seen, so a new one can't stop short at pixels of an earlier one.
-    invariant has_whole_regions(seen, sights, width)
-    invariant every region in regions {
-      every pixel in region { pixel < seen.size and seen[pixel] }
-    }
-
-    invariant every pixel in 0..seen.size {
-      if seen[pixel] { is_in_any(pixel, regions) }
-    }
-
-    if sight.is_backdrop() or seen[start] { continue }
-    regions.push(flood(sights, width, start, edit seen))
-  }
-
-  regions
+  patches_in(sights.map(sight => not sight.is_backdrop()), width)
 }
 
 // Returns the one object that's in view. The objects are the regions that show more than a speck in
@@ -178,66 +134,4 @@ fn borders_fixture(pixel: Size, sights: [Sight], width: Size) -> Bool {
   [pixel - width, Int(pixel), pixel + width].any(row => {
     [row - 1, row, row + 1].any(other => sights.get(other) is some(:fixture))
   })
-}
-
-spec fn is_surrounded(pixel: Int, seen: [Bool], sights: [Sight], width: Int) -> Bool {
-  seen.size == sights.size and every other in 0..sights.size {
-    if touches(pixel, other, width) { sights[other].is_backdrop() or seen[other] }
-  }
-}
-
-spec fn has_whole_regions(seen: [Bool], sights: [Sight], width: Int) -> Bool {
-  seen.size == sights.size and every pixel in 0..seen.size {
-    if seen[pixel] { is_surrounded(pixel, seen, sights, width) }
-  }
-}
-
-// Returns the region that `start` is in, and marks it as seen.
-fn flood(sights: [Sight], width: Size, start: Size, edit seen: [Bool]) -> List<Size> {
-  require seen.size == sights.size, start < sights.size
-  proved require has_whole_regions(seen, sights, width),
-    not seen[start],
-    not sights[start].is_backdrop()
-  claim has_whole_regions(seen, sights, width)
-  claim is_region(result, sights, width), result.has(start)
-  claim every pixel in result { pixel < seen.size and not (old seen)[pixel] }
-  claim every pixel in 0..seen.size { seen[pixel] == ((old seen)[pixel] or result.has(pixel)) }
-
-  var region: List<Size> = [start], done = 0
-  seen[start] = true
-  while done < region.size {
-    decreases sights.size - done
-    invariant every pixel in 0..seen.size {
-      seen[pixel] == ((old seen)[pixel] or region.has(pixel))
-    }
-
-    invariant every pixel in region {
-      pixel < sights.size and not sights[pixel].is_backdrop() and not (old seen)[pixel]
-    }
-
-    invariant is_joined(region, width), region[0] == start
-    invariant every at in 0..done { is_surrounded(region[at], seen, sights, width) }
-
-    proof fits_in(region, width, sights.size)
-    pixel = region[done]
-    for row in [pixel - width, Int(pixel), pixel + width] {
-      for other in row - 1..row + 2 {
-        if not 0 <= other < sights.size or sights[other].is_backdrop() or seen[other] { continue }
-        seen[other] = true
-        region.push(other)
-      }
-    }
-
-    done += 1
-  }
-
-  region
-}
-
-// No pixel is listed twice, so a region is no larger than the image.
-proof fn fits_in(region: [Size], width: Int, size: Int) {
-  require is_joined(region, width), every pixel in region { pixel < size }
-  claim region.size <= size
-
-  pigeonhole_in_range(region, pixel => pixel, 0, size)
 }

@@ -5,7 +5,7 @@ must only panic explicitly
 import ./backdrops { Learned }
 import ./frames { Frame }
 import ./fringes { is_blur }
-import ./regions { touches }
+import ./patches { touches }
 import ./tabletops { Tabletop }
 import ./tuning { Settings }
 
