@@ -3,10 +3,8 @@
 must only panic explicitly
 
 import ./frames { DepthImage, Frame }
-import ./lockers { Dimensions }
 import ./patches { patches_in }
 import ./platters { Platter }
-import ./poses { Pose }
 import ./surfaces { is_above, is_below }
 import ./tabletops { Tabletop }
 import ./tuning { Settings }
@@ -26,67 +24,6 @@ pub type Ground =
 
 // The depth is in the images' steps, and is 0 if there's none.
 pub data Learned { depth: u16, ground: Ground }
-
-// Whether the middle of the box's base may be over something lower than the table.
-pub fn is_off_table(
-  pose: Pose,
-  box: Dimensions,
-  frame: Frame,
-  backdrop: [Learned],
-  noise: F64,
-) -> Bool {
-  claim if result { backdrop.any(learned => learned.ground is :lower) }
-
-  middle = pose.corner
-    + pose.length_axis.scale(F64(box.length) / 2.0)
-    + pose.width_axis.scale(F64(box.width) / 2.0)
-  start = frame.pixel_of(middle) else return false
-  if not is_unseen(start, frame, backdrop, noise) { return is_lower(start, backdrop) }
-
-  // Lower ground may go on under any unseen patch that it touches.
-  frame
-    .joined_to(
-      start,
-      pixel => is_unseen(pixel, frame, backdrop, noise) or is_lower(pixel, backdrop),
-    )
-    .any(pixel => is_lower(pixel, backdrop))
-}
-
-// Whether some of the parcel's pixels stand over lower ground, and none over the table. An L can
-// lie around a scale's corner so, with the middle of its box over the platter.
-pub fn misses_table(pixels: [Size], frame: Frame, top: Tabletop, backdrop: [Learned]) -> Bool {
-  proved require every pixel in pixels { pixel < frame.depths.size }
-  claim if result { backdrop.any(learned => learned.ground is :lower) }
-
-  if backdrop.is_empty() { return false }
-
-  var is_over_lower = false
-  for pixel in pixels {
-    point = frame.point(pixel)
-    below = frame.pixel_of(point - top.up.scale(top.height_of(point))) else continue
-    if backdrop.get(below)?.ground is some(:table | :level) { return false }
-    if is_lower(below, backdrop) { is_over_lower = true }
-  }
-
-  is_over_lower
-}
-
-fn is_lower(pixel: Size, backdrop: [Learned]) -> Bool {
-  backdrop.get(pixel)?.ground is some(:lower)
-}
-
-// Whether the station never saw the ground that's now at this pixel. What was level with the table
-// may have been a fixture's side, or a box that's gone, so it only counts while it's still seen.
-fn is_unseen(pixel: Size, frame: Frame, backdrop: [Learned], noise: F64) -> Bool {
-  require pixel < frame.depths.size
-
-  learned = backdrop.get(pixel) else return false
-  match learned.ground {
-    :table | :lower => false
-    :level => not frame.reads_near(pixel, learned.depth, noise)
-    :fixture | :speck | :unknown => true
-  }
-}
 
 // Gives each pixel the median of its readings, or 0 unless over half of the images have one. Of two
 // middle readings it takes the deeper, since whatever passed through the view was nearer.

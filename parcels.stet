@@ -3,8 +3,9 @@
 must only panic explicitly
 
 import ./areas { is_good_area, is_in_area }
-import ./backdrops { Learned, is_off_table, misses_table }
+import ./backdrops { Learned }
 import ./boxes { Point, UprightBox, encloses, fit_box, is_smallest, is_snug }
+import ./footings { is_middle_over_lower_ground, is_off_table }
 import ./frames { DepthImage, Frame, Lens, is_good_image, is_good_lens }
 import ./lockers { Dimensions, choose_compartment, is_best_choice }
 import ./omissions { BoxInView }
@@ -280,7 +281,9 @@ fn find_parcel(frame: Frame, top: Tabletop, settings: Settings, backdrop: [Learn
     fails :several_parcels
   } else if succeeds {
     result.region == objects[0]
-      and not is_off_table(result.pose, result.box.dimensions, frame, backdrop, settings.noise)
+      and not is_middle_over_lower_ground(
+        result.pose, result.box.dimensions, frame, backdrop, settings.noise,
+      )
   } else {
     (fails :off_table and backdrop.any(learned => learned.ground is :lower))
       or (fails :unreadable and any pixel in objects[0] { judged.get(pixel) is not some(:solid) })
@@ -292,8 +295,10 @@ fn find_parcel(frame: Frame, top: Tabletop, settings: Settings, backdrop: [Learn
   prove every pixel in region { pixel < sights.size }
   accepted = region.filter(pixel => sights[pixel] is :solid)
   (box, pose) = box_around(accepted, frame, top)
-  if is_off_table(pose, box.dimensions, frame, backdrop, settings.noise) { fail :off_table }
-  if misses_table(accepted, frame, top, backdrop) { fail :off_table }
+  if is_off_table(accepted, pose, box.dimensions, frame, top, backdrop, settings.noise) {
+    fail :off_table
+  }
+
   in_view = BoxInView { box: box.dimensions, pose, sights, frame, top, settings }
   if in_view.omits_part_of(region) { fail :unreadable }
 
