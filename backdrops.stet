@@ -5,8 +5,7 @@ must only panic explicitly
 import ./frames { DepthImage, Frame }
 import ./patches { patches_in }
 import ./platters { Platter }
-import ./surfaces { is_above, is_below }
-import ./tabletops { Tabletop }
+import ./tabletops { Tabletop, is_above, is_below }
 import ./tuning { Settings }
 
 // What a pixel showed in the empty station.

@@ -62,8 +62,6 @@ fn is_only_over_lower_ground(
   proved require every pixel in pixels { pixel < frame.depths.size }
   claim if result { backdrop.any(learned => learned.ground is :lower) }
 
-  if backdrop.is_empty() { return false }
-
   var is_over_lower = false
   for pixel in pixels {
     point = frame.point(pixel)

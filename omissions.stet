@@ -9,7 +9,7 @@ import ./fringes { is_fringe }
 import ./lockers { Dimensions }
 import ./poses { Pose, entry_depth, is_between_walls }
 import ./regions { reaches_edge }
-import ./surfaces { Sight }
+import ./sights { Sight }
 import ./tabletops { Tabletop }
 import ./tuning { Settings }
 

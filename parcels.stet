@@ -17,8 +17,9 @@ import ./regions {
   touches_fixture,
 }
 import ./stations { Station }
-import ./surfaces { Sight, classify, is_above, is_on_surface, shows_fixture, shows_reflection }
-import ./tabletops { Tabletop, find_tabletop }
+import ./sights { Sight, shows_fixture, shows_reflection }
+import ./surfaces { classify, is_on_surface }
+import ./tabletops { Tabletop, find_tabletop, is_above }
 import ./tuning { Settings, are_good_settings }
 
 pub data Measurement {
@@ -181,10 +182,14 @@ fn measurement_of(take parcel: Parcel, compartments: [Dimensions], clearance: u3
 // ones.
 data Parcel { region: List<Size>, mask: List<Bool>, box: UprightBox, pose: Pose }
 
-fn find_parcel(frame: Frame, top: Tabletop, settings: Settings, backdrop: [Learned] = []) -> Parcel
-    fails Refusal {
+fn find_parcel(
+  frame: Frame,
+  top: Tabletop,
+  settings: Settings,
+  backdrop: [Learned]? = none,
+) -> Parcel fails Refusal {
   proved require settings.noise > 0.0
-  proved require backdrop.size == 0 or backdrop.size == frame.depths.size
+  proved require if backdrop is some(learned) { learned.size == frame.depths.size }
   claim never panics
   claim if succeeds {
     result.mask.size == frame.depths.size and every pixel in 0..result.mask.size {
@@ -263,7 +268,7 @@ fn find_parcel(frame: Frame, top: Tabletop, settings: Settings, backdrop: [Learn
   }
 
   // Without a learned station, its refusals are never given.
-  claim if backdrop.size == 0 { never fails :obstructed | :off_table }
+  claim if backdrop is none { never fails :obstructed | :off_table }
 
   // Each refusal is given just when it's true of the objects in view. One that's solid all over is
   // never unreadable.
@@ -281,11 +286,12 @@ fn find_parcel(frame: Frame, top: Tabletop, settings: Settings, backdrop: [Learn
     fails :several_parcels
   } else if succeeds {
     result.region == objects[0]
-      and not is_middle_over_lower_ground(
-        result.pose, result.box.dimensions, frame, backdrop, settings.noise,
-      )
+      and not (backdrop is some(learned)
+        and is_middle_over_lower_ground(
+          result.pose, result.box.dimensions, frame, learned, settings.noise,
+        ))
   } else {
-    (fails :off_table and backdrop.any(learned => learned.ground is :lower))
+    (fails :off_table and backdrop is some(learned) and learned.any(spot => spot.ground is :lower))
       or (fails :unreadable and any pixel in objects[0] { judged.get(pixel) is not some(:solid) })
   }
 
@@ -295,7 +301,8 @@ fn find_parcel(frame: Frame, top: Tabletop, settings: Settings, backdrop: [Learn
   prove every pixel in region { pixel < sights.size }
   accepted = region.filter(pixel => sights[pixel] is :solid)
   (box, pose) = box_around(accepted, frame, top)
-  if is_off_table(accepted, pose, box.dimensions, frame, top, backdrop, settings.noise) {
+  if backdrop is some(learned)
+      and is_off_table(accepted, pose, box.dimensions, frame, top, learned, settings.noise) {
     fail :off_table
   }
 

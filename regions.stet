@@ -7,7 +7,7 @@ must only panic explicitly
 import ./areas { WorkArea, is_in_area }
 import ./patches { are_apart, is_in_any, is_joined, patches_in, touches }
 import ./refusals { Refusal }
-import ./surfaces { Sight }
+import ./sights { Sight }
 
 pub spec fn is_off_edge(pixel: Int, width: Int, size: Int) -> Bool {
   width > 0 and width <= pixel < size - width and 0 < pixel % width < width - 1

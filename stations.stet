@@ -7,8 +7,7 @@ import ./backdrops { Learned, backdrop_of, describes, median_depths }
 import ./frames { DepthImage, Format, Frame, Lens, is_good_axis, is_good_image, is_good_lens }
 import ./platters { find_platter }
 import ./refusals { Refusal }
-import ./surfaces { is_below }
-import ./tabletops { Tabletop }
+import ./tabletops { Tabletop, is_below }
 import ./tuning { Settings, are_good_settings }
 
 // What a station looks like when it's empty. It never changes, so threads may share it.

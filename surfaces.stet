@@ -6,72 +6,9 @@ import ./backdrops { Learned }
 import ./frames { Frame }
 import ./fringes { is_blur }
 import ./patches { touches }
-import ./tabletops { Tabletop }
+import ./sights { Sight, shows_fixture, shows_reflection, sights_of }
+import ./tabletops { Tabletop, is_above, is_below }
 import ./tuning { Settings }
-
-pub type Sight =
-  // The table, the floor or the learned background, so there's no parcel here.
-  | clear
-  // A learned fixture. It's no object, but it may hide part of one.
-  | fixture
-  // No reading, or a reflection that seems to be under the table. A parcel could be here.
-  | unread
-  // Something new beside a learned table, that doesn't rise above it. A parcel could hang down
-  // here.
-  | sunken
-  // Too low to tell from noise, but high enough to be suspect. These hold a parcel together if it's
-  // barely thick enough to see, so that a piece of it isn't measured as though it were the whole.
-  | faint
-  // Above the table, but not part of any surface.
-  | stray
-  // Part of a surface above the table.
-  | solid
-
-// Whether the pixel shows the station itself, and so is in no region.
-pub fn Sight.is_backdrop(self) -> Bool { self is :clear | :fixture }
-
-// Whether the pixel has a reading that's more than `least` above the table.
-pub spec fn is_above(pixel: Int, least: F64, frame: Frame, top: Tabletop) -> Bool {
-  0 <= pixel < frame.depths.size
-    and frame.depth(pixel) != 0.0
-    and top.height_of(frame.point(pixel)) > least
-}
-
-// Whether the pixel has a reading that's more than `least` under the table's plane.
-pub spec fn is_below(pixel: Int, least: F64, frame: Frame, top: Tabletop) -> Bool {
-  0 <= pixel < frame.depths.size
-    and frame.depth(pixel) != 0.0
-    and top.height_of(frame.point(pixel)) < -least
-}
-
-// Whether the pixel reads within the noise of a fixture's learned depth, and too high for the
-// table.
-pub spec fn shows_fixture(
-  pixel: Int,
-  frame: Frame,
-  top: Tabletop,
-  settings: Settings,
-  backdrop: [Learned],
-) -> Bool {
-  0 <= pixel < backdrop.size
-    and backdrop[pixel].ground is :fixture
-    and is_above(pixel, settings.noise * 2.0 / 3.0, frame, top)
-    and frame.reads_near(pixel, backdrop[pixel].depth, settings.noise)
-}
-
-// Whether the pixel reads from under the learned table, and not as it did in learning.
-pub spec fn shows_reflection(
-  pixel: Int,
-  frame: Frame,
-  top: Tabletop,
-  settings: Settings,
-  backdrop: [Learned],
-) -> Bool {
-  0 <= pixel < backdrop.size
-    and backdrop[pixel].ground is :table | :level
-    and is_below(pixel, settings.noise, frame, top)
-    and not frame.reads_near(pixel, backdrop[pixel].depth, settings.noise)
-}
 
 // Whether the pixel is above the noise, and so are a neighbor in its row and one in its column.
 pub spec fn is_on_surface(pixel: Int, frame: Frame, top: Tabletop, settings: Settings) -> Bool {
@@ -129,15 +66,15 @@ spec fn are_sound(sights: [Sight], frame: Frame, top: Tabletop, settings: Settin
 
 // A raised pixel is solid if it's in a level square or an even slope of raised pixels, unless
 // that's an edge's blur. That leaves out lone spikes, and the fringe of false points that a camera
-// hangs between an edge and the table. Without a learned station, the backdrop is empty.
+// hangs between an edge and the table. Without a learned station, there's no backdrop.
 pub fn classify(
   frame: Frame,
   top: Tabletop,
   settings: Settings,
-  backdrop: [Learned] = [],
+  backdrop: [Learned]? = none,
 ) -> List<Sight> {
   proved require settings.noise > 0.0
-  proved require backdrop.size == 0 or backdrop.size == frame.depths.size
+  proved require if backdrop is some(learned) { learned.size == frame.depths.size }
   claim never panics
   claim result.size == frame.depths.size
 
@@ -172,28 +109,14 @@ pub fn classify(
   claim every pixel in 0..result.size {
     if is_below(pixel, settings.noise, frame, top) {
       (result[pixel] is :clear)
-        == ((pixel < backdrop.size
-            and frame.reads_near(pixel, backdrop[pixel].depth, settings.noise))
+        == ((backdrop?.get(pixel) is some(learned)
+            and frame.reads_near(pixel, learned.depth, settings.noise))
           or not (frame.depth(pixel) < settings.floor_depth
             or shows_reflection(pixel, frame, top, settings, backdrop)))
     }
   }
 
-  var sights = List.filled_by(frame.depths.size, pixel => first_sight(frame, top, settings, pixel))
-  for pixel, learned in backdrop {
-    invariant every other in 0..sights.size {
-      first = first_sight(frame, top, settings, other)
-      sights[other]
-        == if other < pixel {
-          revised(first, backdrop[other], frame, top, settings, other)
-        } else {
-          first
-        }
-    }
-
-    sights[pixel] = revised(sights[pixel], learned, frame, top, settings, pixel)
-  }
-
+  var sights = sights_of(frame, top, settings, backdrop)
   mark_level_squares(edit sights, frame, top, settings)
   mark_even_slopes(edit sights, frame, top, settings)
   doubt_low_outline(edit sights, frame, top, settings)
@@ -321,50 +244,6 @@ fn has_clear_near(sights: [Sight], pixel: Size) -> Bool {
   require 0 < pixel < sights.size - 1
 
   sights[pixel - 1] is :clear or sights[pixel] is :clear or sights[pixel + 1] is :clear
-}
-
-// Whatever is raised counts as stray until a surface is found for it.
-fn first_sight(frame: Frame, top: Tabletop, settings: Settings, pixel: Size) -> Sight {
-  depth = frame.depth(pixel)
-  if depth == 0.0 { return :unread }
-
-  height = top.height_of(frame.point(pixel))
-  if height > settings.noise { return :stray }
-  if height > settings.faint_height() { return :faint }
-
-  // Depth alone doesn't make it the floor, since a tipped camera sees the table's far end as deep.
-  if height < -settings.noise and depth < settings.floor_depth { :unread } else { :clear }
-}
-
-// Revises a pixel's first sight by what it showed in the empty station.
-fn revised(
-  first: Sight,
-  learned: Learned,
-  frame: Frame,
-  top: Tabletop,
-  settings: Settings,
-  pixel: Size,
-) -> Sight {
-  require pixel < frame.depths.size
-
-  if frame.depth(pixel) == 0.0 { return first }
-  height = top.height_of(frame.point(pixel))
-  is_unchanged = frame.reads_near(pixel, learned.depth, settings.noise)
-
-  // The table is within the noise of a fixture's foot, and shows there once that's taken away.
-  if is_unchanged and learned.ground is :fixture and height > settings.faint_height() {
-    return :fixture
-  }
-
-  if first is :stray | :faint { return first }
-  if is_unchanged { return :clear }
-
-  // Nothing can be seen under the table itself, not even the floor, so that's a reflection.
-  if learned.ground is :table | :level and height < -settings.noise { return :unread }
-  if first is :unread { return :sunken }
-
-  // A bag that slopes off the table passes through its plane, and mustn't seem to end there.
-  if learned.ground is :lower and height >= -settings.noise { :sunken } else { :clear }
 }
 
 fn are_raised(sights: [Sight], pixels: [Size]) -> Bool {

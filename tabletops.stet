@@ -58,6 +58,20 @@ pub spec fn is_rounded(micrometers: Int, millimeters: F64) -> Bool {
 
 pub fn Tabletop.height_of(self, point: Vec3<F64>) -> F64 { @distance + @up.dot(point) }
 
+// Whether the pixel has a reading that's more than `least` above the table.
+pub spec fn is_above(pixel: Int, least: F64, frame: Frame, top: Tabletop) -> Bool {
+  0 <= pixel < frame.depths.size
+    and frame.depth(pixel) != 0.0
+    and top.height_of(frame.point(pixel)) > least
+}
+
+// Whether the pixel has a reading that's more than `least` under the table's plane.
+pub spec fn is_below(pixel: Int, least: F64, frame: Frame, top: Tabletop) -> Bool {
+  0 <= pixel < frame.depths.size
+    and frame.depth(pixel) != 0.0
+    and top.height_of(frame.point(pixel)) < -least
+}
+
 // Converts a point that the camera saw to the table's coordinates, to the nearest micrometer.
 pub fn Tabletop.locate(self, point: Vec3<F64>) -> Point {
   proved require is_in_range(point)
