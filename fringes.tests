@@ -1,5 +1,5 @@
+import ./rims { find_tabletop }
 import ./scenes { columns, photograph }
-import ./tabletops { find_tabletop }
 import ./tuning { Settings }
 
 // Lays the depths out on a table at 1000, in each direction, and judges the block that begins with

@@ -16,10 +16,11 @@ import ./regions {
   is_island, is_off_edge, is_region, isolate, leaves_area, reaches_edge, regions_in, shows_in_area,
   touches_fixture,
 }
-import ./stations { Station }
+import ./rims { find_tabletop }
 import ./sights { Sight, shows_fixture, shows_reflection }
+import ./stations { Station }
 import ./surfaces { classify, is_on_surface }
-import ./tabletops { Tabletop, find_tabletop, is_above }
+import ./tabletops { Tabletop, is_above }
 import ./tuning { Settings, are_good_settings }
 
 pub data Measurement {

@@ -5,8 +5,9 @@ must only panic explicitly
 
 import vectors { Vec3 }
 import ./frames { Frame }
+import ./planes { fit_plane, likeliest_plane }
 import ./refusals { Refusal }
-import ./tabletops { Tabletop, fit_plane, likeliest_plane }
+import ./tabletops { Tabletop }
 
 pub data Platter { top: Tabletop, pixels: List<Size> }
 

@@ -1,7 +1,7 @@
 import random
 import ./frames { Lens }
+import ./rims { find_tabletop }
 import ./scenes { Block, Photo, columns, photograph, tub }
-import ./tabletops { find_tabletop }
 
 fn sights_in(photo: Photo, settings: Settings = Settings {}) -> List<Sight> {
   frame = Frame.new(photo.image(), scenes.lens)
