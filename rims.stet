@@ -8,9 +8,10 @@ must only panic explicitly
 
 import vectors { Vec3 }
 import ./frames { Frame }
-import ./planes { fit_plane, likeliest_plane, plane_within }
+import ./planes { fit_plane, likeliest_plane }
 import ./refusals { Refusal }
 import ./tabletops { Tabletop }
+import ./terraces { plane_across_terraces }
 import ./tuning { Settings }
 
 pub fn find_tabletop(frame: Frame, settings: Settings) -> Tabletop fails Refusal {
@@ -22,32 +23,40 @@ pub fn find_tabletop(frame: Frame, settings: Settings) -> Tabletop fails Refusal
   if 2 * frame.depths.count(depth => depth == 0) > frame.depths.size { fail :no_table }
 
   rim = rim_points(frame, settings)
-  margin = rim_margin(settings)
-  guess = likeliest_plane(rim, margin) else fail :no_table
-  on_rim = rim.filter(point => guess.height_of(point).abs() <= margin)
-  if 3 * on_rim.size < rim.size { fail :no_table }
-
-  top = fit_plane(on_rim) else fail :no_table
-  if fits_rim(top, rim, settings) { return top }
-
-  // Depths that come in steps make a tipped table a flight of terraces. The fit follows the
-  // largest, and then the others look like boards that run over the edge.
-  near = rim.filter(point => top.height_of(point).abs() <= settings.noise)
-  flat = plane_within(0.3333 * settings.noise, near, top) else fail :cut_off
-  if not fits_rim(flat, rim, settings) { fail :cut_off }
-  flat
+  flat = largest_flat_part(rim, settings) else fail :no_table
+  table_through(flat, rim, settings) else fail :cut_off
 }
+
+// Returns the plane of the rim's largest flat part, if that's a third of the rim.
+fn largest_flat_part(rim: [Vec3<F64>], settings: Settings) -> Tabletop? {
+  margin = rim_margin(settings)
+  guess = try likeliest_plane(rim, margin)
+  flat = rim.filter(point => guess.height_of(point).abs() <= margin)
+  if 3 * flat.size < rim.size { none } else { fit_plane(flat) }
+}
+
+// A flat part is the table, or else one terrace of it. Returns none if the rim fits neither.
+fn table_through(flat: Tabletop, rim: [Vec3<F64>], settings: Settings) -> Tabletop? {
+  if fits_rim(flat, rim, settings) { return flat }
+
+  across = try plane_across_terraces(flat, rim, settings.noise)
+  if fits_rim(across, rim, settings) { across } else { none }
+}
+
+// How much of the rim may lie under the table's plane, and how much just above it.
+const max_percent_off_plane = 2
 
 fn fits_rim(top: Tabletop, rim: [Vec3<F64>], settings: Settings) -> Bool {
   margin = rim_margin(settings)
 
-  // Nothing lies under a table. If 2% of the rim does, this plane rests on something that stands on
-  // the real table and runs over the edge.
-  if 50 * rim.count(point => top.height_of(point) < -margin) > rim.size { return false }
+  // Nothing lies under a table. If the rim does, this plane rests on something that stands on the
+  // real table and runs over the edge.
+  under = rim.count(point => top.height_of(point) < -margin)
 
   // A thin board that runs over the edge can tip the plane until little is under it. Then some of
   // the rim is above the plane, but too low to be found as an object.
-  50 * rim.count(point => margin < top.height_of(point) <= settings.sure_height()) <= rim.size
+  just_above = rim.count(point => margin < top.height_of(point) <= settings.sure_height())
+  100 * max(under, just_above) <= max_percent_off_plane * rim.size
 }
 
 // Each of the rim's points is the mean of four readings.
