@@ -23,6 +23,21 @@ import ./tuning { Settings }
 // ones.
 pub data Parcel { region: List<Size>, mask: List<Bool>, box: UprightBox, pose: Pose }
 
+// Whether the pixel could be more of a parcel that it touches. It has no reading, is too high for
+// the table, or is a reflection.
+spec fn could_be_parcel(
+  pixel: Int,
+  frame: Frame,
+  top: Tabletop,
+  settings: Settings,
+  backdrop: [Learned]?,
+) -> Bool {
+  0 <= pixel < frame.depths.size
+    and (frame.depth(pixel) == 0.0
+      or is_above(pixel, settings.noise * 2.0 / 3.0, frame, top)
+      or shows_reflection(pixel, frame, top, settings, backdrop))
+}
+
 // Without a learned station, there's no backdrop.
 pub fn find_parcel(
   frame: Frame,
@@ -33,8 +48,86 @@ pub fn find_parcel(
   proved require settings.noise > 0.0
   proved require if backdrop is some(learned) { learned.size == frame.depths.size }
   claim never panics
+  spec judged = classify(frame, top, settings, backdrop)
+
+  // ---- The refusals ----
+
+  // Each refusal is given just when it's true of the objects in view. One that's solid all over is
+  // never unreadable.
+  spec objects = objects_in(judged, frame, top, settings)
+  claim if objects.any(region => reaches_edge(region, frame.width, judged.size)) {
+    fails :cut_off
+  } else if objects.any(region => leaves_area(region, judged, settings.work_area, frame.width)) {
+    fails :cut_off
+  } else if objects.any(region => touches_fixture(region, judged, frame.width)) {
+    fails :obstructed
+  } else if objects.size == 0 {
+    fails :no_parcel
+  } else if objects.size > 1 {
+    fails :several_parcels
+  } else if succeeds {
+    result.region == objects[0]
+      and not (backdrop is some(learned)
+        and is_middle_over_lower_ground(
+          result.pose, result.box.dimensions, frame, learned, settings.noise,
+        ))
+  } else {
+    (fails :off_table and backdrop is some(learned) and learned.any(spot => spot.ground is :lower))
+      or (fails :unreadable and any pixel in objects[0] { judged.get(pixel) is not some(:solid) })
+  }
+
+  // The harm: something outside the work area keeps an empty one from being seen as empty.
+  claim if (every pixel in 0..frame.depths.size {
+    not (is_in_area(pixel, settings.work_area, frame.width)
+      and is_above(pixel, settings.noise, frame, top))
+  }) {
+    fails :no_parcel
+  }
+
+  // Without a learned station, its refusals are never given.
+  claim if backdrop is none { never fails :obstructed | :off_table }
+
+  // ---- The region ----
+
+  // The table or the floor is seen all around it.
+  claim if succeeds { is_island(result.region, judged, frame.width) }
+
+  // The harm: one piece of a parcel is measured, and the rest is beyond the image's edge, behind a
+  // fixture or across a reflection.
   claim if succeeds {
-    result.mask.size == frame.depths.size and every pixel in 0..result.mask.size {
+    every pixel in result.region {
+      is_off_edge(pixel, frame.width, frame.depths.size)
+        and not shows_fixture(pixel, frame, top, settings, backdrop)
+        and every other in 0..frame.depths.size {
+          if touches(pixel, other, frame.width)
+              and could_be_parcel(other, frame, top, settings, backdrop) {
+            result.region.has(other)
+          }
+        }
+    }
+  }
+
+  // ---- The mask ----
+
+  // It has just the region's solid pixels.
+  claim if succeeds {
+    result.mask.size == frame.depths.size and every pixel in 0..judged.size {
+      result.mask[pixel] == (result.region.has(pixel) and judged[pixel] is :solid)
+    }
+  }
+
+  // The harm: the table or a lone spike is measured.
+  claim if succeeds {
+    every pixel in 0..result.mask.size {
+      if result.mask[pixel] { is_on_surface(pixel, frame, top, settings) }
+    }
+  }
+
+  // ---- The box ----
+
+  // It holds each point of the mask.
+  claim if succeeds {
+    every pixel in 0..result.mask.size {
       if result.mask[pixel] { encloses(result.box, top.locate(frame.point(pixel))) }
     }
   }
@@ -56,85 +149,6 @@ pub fn find_parcel(
     masked = result.region.filter(pixel => result.mask[pixel])
     points = points_at(masked, frame, top)
     is_snug(result.box, points) and is_smallest(result.box, points)
-  }
-
-  // The harm: the table or a lone spike is measured.
-  claim if succeeds {
-    every pixel in 0..result.mask.size {
-      if result.mask[pixel] { is_on_surface(pixel, frame, top, settings) }
-    }
-  }
-
-  // No solid pixel of the parcel is left out, and the table or the floor is seen all around it.
-  claim if succeeds {
-    seen = classify(frame, top, settings, backdrop)
-    is_island(result.region, seen, frame.width) and every pixel in 0..seen.size {
-      result.mask[pixel] == (result.region.has(pixel) and seen[pixel] is :solid)
-    }
-  }
-
-  // The harm: the parcel goes on out of sight, beyond the image's edge or behind a fixture.
-  // Whatever could be more of it is in its region, which is off the edge and has no fixture.
-  claim if succeeds {
-    every pixel in result.region {
-      is_off_edge(pixel, frame.width, frame.depths.size)
-        and not shows_fixture(pixel, frame, top, settings, backdrop)
-        and every other in 0..frame.depths.size {
-          if touches(pixel, other, frame.width)
-              and (frame.depth(other) == 0.0
-                or is_above(other, settings.noise * 2.0 / 3.0, frame, top)) {
-            result.region.has(other)
-          }
-        }
-    }
-  }
-
-  // The harm: a reflection parts the parcel in two, and one piece is measured.
-  claim if succeeds {
-    every pixel in result.region {
-      every other in 0..frame.depths.size {
-        if touches(pixel, other, frame.width)
-            and shows_reflection(other, frame, top, settings, backdrop) {
-          result.region.has(other)
-        }
-      }
-    }
-  }
-
-  // The harm: something outside the work area keeps an empty one from being seen as empty.
-  claim if (every pixel in 0..frame.depths.size {
-    not (is_in_area(pixel, settings.work_area, frame.width)
-      and is_above(pixel, settings.noise, frame, top))
-  }) {
-    fails :no_parcel
-  }
-
-  // Without a learned station, its refusals are never given.
-  claim if backdrop is none { never fails :obstructed | :off_table }
-
-  // Each refusal is given just when it's true of the objects in view. One that's solid all over is
-  // never unreadable.
-  spec judged = classify(frame, top, settings, backdrop)
-  spec objects = objects_in(judged, frame, top, settings)
-  claim if objects.any(region => reaches_edge(region, frame.width, judged.size)) {
-    fails :cut_off
-  } else if objects.any(region => leaves_area(region, judged, settings.work_area, frame.width)) {
-    fails :cut_off
-  } else if objects.any(region => touches_fixture(region, judged, frame.width)) {
-    fails :obstructed
-  } else if objects.size == 0 {
-    fails :no_parcel
-  } else if objects.size > 1 {
-    fails :several_parcels
-  } else if succeeds {
-    result.region == objects[0]
-      and not (backdrop is some(learned)
-        and is_middle_over_lower_ground(
-          result.pose, result.box.dimensions, frame, learned, settings.noise,
-        ))
-  } else {
-    (fails :off_table and backdrop is some(learned) and learned.any(spot => spot.ground is :lower))
-      or (fails :unreadable and any pixel in objects[0] { judged.get(pixel) is not some(:solid) })
   }
 
   sights = classify(frame, top, settings, backdrop)
