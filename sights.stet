@@ -2,7 +2,7 @@
 
 must only panic explicitly
 
-import ./backdrops { Ground, Learned }
+import ./backdrops { Learned }
 import ./frames { Frame }
 import ./tabletops { Tabletop, is_above, is_below }
 import ./tuning { Settings }
@@ -28,37 +28,6 @@ pub type Sight =
 // Whether the pixel shows the station itself, and so is in no region.
 pub fn Sight.is_backdrop(self) -> Bool { self is :clear | :fixture }
 
-// Where a reading lies, from the highest to the lowest.
-type Elevation =
-  // More than the noise above the table's plane.
-  | raised
-  // Within the noise of the plane, but over `faint_height`.
-  | barely_raised
-  | at_plane
-  // More than the noise under the plane.
-  | under
-  // Under the plane, and at `floor_depth` or more. Depth alone doesn't make it the floor, since a
-  // tipped camera sees the table's far end as deep.
-  | at_floor
-
-// What a reading shows. The ground is none without a learned station. A reading is unchanged if
-// it's within the noise of its learned depth.
-table sight_for(elevation: Elevation, ground: Ground?, is_unchanged: Bool) -> Sight {
-  // A lower reading is the table, which shows at a fixture's foot once that's taken away.
-  :raised or :barely_raised | some(:fixture)               | true => :fixture
-  // Whatever else is raised counts as stray until a surface is found for it.
-  :raised                   | _                            | _    => :stray
-  :barely_raised            | _                            | _    => :faint
-  _                         | _                            | true => :clear
-  // Nothing can be seen under the table itself, so these are reflections.
-  :under or :at_floor       | some(:table) or some(:level) | _    => :unread
-  :under                    | none                         | _    => :unread
-  :under                    | _                            | _    => :sunken
-  // A bag that slopes off the table passes through its plane, and mustn't seem to end there.
-  :at_plane                 | some(:lower)                 | _    => :sunken
-  :at_plane or :at_floor    | _                            | _    => :clear
-}
-
 // Judges each pixel by itself, so none is solid yet.
 pub fn sights_of(
   frame: Frame,
@@ -77,6 +46,7 @@ pub fn sights_of(
   }
 }
 
+// The first rule that applies decides. Without a learned station, `learned` is none.
 fn sight_at(
   pixel: Size,
   learned: Learned?,
@@ -86,21 +56,37 @@ fn sight_at(
 ) -> Sight {
   require pixel < frame.depths.size
 
-  elevation = elevation_of(pixel, frame, top, settings) else return :unread
-  is_unchanged = learned is some(before) and frame.reads_near(pixel, before.depth, settings.noise)
-  sight_for(elevation, learned?.ground, is_unchanged)
-}
-
-// It's none if the pixel has no reading.
-fn elevation_of(pixel: Size, frame: Frame, top: Tabletop, settings: Settings) -> Elevation? {
   depth = frame.depth(pixel)
-  if depth == 0.0 { return none }
+  if depth == 0.0 { return :unread }
 
   height = top.height_of(frame.point(pixel))
-  if height > settings.noise { return :raised }
-  if height > settings.faint_height() { return :barely_raised }
-  if not height < -settings.noise { return :at_plane }
-  if depth < settings.floor_depth { :under } else { :at_floor }
+  ground = learned?.ground
+  is_unchanged = learned is some(before) and frame.reads_near(pixel, before.depth, settings.noise)
+
+  // The table is within the noise of a fixture's foot, and shows there once that's taken away.
+  if is_unchanged and ground is some(:fixture) and height > settings.faint_height() {
+    return :fixture
+  }
+
+  // Whatever else is raised counts as stray until a surface is found for it.
+  if height > settings.noise { return :stray }
+  if height > settings.faint_height() { return :faint }
+  if is_unchanged { return :clear }
+
+  if height < -settings.noise {
+    // Depth alone doesn't make it the floor, since a tipped camera sees the table's far end as
+    // deep.
+    is_floor = not depth < settings.floor_depth
+    return match ground {
+      // Nothing can be seen under the table itself, not even the floor, so that's a reflection.
+      some(:table | :level) => :unread
+      some(:lower | :fixture | :speck | :unknown) => if is_floor { :clear } else { :sunken }
+      none => if is_floor { :clear } else { :unread }
+    }
+  }
+
+  // A bag that slopes off the table passes through its plane, and mustn't seem to end there.
+  if ground is some(:lower) { :sunken } else { :clear }
 }
 
 // Whether the pixel reads within the noise of a fixture's learned depth, and too high for the
