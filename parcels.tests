@@ -1,57 +1,19 @@
 import random
-import vectors { vec3 }
-import ./areas { WorkArea }
-import ./scenes { Block, Photo, columns, lens, photograph, rows, tub }
+import ./measuring {
+  around_carton, bank, carton_size, expect_carton, expect_size, measured, measured_against,
+  within_area,
+}
+import ./scenes {
+  Block, Photo, columns, lens, photograph, photograph_carton, photograph_fixtures,
+  photograph_flush_carton, photograph_scale, rows, shoebox, tub, with_carton,
+}
 import ./stations { learn_station }
 
-const bank = [
-  Dimensions { length: 640, width: 380, height: 410 },
-  Dimensions { length: 640, width: 380, height: 80 },
-  Dimensions { length: 640, width: 380, height: 190 },
-]
-
-const shoebox = Block { length: 340.0, width: 210.0, height: 120.0, x: 40.0, degrees: 25.0 }
-
-fn measured(photo: Photo, settings: Settings = Settings {}) -> Measurement {
-  checked(measure(photo.image(), lens, bank, 5, settings), photo)
-}
-
-fn measured_against(empty: Photo, photo: Photo, settings: Settings = Settings {}) -> Measurement {
-  station = learn_station(List.filled(5, empty.image()), lens, settings, 64, 48)
-  checked(measure_against(station, photo.image(), bank, 5), photo)
-}
-
-// Checks an answer as a caller could, from the pose and the mask.
-fn checked(take answer: Measurement, photo: Photo) -> Measurement {
-  Measurement { dimensions, pose, .. } = answer
-  for pixel, depth in photo.depths {
-    if not answer.mask[pixel] { continue }
-    right = (F64(pixel % columns) - lens.center_x) / lens.focal_x
-    down = (F64(pixel / columns) - lens.center_y) / lens.focal_y
-    offset = vec3(right, down, 1.0).scale(F64(depth)) - pose.corner
-
-    // Points are taken to the nearest micrometer.
-    expect -0.001 <= offset.dot(pose.length_axis) <= F64(dimensions.length) + 0.001
-    expect -0.001 <= offset.dot(pose.width_axis) <= F64(dimensions.width) + 0.001
-    expect 0.0 < offset.dot(pose.height_axis) <= F64(dimensions.height) + 0.001
-  }
-
-  answer
-}
-
-// A side may come out short by a pixel at each end, or a little long from noise and rounding up.
-fn expect_size(answer: Measurement, length: F64, width: F64, height: F64, extra: F64 = 0.0) {
-  expect length - 18.0 <= F64(answer.dimensions.length) <= length + 6.0 + extra
-  expect width - 18.0 <= F64(answer.dimensions.width) <= width + 6.0 + extra
-  expect height <= F64(answer.dimensions.height) <= height + 4.0 + extra
-}
-
 test "a parcel's dimensions, mask and compartment, worked out by hand" {
-  var photo = photograph([])
-  photo.paint(40, 30, 41, 21, 900)
+  photo = photograph_carton()
   answer = measured(photo)
 
-  // At 900 mm, 40 columns are exactly 300 mm, and 20 rows are 145.2 mm.
+  // Its top spans 40 columns and 20 rows. At 900 mm, those are exactly 300 mm and 145.2 mm.
   expect answer.dimensions == Dimensions { length: 300, width: 146, height: 100 }
   expect answer.mask == photo.depths.map(depth => depth == 900)
   expect answer.compartment == 2
@@ -156,30 +118,27 @@ test "a steep side is no blur from four pixels wide, so the box reaches within t
 }
 
 test "stray points, crumbs and a strip of shiny tape change nothing" {
-  var photo = photograph([])
-  photo.paint(40, 30, 41, 21, 900)
+  var photo = photograph_carton()
   photo.paint(81, 30, 1, 21, 950)  // A fringe.
   photo.paint(50, 40, 1, 1, 400)   // A spike.
   photo.paint(10, 10, 2, 2, 980)   // A crumb.
   photo.paint(58, 30, 6, 21, 0)    // The tape.
   answer = measured(photo)
-  expect answer.dimensions == Dimensions { length: 300, width: 146, height: 100 }
+  expect answer.dimensions == carton_size
   expect answer.mask == photo.depths.map(depth => depth == 900)
 }
 
 test "min_area says what is a speck, to the square millimeter" {
   // At 900 mm a pixel covers 54.4 square millimeters, so these show 217.7 and 46,869.0.
-  var photo = photograph([])
+  var photo = photograph_carton()
   photo.paint(10, 10, 2, 2, 900)
-  photo.paint(40, 30, 41, 21, 900)
   expect measured(photo, Settings { min_area: 217.0 }) fails :several_parcels
   expect measured(photo, Settings { min_area: each(218.0, 46_868.0) }).dimensions.length == 300
   expect measured(photo, Settings { min_area: 46_870.0 }) fails :no_parcel
 }
 
 test "a shadow beside a parcel is allowed, but a black end isn't measured short" {
-  var photo = photograph([])
-  photo.paint(40, 30, 41, 21, 900)
+  var photo = photograph_carton()
   photo.paint(81, 30, 4, 21, 0)    // This reaches 30 mm past the parcel's top.
   photo.paint(100, 70, 15, 15, 0)  // Glare elsewhere on the table doesn't matter.
   expect measured(photo, Settings { max_shadow: 30.1 }).dimensions.length == 300
@@ -188,8 +147,7 @@ test "a shadow beside a parcel is allowed, but a black end isn't measured short"
 
 test "a black end is seen on any side" {
   (left, top, width, height) = each((32, 35, 8, 2), (81, 35, 8, 2), (50, 22, 2, 8), (50, 51, 2, 8))
-  var photo = photograph([])
-  photo.paint(40, 30, 41, 21, 900)
+  var photo = photograph_carton()
   photo.paint(left, top, width, height, 0)
   expect measured(photo) fails :unreadable
   expect measured(photo, Settings { max_shadow: 65.0 }).dimensions.length == 300
@@ -208,18 +166,16 @@ test "a label on a black parcel isn't measured as the parcel" {
 }
 
 test "glare in the middle of a parcel doesn't matter" {
-  var photo = photograph([])
-  photo.paint(40, 30, 41, 21, 900)
+  var photo = photograph_carton()
   photo.paint(43, 33, 35, 15, 0)
   answer = measured(photo, Settings { max_shadow: 0.0 })
-  expect answer.dimensions == Dimensions { length: 300, width: 146, height: 100 }
+  expect answer.dimensions == carton_size
 }
 
 test "a ribbed part, which shows no surface, isn't left out of the box" {
   // At an end, and then on top. The grooves are deep, or give no readings.
   (left, depth) = each((81, 900), (50, 700))
-  var photo = photograph([])
-  photo.paint(40, 30, 41, 21, 900)
+  var photo = photograph_carton()
   photo.paint(left, 33, 20, 15, u16(each(0, depth + 40)))
   for top in 33..48 by 2 { photo.paint(left, top, 20, 1, u16(depth)) }
   expect measured(photo) fails :unreadable
@@ -227,8 +183,7 @@ test "a ribbed part, which shows no surface, isn't left out of the box" {
 
 test "stray points are a part once they show min_area, above the box or beyond max_shadow" {
   // A wire. Its last 8 pixels are over 30 mm out, and show 435.5 square millimeters.
-  var photo = photograph([])
-  photo.paint(40, 30, 41, 21, 900)
+  var photo = photograph_carton()
   photo.paint(81, 40, 12, 1, 900)
   expect measured(photo, Settings { max_shadow: 30.1, min_area: 435.0 }) fails :unreadable
   expect measured(photo, Settings { max_shadow: 30.1, min_area: 436.0 }).dimensions.length == 300
@@ -275,9 +230,8 @@ fn paint_texture(
 }
 
 test "whatever an end's texture is, the box reaches it or there's a refusal" (seed: u32) {
-  var rng = random.new(seed), photo = photograph([])
+  var rng = random.new(seed), photo = photograph_carton()
   end = rng.between(4, 30)
-  photo.paint(40, 30, 41, 21, 900)
   paint_texture(edit photo, (81, 30, end, 21), 900, edit rng)
   answer = measured(photo) catch :unreadable { return }
 
@@ -388,15 +342,13 @@ test "how thick it has to be goes by the noise setting" {
 
 test "a parcel with a flap that's too thin to measure is refused, whichever side it's on" {
   (left, top, width, height) = each((35, 35, 5, 3), (81, 35, 5, 3), (50, 25, 3, 5), (50, 51, 3, 5))
-  var photo = photograph([])
-  photo.paint(40, 30, 41, 21, 900)
+  var photo = photograph_carton()
   photo.paint(left, top, width, height, each(995, 993, 992))
   expect measured(photo) fails :unreadable
 }
 
 test "a flap is taken for the table up to two thirds of the noise, and measured above 1.5 times" {
-  var photo = photograph([])
-  photo.paint(40, 30, 41, 21, 900)
+  var photo = photograph_carton()
   photo.paint(81, 35, 5, 3, 995)
   expect measured(photo, Settings { noise: 7.6 }).dimensions.length == 300
   expect measured(photo, Settings { noise: 7.4 }) fails :unreadable
@@ -407,8 +359,7 @@ test "a flap is taken for the table up to two thirds of the noise, and measured 
 
 test "a flap's height is the mean of nine readings" {
   // These have a mean of 3.67 mm, and then of 4.33.
-  var photo = photograph([])
-  photo.paint(40, 30, 41, 21, 900)
+  var photo = photograph_carton()
   photo.paint(81, 35, 5, 3, 997)
   photo.paint(81, 36, 5, 1, 995)
   expect measured(photo).dimensions.length == 300
@@ -417,11 +368,10 @@ test "a flap's height is the mean of nine readings" {
 }
 
 test "a thin patch doesn't matter within the box, or apart from the parcel" {
-  var photo = photograph([])
-  photo.paint(40, 30, 41, 21, 900)
+  var photo = photograph_carton()
   photo.paint(55, 30, 10, 10, 995)
   photo.paint(90, 30, 10, 10, 995)
-  expect measured(photo).dimensions == Dimensions { length: 300, width: 146, height: 100 }
+  expect measured(photo).dimensions == carton_size
 }
 
 test "nor does a thin rim that reaches no more than the noise past the box" {
@@ -440,7 +390,7 @@ test "nor does a thin rim that reaches no more than the noise past the box" {
 test "a parcel is measured until it reaches the outermost pixel" {
   var photo = photograph([])
   photo.paint(1, 1, 41, 21, 900)
-  expect measured(photo).dimensions == Dimensions { length: 300, width: 146, height: 100 }
+  expect measured(photo).dimensions == carton_size
   photo.paint(0, 10, 1, 1, 900)
   expect measured(photo) fails :cut_off
 }
@@ -469,10 +419,10 @@ test "impossible settings are refused" {
 test "a parcel may hang over the table's side, if the floor's depth is given" {
   var photo = photograph([])
   photo.paint(0, 0, 45, rows, 1800)
-  photo.paint(40, 30, 41, 21, 900)
+  photo = with_carton(photo)
   expect measured(photo) fails :cut_off
   answer = measured(photo, Settings { floor_depth: 1400.0 })
-  expect answer.dimensions == Dimensions { length: 300, width: 146, height: 100 }
+  expect answer.dimensions == carton_size
 }
 
 // The camera is tipped, so the table's far end is deeper than the nearest of the floor, which is
@@ -548,25 +498,6 @@ test "nor does a tiny image, whatever is in it" (seed: u32, table_depth: u16, ot
 
 // ---- Against a learned station ----
 
-// A scale's platter at 1000 mm, which has 2,000 pixels, above a bench at 1060.
-fn photograph_scale() -> Photo {
-  var photo = Photo { depths: List.filled(columns * rows, 1060) }
-  photo.paint(36, 25, 50, 40, 1000)
-  photo
-}
-
-// Adds a carton of 300 x 146 x 100, which is over the platter unless it's moved.
-fn with_carton(take photo: Photo, left: Int = 40) -> Photo {
-  photo.paint(left, 30, 41, 21, 900)
-  photo
-}
-
-fn expect_carton(answer: Measurement, photo: Photo) {
-  expect answer.dimensions.length == 300 and answer.dimensions.width == 146
-  expect answer.dimensions.height is 100 | 101
-  expect answer.mask == photo.depths.map(depth => depth == 900)
-}
-
 test "a carton on a scale is measured from the platter, and may overhang it" {
   scale = photograph_scale()
   expect measured_against(scale, scale) fails :no_parcel
@@ -636,14 +567,6 @@ test "an image has to be sound, and of the learned size and step" {
   )
 
   expect measure_against(station, image, bank, 5) fails :bad_image
-}
-
-// A post runs in from the top of the image, and a dispenser stands by itself.
-fn photograph_fixtures() -> Photo {
-  var photo = photograph([])
-  photo.paint(60, 0, 8, 20, 700)
-  photo.paint(95, 35, 10, 10, 950)
-  photo
 }
 
 test "fixtures aren't objects, and may be taken away, but not moved" {
@@ -799,9 +722,6 @@ test "an L that lies around a corner of the scale is off the table, wherever its
   expect measured_against(photograph_scale(), photo) fails :off_table
 }
 
-// The carton is flush with the platter's right edge, so the bench begins at column 86.
-fn photograph_flush_carton() -> Photo { with_carton(photograph_scale(), 45) }
-
 test "a part that hangs under the plane is unreadable once it shows min_area" {
   // At 1020 mm a pixel covers 69.9 square millimeters, so these show 419.5.
   scale = photograph_scale()
@@ -949,17 +869,6 @@ fn expect_same_answer(photo: Photo, max_shadow: F64 = 30.001) {
 
 // ---- With a work area ----
 
-fn within_area(first_column: Int, last_column: Int, first_row: Int, last_row: Int) -> Settings {
-  Settings {
-    work_area: WorkArea {
-      first_column: u32(first_column),
-      last_column: u32(last_column),
-      first_row: u32(first_row),
-      last_row: u32(last_row),
-    },
-  }
-}
-
 test "a work area may be the whole image, or any one pixel" {
   settings = each(
     within_area(0, columns - 1, 0, rows - 1),
@@ -997,9 +906,6 @@ test "one that leaves the image or runs backward is blamed after the image, and 
   expect learn_station(List.filled(5, short), tried_lens, settings, 0, 0) fails :bad_image
 }
 
-// This is 10 pixels larger than the carton on each side.
-const around_carton = within_area(30, 90, 20, 60)
-
 // Measures on a bare table, both with a learned station and without one.
 fn measured_each_way(photo: Photo, settings: Settings) -> Measurement {
   if each(false, true) {
@@ -1027,7 +933,7 @@ test "a thing just outside the area is ignored on any side, even if it runs out 
 }
 
 test "so is one whose shadow, fringe or thin flap is in the area" {
-  var photo = with_carton(photograph([]))
+  var photo = photograph_carton()
   photo.paint(91, 30, 20, 20, 850)
   (width, depth) = each((6, 0), (1, 930), (6, 995))
   photo.paint(91 - width, 30, width, 20, u16(depth))
@@ -1035,7 +941,7 @@ test "so is one whose shadow, fringe or thin flap is in the area" {
 }
 
 test "two things in the area are several" {
-  var photo = with_carton(photograph([]))
+  var photo = photograph_carton()
   photo.paint(84, 54, 7, 7, 850)
   expect measured_each_way(photo, around_carton) fails :several_parcels
 }
@@ -1051,7 +957,7 @@ test "a thing outside the area may touch a fixture, and the pixel to learn from 
 
 test "the table is still judged by the whole image" {
   // A thin board lies along the rim, and then most of the view gives no readings.
-  var photo = with_carton(photograph([]))
+  var photo = photograph_carton()
   photo.paint(0, 0, columns, 5, 993)
   expect measured(photo, around_carton) fails :cut_off
   photo = Photo { depths: List.filled(columns * rows, 0) }
@@ -1059,13 +965,13 @@ test "the table is still judged by the whole image" {
   expect measured(with_carton(photo), around_carton) fails :no_table
 
   // The table has sunk, but only outside the area.
-  photo = with_carton(photograph([]))
+  photo = photograph_carton()
   photo.paint(0, 80, columns, 5, 1010)
   expect measured_against(photograph([]), photo, around_carton) fails :station_changed
 }
 
 test "a parcel may fill the area, but is cut off if it's a pixel over on any side" {
-  photo = with_carton(photograph([]))
+  photo = photograph_carton()
   expect_carton(measured_each_way(photo, within_area(40, 80, 30, 50)), photo)
   settings = each(
     within_area(41, 80, 30, 50),
@@ -1078,7 +984,7 @@ test "a parcel may fill the area, but is cut off if it's a pixel over on any sid
 }
 
 test "its shadow and its fringe may lie outside" {
-  var photo = with_carton(photograph([]))
+  var photo = photograph_carton()
   photo.paint(81, 30, 3, 21, 0)
   photo.paint(39, 30, 1, 21, 950)
   expect_carton(measured_each_way(photo, within_area(40, 80, 30, 50)), photo)
@@ -1086,7 +992,7 @@ test "its shadow and its fringe may lie outside" {
 
 test "but a black, rough or thin end isn't left out because it's outside" {
   (height, depth) = each((10, 0), (1, 900), (10, 995))
-  var photo = with_carton(photograph([]))
+  var photo = photograph_carton()
   photo.paint(81, 35, 20, height, u16(depth))
   expect measured_each_way(photo, within_area(40, 80, 30, 50)) fails :unreadable
 }
@@ -1098,14 +1004,14 @@ test "nor is one that droops" {
 }
 
 test "a waiting parcel isn't measured with one that it touches, even through a gap" {
-  var photo = with_carton(photograph([]))
+  var photo = photograph_carton()
   photo.paint(91, 30, 20, 20, 850)
   photo.paint(81, 35, 10, 5, each(0, 900))
   expect measured_each_way(photo, around_carton) fails :cut_off
 }
 
 test "the image's edge and a fixture still count when they're outside the area" {
-  var photo = with_carton(photograph([]))
+  var photo = photograph_carton()
   photo.paint(0, 35, 40, 1, 0)
   expect measured_each_way(photo, around_carton) fails :cut_off
 
@@ -1138,10 +1044,10 @@ test "a reflection from under the learned table, however deep, is as good as no 
 
 test "a thing that reaches into the area is ignored until it shows min_area there" {
   // At 900 mm a pixel covers 54.4 square millimeters, so the 6 that are inside show 326.6.
-  var photo = with_carton(photograph([]))
+  var photo = photograph_carton()
   photo.paint(89, 58, each(20, columns - 89), 10, 900)
   answer = measured_each_way(photo, Settings { ..around_carton, min_area: 327.0 })
-  expect_carton(answer, with_carton(photograph([])))
+  expect_carton(answer, photograph_carton())
   expect measured_each_way(photo, Settings { ..around_carton, min_area: 326.0 }) fails :cut_off
 }
 

@@ -159,3 +159,33 @@ pub fn Photo.smoothed(self, weight: Int = 1) -> Photo {
 
   Photo { depths }
 }
+
+// ---- Scenes that several modules are tested on ----
+
+pub const shoebox = Block { length: 340.0, width: 210.0, height: 120.0, x: 40.0, degrees: 25.0 }
+
+// Adds a carton of 300 x 146 x 100, which is over the scale's platter unless it's moved.
+pub fn with_carton(take photo: Photo, left: Int = 40) -> Photo {
+  photo.paint(left, 30, 41, 21, 900)
+  photo
+}
+
+pub fn photograph_carton() -> Photo { with_carton(photograph([])) }
+
+// A scale's platter at 1000 mm, which has 2,000 pixels, above a bench at 1060.
+pub fn photograph_scale() -> Photo {
+  var photo = Photo { depths: List.filled(columns * rows, 1060) }
+  photo.paint(36, 25, 50, 40, 1000)
+  photo
+}
+
+// The carton is flush with the platter's right edge, so the bench begins at column 86.
+pub fn photograph_flush_carton() -> Photo { with_carton(photograph_scale(), 45) }
+
+// A post runs in from the top of the image, and a dispenser stands by itself.
+pub fn photograph_fixtures() -> Photo {
+  var photo = photograph([])
+  photo.paint(60, 0, 8, 20, 700)
+  photo.paint(95, 35, 10, 10, 950)
+  photo
+}
