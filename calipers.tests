@@ -40,13 +40,13 @@ test "a right triangle's two smallest rectangles tie, and the shorter is taken" 
   expect heading.x == 0 or heading.y == 0
 }
 
-test "no spots, one spot and a line" {
+test "no spots, one spot and a line each have a tightest rectangle" {
   expect_tightest([])
   expect_tightest(spots_at([(5, 5), (5, 5), (5, 5)]))
   expect_tightest(spots_at([(0, 0), (30, 10), (60, 20), (-30, -10)]))
 }
 
-test "the farthest spots there can be" {
+test "the tightest rectangle is found around the farthest spots there can be" {
   expect_tightest(spots_at([(-reach, -reach), (reach, reach), (reach, -reach), (1 - reach, reach)]))
 }
 
@@ -54,7 +54,7 @@ type FewSpots = List<Spot> where it.size <= 16
 
 test "no direction gives a smaller rectangle" (spots: FewSpots) { expect_tightest(spots) }
 
-test "nor on a small grid, where many spots are in line" (seed: u32) {
+test "no direction gives a smaller rectangle on a small grid, with many spots in line" (seed: u32) {
   var rng = random.new(seed)
   count = rng.between(1, 14)
   var spots = List<Spot>()
@@ -65,7 +65,9 @@ test "nor on a small grid, where many spots are in line" (seed: u32) {
   expect_tightest(spots)
 }
 
-test "nor around an oval, where every spot is a corner" (seed: u32) {
+test "no direction gives a smaller rectangle around an oval, whose spots are all corners" (
+  seed: u32,
+) {
   var rng = random.new(seed), spots = List<Spot>()
   for _ in 0..20 {
     angle = rng.float() * 7.0

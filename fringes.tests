@@ -40,15 +40,15 @@ test "a side that ends at a sharp drop or a shadow is real" {
   expect not is_blur_in([700, 700, 700, 730, 760, 0, 0, 0, 0, 0], 2)
 }
 
-test "so is one that only grows gentler by degrees" {
+test "a side that only grows gentler by degrees is real" {
   expect not is_blur_in([858, 871, 885, 901, 923, 960, 1000, 1000], 3)
 }
 
-test "readings that drop out change nothing" {
+test "readings that drop out don't change what's blur" {
   expect is_blur_in([700, 0, 700, 800, 900, 0, 1000, 1000], 2)
   expect not is_blur_in([700, 700, 700, 750, 800, 0, 0, 950, 1000], 2)
 }
 
-test "nor does the blur along a scale's edge, where a parcel crosses it" {
+test "a parcel's blur is still blur where it runs on into that of a scale's edge" {
   expect is_blur_in([910, 910, 910, 940, 970, 1000, 1020, 1040, 1060, 1060], 2)
 }

@@ -29,7 +29,7 @@ test "of compartments with the same volume, the first is chosen" {
   expect choose_compartment(sized(50, 50, 50), equals, 0) == 1
 }
 
-test "no compartments, and the largest figures" {
+test "the choice is right with no compartments, and with the largest figures" {
   most = u32.max_value()
   huge = sized(most, most, most)
   expect choose_compartment(sized(1, 1, 1), [], 0) is none

@@ -32,7 +32,7 @@ test "a parcel on any edge is cut off" {
   expect isolate_in(".... .##. ....") == [5, 6]
 }
 
-test "so is one that runs into a margin with no readings" {
+test "a parcel that runs into a margin with no readings is cut off" {
   expect isolate_in("??.... ??##.. ??....") fails :cut_off
   expect isolate_in("??.... ??.##. ??....") == [9, 10]
 }
@@ -52,7 +52,7 @@ test "a parcel that touches a fixture on any side, or through a gap, is obstruct
   expect isolate_in("...... .##.?F ......") == [7, 8]
 }
 
-test "that's reported after one that's cut off, and before there being several" {
+test "obstructed is reported after cut_off, and before several_parcels" {
   expect isolate_in("....... .##F##. .......") fails :obstructed
   expect isolate_in("....... .##.##F .......") fails :obstructed
   expect isolate_in("....... .##F.## .......") fails :cut_off

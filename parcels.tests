@@ -69,7 +69,9 @@ test "a camera's smoothing puts no point in the mask that's far from the parcel"
   try_smoothed_block(seed)
 }
 
-test "nor does it hide that a corner is cut off" { try_smoothed_block(829_488_293) }
+test "a camera's smoothing doesn't hide that a corner is cut off" {
+  try_smoothed_block(829_488_293)
+}
 
 fn try_smoothed_block(seed: u32) {
   var rng = random.new(seed)
@@ -239,7 +241,7 @@ test "whatever an end's texture is, the box reaches it or there's a refusal" (se
   expect F64(answer.dimensions.length) >= 7.5 * F64(40 + end - 7)
 }
 
-test "and likewise for a part on top" (seed: u32) {
+test "whatever the texture of a part on top, the box reaches it or there's a refusal" (seed: u32) {
   var rng = random.new(seed), photo = photograph([])
   photo.paint(40, 30, 41, 31, 950)
   paint_texture(edit photo, (45, 35, 30, 20), 700, edit rng)
@@ -270,7 +272,7 @@ test "a parcel that's over the edge is never measured, whatever its size" (seed:
 }
 
 // Each of these was once measured in part, because it tipped the plane or showed only in patches.
-test "nor is a sheet over the edge that's barely thicker than the noise" {
+test "a sheet over the edge isn't measured, though it's barely thicker than the noise" {
   (seed, left, top, width, height, depth) = each(
     (26_226, 11, 49, 115, 47, 993),
     (8725, 1, 32, 126, 64, 993),
@@ -285,14 +287,14 @@ test "nor is a sheet over the edge that's barely thicker than the noise" {
   expect measured(photo) fails :cut_off | :no_parcel
 }
 
-test "nor is a block on a thin board that covers most of the view" {
+test "a block on a thin board that covers most of the view is cut off" {
   var photo = photograph([])
   photo.paint(0, 0, columns, 72, 990)
   photo.paint(20, 6, 20, 10, 900)
   expect measured(photo) fails :cut_off
 }
 
-test "nor is a block on any board that's over the edge, from 8 mm thick" (seed: u32) {
+test "a block on any board that's over the edge is cut off, from 8 mm thick" (seed: u32) {
   var rng = random.new(seed), photo = photograph([])
 
   // The board is in a corner, and may span the image one way. Some of the table is in view.
@@ -330,7 +332,7 @@ test "high readings on a thin sheet make it a parcel only if they stand together
   expect measured(photo) fails :unreadable
 }
 
-test "how thick it has to be goes by the noise setting" {
+test "how thick a parcel has to be goes by the noise setting" {
   var photo = photograph([])
   photo.paint(40, 30, 41, 21, 996)
   expect measured(photo, Settings { noise: 2.6 }).mask == photo.depths.map(depth => depth == 996)
@@ -374,7 +376,7 @@ test "a thin patch doesn't matter within the box, or apart from the parcel" {
   expect measured(photo).dimensions == carton_size
 }
 
-test "nor does a thin rim that reaches no more than the noise past the box" {
+test "a thin rim is no flap unless it reaches more than the noise past the box" {
   // A pixel is about 1 mm wide with this lens, and a patch's middle is a pixel in from the rim's
   // end.
   close = Lens { ..lens, focal_x: 1000.0, focal_y: 1000.0 }
@@ -395,7 +397,7 @@ test "a parcel is measured until it reaches the outermost pixel" {
   expect measured(photo) fails :cut_off
 }
 
-test "an empty table, and two parcels" {
+test "an empty table has no parcel, and two parcels are several" {
   var photo = photograph([])
   photo.roughen(1)
   expect measured(photo) fails :no_parcel
@@ -471,7 +473,11 @@ test "no lens or setting causes a panic" (any_lens: Lens, settings: Settings, un
   expect_an_answer(image, lens, Settings { noise: settings.noise, min_area: 0.0 })
 }
 
-test "nor does a tiny image, whatever is in it" (seed: u32, table_depth: u16, other_depth: u16) {
+test "no tiny image causes a panic, whatever is in it" (
+  seed: u32,
+  table_depth: u16,
+  other_depth: u16,
+) {
   var rng = random.new(seed)
   tiny = Lens { focal_x: 3.0, focal_y: 3.0, center_x: 4.0, center_y: 4.0 }
   for width in 1..10 {
@@ -642,7 +648,7 @@ test "a parcel is off the table once the middle of its base is over something lo
   expect measured_against(photograph_scale(), photo) fails :off_table
 }
 
-test "that's reported after there being several, and before its being unreadable" {
+test "off_table is reported after several_parcels, and before unreadable" {
   var photo = with_carton(photograph_scale(), 75)
   photo.paint(90, 51, 10, 20, 0)
   expect measured_against(photograph_scale(), photo) fails :off_table
@@ -657,7 +663,7 @@ test "a parcel may stand on what was level with the table, or gave no reading" {
   expect_carton(measured_against(empty, photo), photo)
 }
 
-test "but not once that touches lower ground, even by a corner" {
+test "a parcel on an unseen patch is off the table if that touches lower ground, even by a corner" {
   // The platter begins at column 36 and row 25, and the carton hides the whole patch.
   depth = u16(each(0, 800, 1005))
   var empty = photograph_scale()
@@ -700,7 +706,9 @@ test "a parcel on the bench is off the table, whatever hid its spot in learning"
   expect measured_against(empty, photo) fails :off_table
 }
 
-test "and one on the platter is measured, whatever hid a spot in the middle of that" (seed: u32) {
+test "a parcel on the platter is measured, whatever hid the platter's middle in learning" (
+  seed: u32,
+) {
   var rng = random.new(seed), empty = photograph_scale()
   for radius in reverse 0..rng.between(1, 7) {
     depth = u16(rng.choice([0, 800, 960, 995, 1000, 1005]) else 0)
@@ -731,7 +739,7 @@ test "a part that hangs under the plane is unreadable once it shows min_area" {
   expect_carton(measured_against(scale, photo, Settings { min_area: 420.0 }), photo)
 }
 
-test "so is one that's level with the table, or slopes through its plane" {
+test "a part beside the table is unreadable if it's level with it, or slopes through its plane" {
   var photo = photograph_flush_carton()
   for step, depth in each([1000, 1000, 1003], [998, 1002, 1020], [990, 1000, 1030]) {
     photo.paint(86 + step, 35, 1, 6, u16(depth))
@@ -740,7 +748,7 @@ test "so is one that's level with the table, or slopes through its plane" {
   expect measured_against(photograph_scale(), photo) fails :unreadable
 }
 
-test "and one that's a cord, is ribbed, or is joined by a gap" {
+test "a drooping part is unreadable though it's a cord, is ribbed, or is joined by a gap" {
   (left, width, height, groove) =
     each((86, 8, 1, 0), (86, 3, 9, 0), (86, 3, 9, 1045), (87, 3, 9, 1020))
   var photo = photograph_flush_carton()
@@ -750,7 +758,7 @@ test "and one that's a cord, is ribbed, or is joined by a gap" {
   expect measured_against(photograph_scale(), photo) fails :unreadable
 }
 
-test "and one where a fixture stood, or where no depth was learned" {
+test "a drooping part is unreadable where a fixture stood, or where no depth was learned" {
   var empty = photograph_scale()
   empty.paint(86, 35, 3, 6, each(0, 800))
   var photo = photograph_flush_carton()
@@ -758,13 +766,13 @@ test "and one where a fixture stood, or where no depth was learned" {
   expect measured_against(empty, photo) fails :unreadable
 }
 
-test "one that runs out of the image is cut off" {
+test "a drooping part that runs out of the image is cut off" {
   var photo = photograph_flush_carton()
   photo.paint(86, 35, columns - 86, 6, each(1000, 1020))
   expect measured_against(photograph_scale(), photo) fails :cut_off
 }
 
-test "a fringe at an overhanging edge, or along the platter's, isn't such a part" {
+test "a fringe at an overhanging edge, or along the platter's, isn't a drooping part" {
   var photo = photograph_scale()
   photo.paint(86, 25, 1, 40, 1030)
   photo = with_carton(photo, 55)
@@ -773,7 +781,7 @@ test "a fringe at an overhanging edge, or along the platter's, isn't such a part
   expect_carton(measured_against(photograph_scale(), photo), photo)
 }
 
-test "nor is what's level with the table between the box's walls, as an overhanging foot is" {
+test "an overhanging foot, level with the table and between the box's walls, doesn't droop" {
   // The parcel is an L, and its low part lies over a notch in the platter.
   var empty = photograph_scale()
   empty.paint(70, 33, 5, 15, 1060)
@@ -792,7 +800,7 @@ test "a reflection from under the learned table itself is glare, as it is withou
   expect_carton(measured_against(photograph_scale(), photo), photo)
 }
 
-test "beside the learned table, one that's as deep as the floor is the floor" {
+test "beside the learned table, a reflection that's as deep as the floor is the floor" {
   var photo = photograph_flush_carton()
   photo.paint(86, 35, columns - 86, 6, 1400)
   expect_carton(
@@ -846,7 +854,7 @@ test "on a bare table, a learned station gives the answer that `measure` does" (
   expect_same_answer(photo)
 }
 
-test "and does so on either side of max_shadow" {
+test "a learned station and `measure` agree on either side of max_shadow" {
   // The reflection reaches just 30 mm past the parcel's top.
   var photo = photograph([])
   photo.paint(57, 33, 27, 17, 900)
@@ -881,7 +889,7 @@ test "a work area may be the whole image, or any one pixel" {
   expect measured_against(empty, empty, settings) fails :no_parcel
 }
 
-test "one that leaves the image or runs backward is blamed after the image, and before the lens" {
+test "an area that leaves the image or runs backward is blamed after the image, before the lens" {
   settings = each(
     within_area(0, columns, 0, rows - 1),
     within_area(0, columns - 1, 0, rows),
@@ -932,7 +940,7 @@ test "a thing just outside the area is ignored on any side, even if it runs out 
   expect_carton(measured_each_way(photo, around_carton), photo)
 }
 
-test "so is one whose shadow, fringe or thin flap is in the area" {
+test "a thing outside the area is ignored, though its shadow, fringe or thin flap is inside" {
   var photo = photograph_carton()
   photo.paint(91, 30, 20, 20, 850)
   (width, depth) = each((6, 0), (1, 930), (6, 995))
@@ -955,7 +963,7 @@ test "a thing outside the area may touch a fixture, and the pixel to learn from 
   expect_carton(measure_against(station, photo.image(), bank, 5), photo)
 }
 
-test "the table is still judged by the whole image" {
+test "with a work area, the table is still judged by the whole image" {
   // A thin board lies along the rim, and then most of the view gives no readings.
   var photo = photograph_carton()
   photo.paint(0, 0, columns, 5, 993)
@@ -983,21 +991,21 @@ test "a parcel may fill the area, but is cut off if it's a pixel over on any sid
   expect measured_each_way(photo, settings) fails :cut_off
 }
 
-test "its shadow and its fringe may lie outside" {
+test "a parcel's shadow and its fringe may lie outside the area" {
   var photo = photograph_carton()
   photo.paint(81, 30, 3, 21, 0)
   photo.paint(39, 30, 1, 21, 950)
   expect_carton(measured_each_way(photo, within_area(40, 80, 30, 50)), photo)
 }
 
-test "but a black, rough or thin end isn't left out because it's outside" {
+test "a black, rough or thin end isn't left out because it's outside the area" {
   (height, depth) = each((10, 0), (1, 900), (10, 995))
   var photo = photograph_carton()
   photo.paint(81, 35, 20, height, u16(depth))
   expect measured_each_way(photo, within_area(40, 80, 30, 50)) fails :unreadable
 }
 
-test "nor is one that droops" {
+test "a drooping end isn't left out because it's outside the area" {
   var photo = photograph_flush_carton()
   photo.paint(86, 35, 3, 9, 1020)
   expect measured_against(photograph_scale(), photo, within_area(45, 85, 30, 50)) fails :unreadable

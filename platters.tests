@@ -43,7 +43,7 @@ test "a fit that leans across one step goes on past the next" {
   expect platter_in(photo, each(16, 48, 64), 48).pixels.size == columns * rows
 }
 
-test "a surface at the same height isn't part of it, unless it's joined" {
+test "a surface at the table's height isn't part of it, unless it's joined" {
   var photo = photograph([])
   photo.paint(60, 0, 4, rows, each(0, 700))
   expect platter_in(photo, 10, 10).pixels.size == 60 * rows
@@ -78,7 +78,7 @@ test "a tilted platter is found through noise, gaps and wild readings" (seed: u3
   }
 }
 
-test "it has to show 10,000 square millimeters" {
+test "a learned table has to show 10,000 square millimeters" {
   // At 900 mm a pixel covers 54.4 square millimeters, so it takes 184.
   var photo = photograph([])
   photo.paint(40, 30, 14, 13, 900)
@@ -88,7 +88,7 @@ test "it has to show 10,000 square millimeters" {
   expect_surface(platter_in(photo, 45, 35), photo, 900)
 }
 
-test "and to face the camera within 45 degrees" {
+test "a learned table has to face the camera within 45 degrees" {
   expect platter_in(photograph([], each(44.0, -44.0)), 64, 48).top.distance.is_near(1000.0, 0.3)
   expect platter_in(photograph([], each(46.0, -46.0, 60.0)), 64, 48) fails :no_table
 }

@@ -20,7 +20,7 @@ test "a line of sight that runs along the walls enters the box only if it's betw
   }
 }
 
-test "a slanted one enters by a wall, unless it meets the table first" {
+test "a slanted line of sight enters the box by a wall, unless it meets the table first" {
   slanted = vec3(0.5, 0.0, 1.0)
   expect entry_depth(slanted, placed_at(505.0, 100.0), box, 30.0) == 950.0
   expect entry_depth(slanted, placed_at(531.0, 100.0), box, 30.0) is none

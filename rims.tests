@@ -41,7 +41,7 @@ test "a parcel that covers most of the view isn't taken for the table" {
   expect_table(tabletop_in(photo), 0.0)
 }
 
-test "nor is one that covers most of the rim" {
+test "a parcel that covers most of the rim isn't taken for the table" {
   photo = photograph([Block { length: 1000.0, width: 2000.0, height: 100.0, x: 150.0 }.solid()])
   expect tabletop_in(photo) fails :cut_off
 }
@@ -68,7 +68,7 @@ test "2% of the rim may lie under the table" {
   expect tabletop_in(photo) fails :cut_off
 }
 
-test "and 2% may lie above it by over half of the noise, unless it's high enough to be an object" {
+test "2% of the rim may lie above the table by over half of the noise, yet too low for an object" {
   var photo = photograph([])
   photo.paint(0, 10, 4, 9, 996)
   expect_table(tabletop_in(photo), 0.0)

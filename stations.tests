@@ -54,7 +54,7 @@ test "a hand that's in under half of the images isn't learned" {
   expect station.backdrop.all(learned => learned == Learned { depth: 1000, ground: :table })
 }
 
-test "it takes 5 to 64 images" {
+test "learning takes 5 to 64 images" {
   photo = photograph([])
   expect learn_station(List.filled(each(5, 64), photo.image()), lens, Settings {}, 0, 0) succeeds
   expect learn_station(
@@ -66,7 +66,7 @@ test "it takes 5 to 64 images" {
   ) fails :bad_image
 }
 
-test "each has to be sound, and of the same size and step" {
+test "each image to learn from has to be sound, and of the same size and step" {
   photo = photograph([])
   var images = List.filled(5, photo.image())
   images[each(0, 4)] = each(
@@ -79,7 +79,7 @@ test "each has to be sound, and of the same size and step" {
   expect learn_station(images, lens, Settings {}, 0, 0) fails :bad_image
 }
 
-test "the pixel has to be in the image, and the other figures sound" {
+test "the pixel to learn from has to be in the image, and the other figures sound" {
   photo = photograph([])
   images = List.filled(5, photo.image())
   expect learn_station(images, lens, Settings {}, columns - 1, rows - 1) succeeds
@@ -107,7 +107,7 @@ test "all of a flat table is learned as the table, though its depths come in ste
   expect learned_anywhere(photo, edit rng).backdrop.all(learned => learned.ground is :table)
 }
 
-test "none of it is a fixture or lower ground, however it errs within a third of the noise" (
+test "none of a flat table is a fixture or lower ground, if it errs within a third of the noise" (
   seed: u32,
 ) {
   var rng = random.new(seed)

@@ -74,7 +74,7 @@ test "a steep side is solid" {
   expect not sights.has(:stray)
 }
 
-test "from five pixels wide, every even part of one is solid" (seed: u32) {
+test "every even part of a steep side is solid, from five pixels wide" (seed: u32) {
   var rng = random.new(seed)
   (foot, height) = (200.0 + 50.0 * rng.float(), 150.0 + 150.0 * rng.float())
   top = (foot / 1000.0 - (5.0 + 5.0 * rng.float()) / scenes.lens.focal_x) * (1000.0 - height)
