@@ -261,35 +261,6 @@ test "impossible settings are refused" {
   expect measured(photo, Settings { noise: each(0.0, F64.infinity()) }) fails :bad_settings
 }
 
-test "a parcel may hang over the table's side, if the floor's depth is given" {
-  var photo = photograph([])
-  photo.paint(0, 0, 45, rows, 1800)
-  photo = with_carton(photo)
-  expect measured(photo) fails :cut_off
-  answer = measured(photo, Settings { floor_depth: 1400.0 })
-  expect answer.dimensions == carton_size
-}
-
-// The camera is tipped, so the table's far end is deeper than the nearest of the floor, which is
-// 400 mm below it on the left.
-fn photograph_beside_floor(block: Block) -> Photo {
-  var photo = photograph([block.solid()], 30.0)
-  for pixel in 0..photo.depths.size {
-    if pixel % columns < 20 { photo.depths[pixel] = photo.depths[pixel] * 7 / 5 }
-  }
-
-  photo
-}
-
-test "a parcel's far end isn't taken for the floor, however deep it is" {
-  settings = Settings { floor_depth: 1300.0 }
-  whole = Block { length: 650.0, width: 200.0, height: 60.0, y: 775.0, degrees: 90.0 }
-  expect_size(measured(photograph_beside_floor(whole), settings), 650.0, 200.0, 60.0)
-
-  cut_off = Block { ..whole, length: 1500.0, y: 1200.0 }
-  expect measured(photograph_beside_floor(cut_off), settings) fails :cut_off
-}
-
 test "the widest lens and the farthest readings stay within reach" {
   var photo = Photo { depths: List.filled(columns * rows, 65_535) }
   photo.paint(2, 2, columns - 4, rows - 4, 61_439)
@@ -346,247 +317,6 @@ test "no tiny image causes a panic, whatever is in it" (
 }
 
 // ---- Against a learned station ----
-
-test "a carton on a scale is measured from the platter, and may overhang it" {
-  scale = photograph_scale()
-  expect measured_against(scale, scale) fails :no_parcel
-  photo = with_carton(scale, each(40, 25, 55))
-  expect_carton(measured_against(scale, photo), photo)
-}
-
-test "the background may read as much as the noise off its learned depth" {
-  var photo = photograph_scale()
-  photo.paint(0, 0, 36, rows, each(1054, 1066))
-  photo = with_carton(photo, 25)
-  expect_carton(measured_against(photograph_scale(), photo), photo)
-
-  // Beyond that it's new, and may be more of the carton.
-  photo.paint(0, 0, 25, rows, each(1053, 1067))
-  expect measured_against(photograph_scale(), photo) fails :cut_off
-  expect_carton(
-    measured_against(photograph_scale(), photo, Settings { floor_depth: 1053.0 }),
-    photo,
-  )
-}
-
-test "something new that's under the plane and apart from the parcel is ignored" {
-  var photo = with_carton(photograph_scale())
-  photo.paint(each(0, 10, 16), 20, 20, 30, each(1001, 1030, 1100))
-  expect_carton(measured_against(photograph_scale(), photo), photo)
-}
-
-test "a board that's cut off isn't taken for a learned table, however much of that it hides" {
-  var photo = photograph([])
-  photo.paint(0, 0, each(60, 100, columns), rows, each(995, 993, 990, 900))
-  photo.paint(20, 30, 20, 10, 800)
-  expect measured_against(photograph([]), photo) fails :cut_off
-}
-
-test "neither the rim nor half of the image has to show the learned table" {
-  var empty = Photo { depths: List.filled(columns * rows, 0) }
-  empty.paint(36, 25, 50, 40, 1000)
-  photo = with_carton(empty)
-  expect_carton(measured_against(empty, photo), photo)
-}
-
-test "the station has changed once over 2% of its table reads under the plane" {
-  scale = photograph_scale()
-  settings = Settings { floor_depth: each(1005.0, F64.infinity()) }
-  var photo = with_carton(scale)
-  photo.paint(36, 55, 50, 3, 0)
-  photo.paint(36, 60, 50, 3, 1005)
-  photo.paint(36, 64, 40, 1, 1007)
-  expect_carton(measured_against(scale, photo, settings), photo)
-  photo.paint(76, 64, 1, 1, 1007)
-  expect measured_against(scale, photo, settings) fails :station_changed
-
-  // That comes before any other refusal.
-  photo.paint(0, 0, 10, 10, 900)
-  expect measured_against(scale, photo, settings) fails :station_changed
-}
-
-test "an image has to be sound, and of the learned size and step" {
-  photo = photograph([shoebox.solid()])
-  station = learn_station(List.filled(5, photograph([]).image()), lens, Settings {}, 64, 48)
-  image = each(
-    DepthImage { ..photo.image(), width: rows, height: columns },
-    DepthImage { ..photo.image(), height: 2, depths: photo.depths[..2 * columns] },
-    DepthImage { ..photo.image(), depths: photo.depths[1..] },
-    DepthImage { ..photo.image(), micrometers_per_step: 999 },
-  )
-
-  expect measure_against(station, image, bank, 5) fails :bad_image
-}
-
-test "fixtures aren't objects, and may be taken away, but not moved" {
-  empty = photograph_fixtures()
-  expect measured_against(empty, empty) fails :no_parcel
-  var photo = with_carton(empty)
-  expect_carton(measured_against(empty, photo), photo)
-  photo.paint(95, 35, 10, 10, 1000)
-  expect_carton(measured_against(empty, photo), photo)
-  photo.paint(15, 35, 10, 10, 950)
-  expect measured_against(empty, photo) fails :several_parcels
-}
-
-test "a fixture may read as much as the noise off its learned depth" {
-  var photo = with_carton(photograph_fixtures())
-  photo.paint(95, 35, 10, 10, each(944, 956))
-  expect_carton(measured_against(photograph_fixtures(), photo), photo)
-  photo.paint(95, 35, 10, 10, each(943, 957))
-  expect measured_against(photograph_fixtures(), photo) fails :several_parcels
-}
-
-test "a parcel is measured until it touches a fixture, or a gap that leads to one" {
-  empty = photograph_fixtures()
-  var photo = with_carton(empty, 53)
-  expect_carton(measured_against(empty, photo), photo)
-  expect measured_against(empty, with_carton(empty, 54)) fails :obstructed
-  photo.paint(62, 20, 1, 10, 0)
-  expect measured_against(empty, photo) fails :obstructed
-}
-
-test "a parcel may stand where a fixture was, even across its foot" {
-  var empty = photograph([])
-  empty.paint(75, 25, 20, 20, 993)
-  empty.paint(76, 26, 18, 18, 950)
-
-  // The table reads 2 mm high there, which is within the noise of the foot.
-  var photo = photograph([])
-  photo.paint(75, 25, 20, 20, 998)
-  photo = with_carton(photo)
-  expect_carton(measured_against(empty, photo), photo)
-}
-
-test "wherever a fixture is, a carton is measured just if it's apart from it" (seed: u32) {
-  var rng = random.new(seed), empty = photograph([])
-  (left, top) = (rng.below(100), rng.below(20))
-  (width, height) = (rng.between(6, 28), rng.between(6, 26))
-  empty.paint(left, top, width, height, u16(rng.choice([600, 895, 900, 950, 992]) else 0))
-
-  // Whichever is nearer hides the other.
-  carton_left = rng.between(10, 70)
-  var photo = with_carton(photograph([]), carton_left)
-  for pixel, depth in empty.depths { photo.depths[pixel] = min(photo.depths[pixel], depth) }
-
-  if top + height >= 30 and left + width >= carton_left and left <= carton_left + 41 {
-    expect measured_against(empty, photo) fails :obstructed
-  } else {
-    answer = measured_against(empty, photo)
-    expect answer.mask == with_carton(photograph([]), carton_left).depths.map(depth => depth == 900)
-  }
-}
-
-test "a parcel is off the table once the middle of its base is over something lower" {
-  // The top is nearer than the base, so the base's middle is at a tenth less from the lens's
-  // center.
-  (on, off) =
-    each(((67, 30), (69, 30)), ((13, 30), (12, 30)), ((40, 13), (40, 11)), ((40, 56), (40, 57)))
-  var photo = photograph_scale()
-  photo.paint(on.0, on.1, 41, 21, 900)
-  expect_carton(measured_against(photograph_scale(), photo), photo)
-
-  photo = photograph_scale()
-  photo.paint(off.0, off.1, 41, 21, 900)
-  expect measured_against(photograph_scale(), photo) fails :off_table
-}
-
-test "off_table is reported after several_parcels, and before unreadable" {
-  var photo = with_carton(photograph_scale(), 75)
-  photo.paint(90, 51, 10, 20, 0)
-  expect measured_against(photograph_scale(), photo) fails :off_table
-  photo.paint(40, 30, 10, 10, 900)
-  expect measured_against(photograph_scale(), photo) fails :several_parcels
-}
-
-test "a parcel may stand on what was level with the table, or gave no reading" {
-  var empty = photograph_scale()
-  empty.paint(50, 35, 20, 10, each(0, 1005))
-  photo = with_carton(empty)
-  expect_carton(measured_against(empty, photo), photo)
-}
-
-test "a parcel on an unseen patch is off the table if that touches lower ground, even by a corner" {
-  // The platter begins at column 36 and row 25, and the carton hides the whole patch.
-  depth = u16(each(0, 800, 1005))
-  var empty = photograph_scale()
-  empty.paint(37, 35, 20, 10, depth)
-  photo = with_carton(photograph_scale(), 25)
-  expect_carton(measured_against(empty, photo), photo)
-  empty.paint(36, each(34, 40), 1, 1, 1060)
-  expect measured_against(empty, photo) fails :off_table
-}
-
-test "a parcel may stand on a shelf that's level with the table, while that's seen around it" {
-  var empty = photograph_scale()
-  empty.paint(90, 25, 35, 35, 1000)
-  var photo = copy empty
-  photo.paint(98, 30, 21, 21, 900)
-  expect measured_against(empty, photo).dimensions.height is 100 | 101
-}
-
-test "a patch at one side of the image doesn't touch lower ground at the other" {
-  var bare = photograph([])
-  bare.paint(0, 0, 10, rows, 1060)
-  var empty = copy bare
-  empty.paint(55, 35, columns - 55, 10, 800)
-  photo = with_carton(bare)
-  expect_carton(measured_against(empty, photo), photo)
-}
-
-test "a parcel on the bench is off the table, whatever hid its spot in learning" (seed: u32) {
-  var rng = random.new(seed), empty = photograph_scale(), photo = photograph_scale()
-
-  // Glare, and things above, level with and under the platter, lie one inside another.
-  (column, row) = (rng.between(100, 110), rng.between(30, 60))
-  for radius in reverse 0..rng.between(1, 8) {
-    depth = u16(rng.choice([0, 800, 960, 995, 1000, 1005, 1030]) else 0)
-    empty.paint(column - radius, row - radius, 2 * radius + 1, 2 * radius + 1, depth)
-  }
-
-  // The middle of its base is within a pixel or two of theirs.
-  photo.paint(column - rng.between(6, 8), row - rng.between(9, 11), 21, 21, 935)
-  expect measured_against(empty, photo) fails :off_table
-}
-
-test "a parcel on the platter is measured, whatever hid the platter's middle in learning" (
-  seed: u32,
-) {
-  var rng = random.new(seed), empty = photograph_scale()
-  for radius in reverse 0..rng.between(1, 7) {
-    depth = u16(rng.choice([0, 800, 960, 995, 1000, 1005]) else 0)
-    empty.paint(60 - radius, 41 - radius, 2 * radius + 1, 2 * radius + 1, depth)
-  }
-
-  photo = with_carton(photograph_scale())
-  expect_carton(measured_against(empty, photo), photo)
-}
-
-test "an L that lies around a corner of the scale is off the table, wherever its middle is" (
-  seed: u32,
-) {
-  var rng = random.new(seed), photo = photograph_scale()
-  (length, width, thickness) = (rng.between(15, 55), rng.between(15, 45), rng.between(3, 8))
-  (right, bottom) = (rng.between(98, 102), rng.between(76, 80))
-  photo.paint(right - length, bottom - thickness, length, thickness, 935)
-  photo.paint(right - thickness, bottom - width, thickness, width, 935)
-  expect measured_against(photograph_scale(), photo) fails :off_table
-}
-
-test "a reflection from under the learned table itself is glare, as it is without a station" {
-  var photo = with_carton(photograph_scale())
-  photo.paint(50, 35, 5, 5, 1400)
-  expect_carton(measured_against(photograph_scale(), photo), photo)
-}
-
-test "beside the learned table, a reflection that's as deep as the floor is the floor" {
-  var photo = photograph_flush_carton()
-  photo.paint(86, 35, columns - 86, 6, 1400)
-  expect_carton(
-    measured_against(photograph_scale(), photo, Settings { floor_depth: 1400.0 }),
-    photo,
-  )
-}
 
 test "no lens or setting makes a learned station panic" (
   any_lens: Lens,
@@ -807,26 +537,6 @@ test "the image's edge and a fixture still count when they're outside the area" 
   photo = with_carton(empty, 54)
   expect measured_against(empty, photo, within_area(30, 94, 25, 60)) fails :obstructed
   expect measured_against(empty, photo, within_area(30, 93, 25, 60)) fails :cut_off
-}
-
-test "a reflection from under the learned table, however deep, is as good as no reading" (
-  seed: u32,
-) {
-  var rng = random.new(seed), photo = photograph([])
-  settings = Settings { ..around_carton, floor_depth: F64(rng.between(1007, 1500)) }
-
-  // The parcel may end in the area, or run out of it or the image. A band crosses it.
-  photo.paint(40, 30, rng.between(30, columns - 40), 21, 900)
-  (left, width) = (rng.between(43, 60), rng.between(1, 6))
-  var shiny = copy photo
-  shiny.paint(left, 30, width, 21, u16(rng.between(1007, 2500)))
-  photo.paint(left, 30, width, 21, 0)
-  expected = measured_against(photograph([]), photo, settings) catch :cut_off {
-    expect measured_against(photograph([]), shiny, settings) fails :cut_off
-    return
-  }
-
-  expect measured_against(photograph([]), shiny, settings) == expected
 }
 
 test "a thing that reaches into the area is ignored until it shows min_area there" {

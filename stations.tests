@@ -1,7 +1,10 @@
 import random
 import ./backdrops { Ground }
+import ./measuring { bank, expect_carton, measured_against }
+import ./parcels { measure_against }
 import ./scenes {
-  Photo, columns, lens, photograph, photograph_table, photograph_terraces, rows, slight_slope,
+  Photo, columns, lens, photograph, photograph_scale, photograph_table, photograph_terraces, rows,
+  shoebox, slight_slope, with_carton,
 }
 
 fn learned_from(photo: Photo, settings: Settings = Settings {}) -> Station {
@@ -130,4 +133,56 @@ test "none of a flat table is a fixture or lower ground, if it errs within a thi
 
   expect learned_anywhere(photo, edit rng).backdrop
     .all(learned => learned.ground is :table | :level)
+}
+
+// ---- Measuring against a station ----
+
+test "a carton on a scale is measured from the platter, and may overhang it" {
+  scale = photograph_scale()
+  expect measured_against(scale, scale) fails :no_parcel
+  photo = with_carton(scale, each(40, 25, 55))
+  expect_carton(measured_against(scale, photo), photo)
+}
+
+test "a board that's cut off isn't taken for a learned table, however much of that it hides" {
+  var photo = photograph([])
+  photo.paint(0, 0, each(60, 100, columns), rows, each(995, 993, 990, 900))
+  photo.paint(20, 30, 20, 10, 800)
+  expect measured_against(photograph([]), photo) fails :cut_off
+}
+
+test "neither the rim nor half of the image has to show the learned table" {
+  var empty = Photo { depths: List.filled(columns * rows, 0) }
+  empty.paint(36, 25, 50, 40, 1000)
+  photo = with_carton(empty)
+  expect_carton(measured_against(empty, photo), photo)
+}
+
+test "the station has changed once over 2% of its table reads under the plane" {
+  scale = photograph_scale()
+  settings = Settings { floor_depth: each(1005.0, F64.infinity()) }
+  var photo = with_carton(scale)
+  photo.paint(36, 55, 50, 3, 0)
+  photo.paint(36, 60, 50, 3, 1005)
+  photo.paint(36, 64, 40, 1, 1007)
+  expect_carton(measured_against(scale, photo, settings), photo)
+  photo.paint(76, 64, 1, 1, 1007)
+  expect measured_against(scale, photo, settings) fails :station_changed
+
+  // That comes before any other refusal.
+  photo.paint(0, 0, 10, 10, 900)
+  expect measured_against(scale, photo, settings) fails :station_changed
+}
+
+test "an image has to be sound, and of the learned size and step" {
+  photo = photograph([shoebox.solid()])
+  station = learn_station(List.filled(5, photograph([]).image()), lens, Settings {}, 64, 48)
+  image = each(
+    DepthImage { ..photo.image(), width: rows, height: columns },
+    DepthImage { ..photo.image(), height: 2, depths: photo.depths[..2 * columns] },
+    DepthImage { ..photo.image(), depths: photo.depths[1..] },
+    DepthImage { ..photo.image(), micrometers_per_step: 999 },
+  )
+
+  expect measure_against(station, image, bank, 5) fails :bad_image
 }
