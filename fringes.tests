@@ -1,5 +1,7 @@
+import random
+import ./measuring { measured }
 import ./rims { find_tabletop }
-import ./scenes { columns, photograph }
+import ./scenes { Block, columns, lens, photograph, rows, tub }
 import ./tuning { Settings }
 
 // Lays the depths out on a table at 1000, in each direction, and judges the block that begins with
@@ -51,4 +53,60 @@ test "readings that drop out don't change what's blur" {
 
 test "a parcel's blur is still blur where it runs on into that of a scale's edge" {
   expect is_blur_in([910, 910, 910, 940, 970, 1000, 1020, 1040, 1060, 1060], 2)
+}
+
+// ---- Whole parcels ----
+
+test "a camera's smoothing puts no point in the mask that's far from the parcel" (seed: u32) {
+  try_smoothed_block(seed)
+}
+
+test "a camera's smoothing doesn't hide that a corner is cut off" {
+  try_smoothed_block(829_488_293)
+}
+
+fn try_smoothed_block(seed: u32) {
+  var rng = random.new(seed)
+
+  // It's below the camera, so no wall is seen edge on, and it's tall enough for the blur to be
+  // steep.
+  block = Block {
+    length: 300.0 + 100.0 * rng.float(),
+    width: 150.0 + 100.0 * rng.float(),
+    height: 120.0 + 180.0 * rng.float(),
+    x: 100.0 * rng.float() - 50.0,
+    degrees: 180.0 * rng.float(),
+  }
+
+  sharp = photograph([block.solid()], 6.0 * rng.float() - 3.0)
+  photo = sharp.smoothed(rng.between(1, 2))
+
+  // A corner of the largest can reach the first or the last row.
+  if [0, rows - 1].any(row => sharp.depths[row * columns..][..columns].any(depth => depth < 920)) {
+    expect measured(photo) fails :cut_off
+    return
+  }
+
+  answer = measured(photo)
+
+  // A reading within the noise and two pixels of the top looks like part of it.
+  expect (columns * rows).all_below(
+    pixel => not answer.mask[pixel] or (Int(photo.depths[pixel]) - sharp.depths[pixel]).abs() <= 23
+  )
+
+  // Each end may lose a pixel to the blur, and another as it would in a sharp image.
+  expect block.length - 36.0 <= F64(answer.dimensions.length) <= block.length + 6.0
+  expect block.width - 36.0 <= F64(answer.dimensions.width) <= block.width + 6.0
+}
+
+test "a steep side is no blur from four pixels wide, so the box reaches within two of its foot" (
+  seed: u32,
+) {
+  var rng = random.new(seed)
+  (foot, height) = (200.0 + 50.0 * rng.float(), 150.0 + 150.0 * rng.float())
+  pixels = 4.0 + 6.0 * rng.float()
+  top = (foot / 1000.0 - pixels / lens.focal_x) * (1000.0 - height)
+  photo = photograph([tub(foot, top, height)])
+  answer = measured(photo)
+  expect F64(answer.dimensions.width) >= 2.0 * (foot - 2.0 * (foot - top) / pixels)
 }

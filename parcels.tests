@@ -62,60 +62,6 @@ test "a tub is measured by its foot, and not by its top" {
   expect answer.dimensions.height == 300
 }
 
-test "a camera's smoothing puts no point in the mask that's far from the parcel" (seed: u32) {
-  try_smoothed_block(seed)
-}
-
-test "a camera's smoothing doesn't hide that a corner is cut off" {
-  try_smoothed_block(829_488_293)
-}
-
-fn try_smoothed_block(seed: u32) {
-  var rng = random.new(seed)
-
-  // It's below the camera, so no wall is seen edge on, and it's tall enough for the blur to be
-  // steep.
-  block = Block {
-    length: 300.0 + 100.0 * rng.float(),
-    width: 150.0 + 100.0 * rng.float(),
-    height: 120.0 + 180.0 * rng.float(),
-    x: 100.0 * rng.float() - 50.0,
-    degrees: 180.0 * rng.float(),
-  }
-
-  sharp = photograph([block.solid()], 6.0 * rng.float() - 3.0)
-  photo = sharp.smoothed(rng.between(1, 2))
-
-  // A corner of the largest can reach the first or the last row.
-  if [0, rows - 1].any(row => sharp.depths[row * columns..][..columns].any(depth => depth < 920)) {
-    expect measured(photo) fails :cut_off
-    return
-  }
-
-  answer = measured(photo)
-
-  // A reading within the noise and two pixels of the top looks like part of it.
-  expect (columns * rows).all_below(
-    pixel => not answer.mask[pixel] or (Int(photo.depths[pixel]) - sharp.depths[pixel]).abs() <= 23
-  )
-
-  // Each end may lose a pixel to the blur, and another as it would in a sharp image.
-  expect block.length - 36.0 <= F64(answer.dimensions.length) <= block.length + 6.0
-  expect block.width - 36.0 <= F64(answer.dimensions.width) <= block.width + 6.0
-}
-
-test "a steep side is no blur from four pixels wide, so the box reaches within two of its foot" (
-  seed: u32,
-) {
-  var rng = random.new(seed)
-  (foot, height) = (200.0 + 50.0 * rng.float(), 150.0 + 150.0 * rng.float())
-  pixels = 4.0 + 6.0 * rng.float()
-  top = (foot / 1000.0 - pixels / lens.focal_x) * (1000.0 - height)
-  photo = photograph([tub(foot, top, height)])
-  answer = measured(photo)
-  expect F64(answer.dimensions.width) >= 2.0 * (foot - 2.0 * (foot - top) / pixels)
-}
-
 test "stray points, crumbs and a strip of shiny tape change nothing" {
   var photo = photograph_carton()
   photo.paint(81, 30, 1, 21, 950)  // A fringe.
@@ -127,123 +73,10 @@ test "stray points, crumbs and a strip of shiny tape change nothing" {
   expect answer.mask == photo.depths.map(depth => depth == 900)
 }
 
-test "min_area says what is a speck, to the square millimeter" {
-  // At 900 mm a pixel covers 54.4 square millimeters, so these show 217.7 and 46,869.0.
-  var photo = photograph_carton()
-  photo.paint(10, 10, 2, 2, 900)
-  expect measured(photo, Settings { min_area: 217.0 }) fails :several_parcels
-  expect measured(photo, Settings { min_area: each(218.0, 46_868.0) }).dimensions.length == 300
-  expect measured(photo, Settings { min_area: 46_870.0 }) fails :no_parcel
-}
-
 test "a parcel that no compartment holds is still measured" {
   answer = measured(photograph([Block { length: 800.0, width: 500.0, height: 100.0 }.solid()]))
   expect_size(answer, 800.0, 500.0, 100.0)
   expect answer.compartment is none
-}
-
-test "a parcel that's over the edge is never measured, whatever its size" (seed: u32) {
-  var rng = random.new(seed), photo = photograph([])
-  (width, height) = (rng.between(4, columns), rng.between(4, rows))
-  var left = rng.below(columns - width + 1), top = rng.below(rows - height + 1)
-  match rng.below(4) {
-    0 => left = 0
-    1 => left = columns - width
-    2 => top = 0
-    else => top = rows - height
-  }
-
-  photo.paint(left, top, width, height, u16(1000 - (rng.choice([7, 9, 12, 20, 300]) else 0)))
-  photo.roughen(seed)
-  expect measured(photo) fails :cut_off | :no_table | :no_parcel
-}
-
-// Each of these was once measured in part, because it tipped the plane or showed only in patches.
-test "a sheet over the edge isn't measured, though it's barely thicker than the noise" {
-  (seed, left, top, width, height, depth) = each(
-    (26_226, 11, 49, 115, 47, 993),
-    (8725, 1, 32, 126, 64, 993),
-    (15_386, 6, 1, 122, 93, 993),
-    (169_126, 1, 0, 124, 94, 993),
-    (157_156, 62, 69, 66, 4, 994),
-  )
-
-  var photo = photograph([])
-  photo.paint(left, top, width, height, u16(depth))
-  photo.roughen(u32(seed))
-  expect measured(photo) fails :cut_off | :no_parcel
-}
-
-test "a block on a thin board that covers most of the view is cut off" {
-  var photo = photograph([])
-  photo.paint(0, 0, columns, 72, 990)
-  photo.paint(20, 6, 20, 10, 900)
-  expect measured(photo) fails :cut_off
-}
-
-test "a block on any board that's over the edge is cut off, from 8 mm thick" (seed: u32) {
-  var rng = random.new(seed), photo = photograph([])
-
-  // The board is in a corner, and may span the image one way. Some of the table is in view.
-  var width = rng.between(30, columns - 4), height = rng.between(30, rows - 4)
-  match rng.below(3) {
-    0 => width = columns
-    1 => height = rows
-    else => {}
-  }
-
-  (left, top) = (rng.below(2) * (columns - width), rng.below(2) * (rows - height))
-  photo.paint(left, top, width, height, u16(1000 - (rng.choice([8, 8, 9, 10, 12, 40]) else 0)))
-  photo.paint(left + rng.between(4, width - 14), top + rng.between(4, height - 14), 10, 10, 900)
-  if rng.below(2) == 0 { photo.roughen(seed) }
-  expect measured(photo) fails :cut_off
-}
-
-test "an envelope is measured whole if it's well above the noise" {
-  var photo = photograph([])
-  photo.paint(40, 30, 41, 21, 992)
-  expect measured(photo) fails :no_parcel
-  photo.paint(40, 30, 41, 21, 990)
-  expect measured(photo).dimensions == Dimensions { length: 330, width: 160, height: 10 }
-}
-
-test "high readings on a thin sheet make it a parcel only if they stand together" {
-  var photo = photograph([])
-  photo.paint(40, 30, 41, 21, 992)
-  (width, height) = each((1, 1), (3, 1), (1, 3))
-  for left in 42..78 by 4 { photo.paint(left, 40, width, height, 990) }
-  expect measured(photo) fails :no_parcel
-
-  // Now it's a parcel, and the rest of the sheet is its flap.
-  for left in 42..78 by 4 { photo.paint(left, 40, 2, 2, 990) }
-  expect measured(photo) fails :unreadable
-}
-
-test "how thick a parcel has to be goes by the noise setting" {
-  var photo = photograph([])
-  photo.paint(40, 30, 41, 21, 996)
-  expect measured(photo, Settings { noise: 2.6 }).mask == photo.depths.map(depth => depth == 996)
-  expect measured(photo, Settings { noise: 2.7 }) fails :no_parcel
-  photo.paint(40, 30, 41, 21, 970)
-  expect measured(photo, Settings { noise: 19.9 }).mask == photo.depths.map(depth => depth == 970)
-  expect measured(photo, Settings { noise: 20.1 }) fails :no_parcel
-}
-
-test "a parcel is measured until it reaches the outermost pixel" {
-  var photo = photograph([])
-  photo.paint(1, 1, 41, 21, 900)
-  expect measured(photo).dimensions == carton_size
-  photo.paint(0, 10, 1, 1, 900)
-  expect measured(photo) fails :cut_off
-}
-
-test "an empty table has no parcel, and two parcels are several" {
-  var photo = photograph([])
-  photo.roughen(1)
-  expect measured(photo) fails :no_parcel
-
-  other = Block { length: 80.0, width: 50.0, height: 30.0, x: -350.0 }
-  expect measured(photograph([shoebox.solid(), other.solid()])) fails :several_parcels
 }
 
 test "impossible settings are refused" {

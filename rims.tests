@@ -1,5 +1,6 @@
 import random
 import vectors { vec3 }
+import ./measuring { measured }
 import ./scenes { Block, Photo, columns, photograph, photograph_terraces, rows }
 
 fn tabletop_in(photo: Photo, settings: Settings = Settings {}) -> Tabletop {
@@ -107,4 +108,63 @@ test "there's no table in darkness, in static or on a wall" {
   static = Photo { depths: List.filled_by(columns * rows, _ => u16(900 + rng.below(100))) }
   expect tabletop_in(static) fails :no_table
   expect tabletop_in(photograph([], 50.0)) fails :no_table
+}
+
+// ---- Parcels over the image's edge ----
+
+test "a parcel that's over the edge is never measured, whatever its size" (seed: u32) {
+  var rng = random.new(seed), photo = photograph([])
+  (width, height) = (rng.between(4, columns), rng.between(4, rows))
+  var left = rng.below(columns - width + 1), top = rng.below(rows - height + 1)
+  match rng.below(4) {
+    0 => left = 0
+    1 => left = columns - width
+    2 => top = 0
+    else => top = rows - height
+  }
+
+  photo.paint(left, top, width, height, u16(1000 - (rng.choice([7, 9, 12, 20, 300]) else 0)))
+  photo.roughen(seed)
+  expect measured(photo) fails :cut_off | :no_table | :no_parcel
+}
+
+// Each of these was once measured in part, because it tipped the plane or showed only in patches.
+test "a sheet over the edge isn't measured, though it's barely thicker than the noise" {
+  (seed, left, top, width, height, depth) = each(
+    (26_226, 11, 49, 115, 47, 993),
+    (8725, 1, 32, 126, 64, 993),
+    (15_386, 6, 1, 122, 93, 993),
+    (169_126, 1, 0, 124, 94, 993),
+    (157_156, 62, 69, 66, 4, 994),
+  )
+
+  var photo = photograph([])
+  photo.paint(left, top, width, height, u16(depth))
+  photo.roughen(u32(seed))
+  expect measured(photo) fails :cut_off | :no_parcel
+}
+
+test "a block on a thin board that covers most of the view is cut off" {
+  var photo = photograph([])
+  photo.paint(0, 0, columns, 72, 990)
+  photo.paint(20, 6, 20, 10, 900)
+  expect measured(photo) fails :cut_off
+}
+
+test "a block on any board that's over the edge is cut off, from 8 mm thick" (seed: u32) {
+  var rng = random.new(seed), photo = photograph([])
+
+  // The board is in a corner, and may span the image one way. Some of the table is in view.
+  var width = rng.between(30, columns - 4), height = rng.between(30, rows - 4)
+  match rng.below(3) {
+    0 => width = columns
+    1 => height = rows
+    else => {}
+  }
+
+  (left, top) = (rng.below(2) * (columns - width), rng.below(2) * (rows - height))
+  photo.paint(left, top, width, height, u16(1000 - (rng.choice([8, 8, 9, 10, 12, 40]) else 0)))
+  photo.paint(left + rng.between(4, width - 14), top + rng.between(4, height - 14), 10, 10, 900)
+  if rng.below(2) == 0 { photo.roughen(seed) }
+  expect measured(photo) fails :cut_off
 }
