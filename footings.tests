@@ -7,12 +7,10 @@ test "a parcel is off the table once the middle of its base is over something lo
   // center.
   (on, off) =
     each(((67, 30), (69, 30)), ((13, 30), (12, 30)), ((40, 13), (40, 11)), ((40, 56), (40, 57)))
-  var photo = photograph_scale()
-  photo.paint(on.0, on.1, 41, 21, 900)
+  var photo = with_carton(photograph_scale(), on.0, on.1)
   expect_carton(measured_against(photograph_scale(), photo), photo)
 
-  photo = photograph_scale()
-  photo.paint(off.0, off.1, 41, 21, 900)
+  photo = with_carton(photograph_scale(), off.0, off.1)
   expect measured_against(photograph_scale(), photo) fails :off_table
 }
 

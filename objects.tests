@@ -1,6 +1,6 @@
 import ./lockers { Dimensions }
 import ./measuring { carton_size, measured }
-import ./scenes { Block, photograph, photograph_carton, shoebox }
+import ./scenes { Block, photograph, photograph_carton, shoebox, with_carton }
 
 // In a picture, # is solid, * is stray, ? is unread, F is a fixture, and . is clear. An object has
 // two solid pixels.
@@ -105,8 +105,7 @@ test "how thick a parcel has to be goes by the noise setting" {
 }
 
 test "a parcel is measured until it reaches the outermost pixel" {
-  var photo = photograph([])
-  photo.paint(1, 1, 41, 21, 900)
+  var photo = with_carton(photograph([]), 1, 1)
   expect measured(photo).dimensions == carton_size
   photo.paint(0, 10, 1, 1, 900)
   expect measured(photo) fails :cut_off

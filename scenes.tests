@@ -165,8 +165,8 @@ pub fn Photo.smoothed(self, weight: Int = 1) -> Photo {
 pub const shoebox = Block { length: 340.0, width: 210.0, height: 120.0, x: 40.0, degrees: 25.0 }
 
 // Adds a carton of 300 x 146 x 100, which is over the scale's platter unless it's moved.
-pub fn with_carton(take photo: Photo, left: Int = 40) -> Photo {
-  photo.paint(left, 30, 41, 21, 900)
+pub fn with_carton(take photo: Photo, left: Int = 40, top: Int = 30) -> Photo {
+  photo.paint(left, top, 41, 21, 900)
   photo
 }
 
