@@ -1,2 +1,2 @@
 #!/bin/sh
-exec sh hosts/c/run.sh tests station
+exec sh hosts/c/run.sh tests example station
