@@ -26,8 +26,10 @@ The owner has accepted each exception that's given here, and the limits in READM
    - A fixture that has moved is an object like any other, and so is a part that had no learned depth.
 9. A thing outside the work area is never measured, and never counts as a second parcel. It can still
    cause a refusal if it's joined to a thing inside, since rules 5 and 8 come first.
-10. A parcel that stands alone on the bench, beside a learned scale, gets no measurement. There are two
+10. A parcel that stands alone on the bench, beside a learned scale, gets no measurement. There are three
     exceptions.
+    - A platter or a mat that's no thicker than `noise` is level with its bench, so a parcel beside it is
+      measured from its top.
     - It may be measured if none of the bench had a learned depth.
     - A box that was level with the platter and touched it is learned as table, so a parcel that hides its
       place is measured.

@@ -252,7 +252,7 @@ the table or a fixture moves.
 - A part that droops where the parcel hides it, or that shows only as a line one pixel wide along the
   parcel's edge.
 
-**Some parcels that aren't just on the table get a wrong size.**
+**A parcel that stands on something other than the table can get a wrong size.**
 - A parcel on the bench that touches the one on the scale is measured with it.
 - A parcel that stands on a fixture, and hides it, is too high by the fixture's height.
 - If a mat or a platter is no thicker than `noise`, the bench around it counts as level with it. A parcel on
@@ -363,7 +363,7 @@ C (test/). None uses an image from a real camera.
 
 ## Work on the library
 A change has to pass `stet prove --thorough`, and then `stet test --thorough --scripts`. NOTES.md has the rules
-that it must keep. Each module's tests are in the .tests file of the same name.
+that it must keep. The tests of a subject are beside its module, in a .tests file of the same name.
 
 | To change | Look in |
 |-|-|
