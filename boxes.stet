@@ -137,8 +137,9 @@ proof fn is_short_step(x: Int, y: Int, dx: Int, dy: Int, extent: Int) {
   require dx.abs() <= 2 * reach, dy.abs() <= 2 * reach, extent == x * dx + y * dy
   claim extent * extent <= (1 << 62) * (x * x + y * y)
 
-  // By Pythagoras, the part of a step that's along a heading is no longer than the step.
   across = x * dy - y * dx
+
+  // By Pythagoras, the part of a step that's along a heading is no longer than the step.
   prove extent * extent + across * across == (dx * dx + dy * dy) * (x * x + y * y)
   prove across * across >= 0
   mul_monotonic(dx * dx + dy * dy, 1 << 62, x * x + y * y)

@@ -256,11 +256,8 @@ proof fn root_is_within(e: Int, m: Int, n: Int) {
   (k, r) = root_fraction(n)
   proof mul_monotonic(e * e, m * m * n, k * k)
   proof mul_monotonic(n * k * k, r * r, m * m)
-  prove e * k <= m * r
+  prove e * k <= m * r  // Their squares are in that order.
   keeps_order(e * k, m * r)
-  prove F64(e) * F64(k) <= F64(m) * F64(r) * (1.0 + 1e-14) + 1e-6
-  prove F64(r - 1) * F64(r - 1) <= F64(k) * F64(k) * F64(n) * (1.0 + 1e-13)
-  prove F64(r) <= F64(r - 1) + 1.001
   root_in_floats(F64(e), F64(m), F64(n), F64(k), F64(r - 1), F64(r))
 }
 

@@ -148,7 +148,6 @@ proof fn calipers_advance(
   claim are_touching(hull, at, front, side, back)
 
   if hull.size > 2 {
-    edge_basics(hull[at - 1], hull[at], hull[next_index(hull, at)])
     climb_finds_peak(hull, spots, old_front, front, was, now)
     climb_finds_peak(hull, spots, old_side, side, was.turned(), now.turned())
     climb_finds_peak(hull, spots, old_back, back, was.turned().turned(), now.turned().turned())
@@ -197,9 +196,7 @@ proof fn line_is_flat(hull: [Spot], spots: [Spot], at: Int) {
   claim extent(spots, inward) == 0, inward.along(hull[0]) == inward.along(hull[1])
 
   (from, to) = (hull[at], hull[1 - at])
-  prove every spot in spots { inward.along(spot) == inward.along(from) } by {
-    edge_basics(from, to, spot)
-  }
+  prove every spot in spots { inward.along(spot) == inward.along(from) }
 }
 
 proof fn calipers_measure(hull: [Spot], spots: [Spot], at: Int, front: Int, side: Int, back: Int) {
@@ -220,7 +217,7 @@ proof fn calipers_measure(hull: [Spot], spots: [Spot], at: Int, front: Int, side
   } else {
     // Three of the rectangle's sides touch a peak, and the fourth lies on the edge.
     peak_is_farthest(hull, spots, front, edge)
-    peak_is_farthest(hull, spots, side, edge.turned())
+    peak_is_farthest(hull, spots, side, edge.turned())  // This one is across from the edge.
     peak_is_farthest(hull, spots, back, edge.turned().turned())
     edge_is_farthest(hull[at], hull[next_index(hull, at)], spots)
   }
